@@ -1,0 +1,4 @@
+# timestamps
+
+Completes partial timestamps from the order of records and a few known moments. SPEC.md says what
+it's for.
