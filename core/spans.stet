@@ -1,0 +1,106 @@
+// Stretches of time, and sets of them. Sets keep the search quick however finely time is measured.
+
+import time
+
+// Microseconds since 1970, in the years 0 to 9999.
+pub type Instant = Int where first_instant <= it <= last_instant
+
+pub const first_instant = time.min_millis * 1000
+pub const last_instant = time.max_millis * 1000 + 999
+
+// The time from one instant to another, which is negative if the second is earlier.
+pub type Distance = Int where -(1 << 60) <= it <= 1 << 60
+
+// Both ends are included.
+pub data Span { first: Instant, last: Instant } where first <= last
+
+pub const calendar = Span { first: first_instant, last: last_instant }
+
+pub fn Span.has(self, instant: Int) -> Bool { @first <= instant <= @last }
+
+// Returns the part of this span that's between two times, if there is any.
+pub fn Span.clip(self, from: Int, to: Int) -> Span? {
+  first = max(@first, from)
+  last = min(@last, to)
+  if first <= last { Span { first, last } } else { none }
+}
+
+pub type SpanSet { pub readonly spans: List<Span> = [] }
+  // The spans are in order, and no two overlap or touch.
+  claim every j in 0..@spans.size {
+    every i in 0..j { @spans[i].last + 1 < @spans[j].first }
+  }
+
+pub spec fn SpanSet.has(self, instant: Instant) -> Bool { covers(@spans, instant) }
+
+pub spec fn covers(spans: [Span], instant: Instant) -> Bool {
+  any span in spans { span.has(instant) }
+}
+
+pub fn SpanSet.new() -> SpanSet { SpanSet {} }
+
+pub fn SpanSet.of(span: Span) -> SpanSet {
+  claim every instant: Instant { result.has(instant) == span.has(instant) }
+
+  SpanSet { spans: [span] }
+}
+
+// Spans have to be added in the order of their starts.
+pub fn SpanSet.add(edit self, span: Span) {
+  require @spans.is_empty() or @spans[@spans.size - 1].first <= span.first
+  claim every instant: Instant {
+    @has(instant) == ((old self).has(instant) or span.has(instant))
+  }
+
+  if edit @spans.last() is some(latest) and span.first <= latest.last + 1 {
+    latest.last = max(latest.last, span.last)
+  } else {
+    @spans.push(span)
+  }
+}
+
+// Returns the instants in `window` that are from `least` to `most` after one of this set's.
+pub fn SpanSet.reach(self, least: Distance, most: Distance, window: Span) -> SpanSet {
+  require least <= most
+  claim every to: Instant {
+    result.has(to) == (window.has(to) and reaches(@spans, least, most, to))
+  }
+
+  var reached = SpanSet.new()
+  for at, span in @spans {
+    invariant every to: Instant {
+      reached.has(to) == (window.has(to) and reaches(@spans[..at], least, most, to))
+    }
+
+    if window.clip(span.first + least, span.last + most) is some(part) { reached.add(part) }
+  }
+
+  reached
+}
+
+pub spec fn reaches(spans: [Span], least: Int, most: Int, to: Instant) -> Bool {
+  any span in spans { span.first + least <= to <= span.last + most }
+}
+
+pub fn SpanSet.intersection(self, other: SpanSet) -> SpanSet {
+  claim every instant: Instant {
+    result.has(instant) == (@has(instant) and other.has(instant))
+  }
+
+  var common = SpanSet.new(), i: Size = 0, j: Size = 0
+  while i < @spans.size and j < other.spans.size {
+    invariant i <= @spans.size and j <= other.spans.size
+    invariant every instant: Instant {
+      (@has(instant) and other.has(instant))
+        == (common.has(instant)
+          or covers(@spans[i..], instant) and covers(other.spans[j..], instant))
+    }
+
+    ours = @spans[i]
+    theirs = other.spans[j]
+    if ours.clip(theirs.first, theirs.last) is some(part) { common.add(part) }
+    if ours.last < theirs.last { i += 1 } else { j += 1 }
+  }
+
+  common
+}
