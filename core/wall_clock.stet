@@ -1,0 +1,129 @@
+// Finds the instants at which a zone's clocks showed what a record says. A time that the clocks
+// repeat is found twice, and one that they skip isn't found.
+
+import zone { Zone }
+import ./partial { Partial, Stretch, one_second }
+import ./spans { Instant, Span, SpanSet }
+
+// A span in which the clocks weren't changed.
+pub data Era { span: Span, offset_seconds: zone.OffsetSeconds }
+
+// A zone's clock changes within one period, laid out for quick lookups.
+pub type WallClock { pub readonly zone: Zone, pub readonly period: Span, eras: List<Era> }
+  claim covers_in_order(@eras, @period.first, @period.last + 1)
+  claim every era in @eras { era.is_in(@zone) }
+
+spec fn covers_in_order(eras: [Era], from: Int, until: Int) -> Bool {
+  (every i in 0..eras.size {
+    eras[i].span.first == if i == 0 { from } else { eras[i - 1].span.last + 1 }
+  }) and until == if eras.size == 0 { from } else { eras[eras.size - 1].span.last + 1 }
+}
+
+pub spec fn Era.is_in(self, clock: Zone) -> Bool {
+  every instant: Instant {
+    if @span.has(instant) { offset_seconds_at(clock, instant) == @offset_seconds }
+  }
+}
+
+pub spec fn offset_seconds_at(clock: Zone, instant: Instant) -> Int {
+  clock.offset_at(moment(instant)).seconds
+}
+
+// Whether the zone's clocks showed all of a record's written parts at this instant.
+pub spec fn shows(clock: Zone, record: Partial, instant: Instant) -> Bool {
+  local = instant + offset_seconds_at(clock, instant) * one_second
+  spans.first_instant <= local <= spans.last_instant and record.agrees(local)
+}
+
+pub fn moment(instant: Instant) -> Moment {
+  claim result.micros() == instant
+
+  Moment.epoch() + instant * 1us
+}
+
+pub fn WallClock.new(clock: Zone, period: Span) -> WallClock {
+  claim identical(result.zone, clock) and result.period == period
+
+  var eras = List<Era>(), first: Int = period.first
+  while first <= period.last {
+    invariant period.first <= first <= period.last + 1
+      and covers_in_order(eras, period.first, first)
+    invariant every era in eras { era.is_in(clock) }
+
+    change = clock.next_change(moment(first))
+    last = if change is some(at) { min(at.micros() - 1, period.last) } else { period.last }
+    eras.push(Era {
+      span: Span { first, last },
+      offset_seconds: clock.offset_at(moment(first)).seconds,
+    })
+
+    first = last + 1
+  }
+
+  WallClock { zone: clock, period, eras }
+}
+
+pub fn WallClock.era_at(self, instant: Instant) -> Era {
+  require @period.has(instant)
+  claim result.span.has(instant) and result.is_in(@zone)
+
+  @eras[@eras.partition_point(era => era.span.last < instant)]
+}
+
+fn WallClock.stretch_at(self, record: Partial, instant: Instant) -> Stretch {
+  require @period.has(instant)
+  claim result.span.has(instant)
+  claim every other: Instant {
+    if result.span.has(other) { shows(@zone, record, other) == result.agrees }
+  }
+
+  era = @era_at(instant)
+  offset = era.offset_seconds * one_second
+  local = instant + offset
+
+  // Near either end of the calendar, the clocks can show a year that no record can have.
+  (from, to, agrees) = if local < spans.first_instant {
+    (era.span.first, spans.first_instant - 1 - offset, false)
+  } else if local > spans.last_instant {
+    (spans.last_instant + 1 - offset, era.span.last, false)
+  } else {
+    found = record.stretch_at(local)
+    (found.span.first - offset, found.span.last - offset, found.agrees)
+  }
+
+  Stretch { span: era.span.clip(from, to) else panic("both have the instant"), agrees }
+}
+
+// Returns all the instants in `windows` at which the clocks showed the record.
+pub fn WallClock.matches(self, record: Partial, windows: SpanSet) -> SpanSet {
+  claim every instant: Instant {
+    result.has(instant) == (windows.has(instant) and shows(@zone, record, instant))
+  }
+
+  var found = SpanSet.new()
+  for at, window in windows.spans {
+    invariant every instant: Instant {
+      found.has(instant)
+        == (spans.covers(windows.spans[..at], instant) and shows(@zone, record, instant))
+    }
+
+    var next: Int = window.first
+    while next <= window.last {
+      invariant window.first <= next
+      invariant every instant: Instant {
+        found.has(instant)
+          == ((spans.covers(windows.spans[..at], instant) or window.has(instant) and instant < next)
+            and shows(@zone, record, instant))
+      }
+
+      stretch = @stretch_at(record, next)
+      if stretch.agrees {
+        found.add(Span { first: next, last: min(stretch.span.last, window.last) })
+      }
+
+      next = stretch.span.last + 1
+    }
+  }
+
+  found
+}
