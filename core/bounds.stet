@@ -1,0 +1,215 @@
+// Works out roughly when the records happened, from just the anchors, written years and gap limits.
+
+import zone
+import ./logbook { Logbook, forever }
+import ./partial { Partial, one_day, whole_year }
+import ./problem { Problem, Run }
+import ./spans { Distance, Instant, Span, calendar }
+import ./wall_clock
+
+// No `zone.OffsetSeconds` is this large, so a year begins on any clock within this long of UTC.
+const widest_offset = 8 * one_day
+
+// The whole logbook is within `period`, and each record is within its window.
+pub data Bounds { period: Span, windows: List<Span> }
+
+// What's known about one record without looking at the others.
+data Limits { earliest: Distance? = none, latest: Distance? = none }
+
+spec fn Limits.allows(self, instant: Instant) -> Bool {
+  (@earliest is not some(earliest) or earliest <= instant)
+    and (@latest is not some(latest) or instant <= latest)
+}
+
+// Whether the windows leave out no way in which the records could have happened.
+pub spec fn lose_nothing(book: Logbook, windows: [Span]) -> Bool {
+  windows.size == book.records.size and every times: List<Instant> {
+    if book.fits(times) {
+      every i in 0..times.size { windows[i].has(times[i]) }
+    }
+  }
+}
+
+pub spec fn keep_anchors(book: Logbook, windows: [Span]) -> Bool {
+  every i, window in windows {
+    every instant: Instant {
+      if window.has(instant) { book.anchors_allow(i, instant) }
+    }
+  }
+}
+
+pub spec fn is_impossible(book: Logbook) -> Bool {
+  every times: List<Instant> { not book.fits(times) }
+}
+
+pub fn find(book: Logbook) -> Bounds fails Problem {
+  claim if succeeds {
+    lose_nothing(book, result.windows) and keep_anchors(book, result.windows)
+  }
+
+  claim if fails :contradiction(_) { is_impossible(book) }
+
+  limits = own_limits(book)
+  period = period_of(book, limits)
+
+  var windows = List<Span>()
+  for record, limit in limits {
+    invariant windows.size == record
+    invariant every i, window in windows {
+      every instant: Instant {
+        window.has(instant) == (period.has(instant) and limits[i].allows(instant))
+      }
+    }
+
+    window = period.clip(limit.earliest else period.first, limit.latest else period.last)
+    windows.push(window else fail :contradiction(Run { first: record, last: record }))
+  }
+
+  Bounds { period, windows }
+}
+
+spec fn hold_for(book: Logbook, limits: [Limits]) -> Bool {
+  limits.size == book.records.size and every times: List<Instant> {
+    if book.fits(times) {
+      every i in 0..times.size { limits[i].allows(times[i]) }
+    }
+  }
+}
+
+fn own_limits(book: Logbook) -> List<Limits> fails Problem {
+  claim never fails :contradiction(_)
+  claim if succeeds { hold_for(book, result) }
+  claim if succeeds {
+    every i, limit in result {
+      every instant: Instant {
+        if limit.allows(instant) { book.anchors_allow(i, instant) }
+      }
+    }
+  }
+
+  for record, _ in book.gaps_before {
+    if not (1 <= record < book.records.size) { fail :no_such_gap(record) }
+  }
+
+  var limits = book.records.map(record => year_limits(record))
+  for at, anchor in book.anchors {
+    invariant limits.size == book.records.size
+    invariant every i, limit in limits {
+      every instant: Instant {
+        limit.allows(instant)
+          == (year_limits(book.records[i]).allows(instant) and every earlier in book.anchors[..at] {
+            earlier.record != i or earlier.allows(instant)
+          })
+      }
+    }
+
+    edit limit = limits.get(anchor.record) else fail :no_such_record(anchor.record)
+    if anchor.earliest is some(moment) {
+      limit.earliest = max(moment.micros(), limit.earliest else moment.micros())
+    }
+
+    if anchor.latest is some(moment) {
+      limit.latest = min(moment.micros(), limit.latest else moment.micros())
+    }
+  }
+
+  limits
+}
+
+fn year_limits(record: Partial) -> Limits {
+  claim every clock: zone.Zone {
+    every instant: Instant {
+      if wall_clock.shows(clock, record, instant) { result.allows(instant) }
+    }
+  }
+
+  year = whole_year(record.year else return Limits {})
+  Limits { earliest: year.first - widest_offset, latest: year.last + widest_offset }
+}
+
+// The period takes in every limit, even those that others rule out. If it didn't, one wrong anchor
+// could push sound records out of it, and they'd be blamed for the contradiction.
+fn period_of(book: Logbook, limits: [Limits]) -> Span fails Problem {
+  proved require hold_for(book, limits)
+  claim never fails :contradiction(_)
+  claim if succeeds {
+    every times: List<Instant> {
+      if book.fits(times) {
+        every i in 0..times.size { result.has(times[i]) }
+      }
+    }
+  }
+
+  start = earliest_start(book, limits) else fail :open_start
+  end = latest_end(book, limits) else fail :open_end
+
+  var first = min(start, end), last = max(start, end)
+  for limit in limits {
+    invariant first <= start and end <= last
+
+    for side in [limit.earliest, limit.latest] {
+      invariant first <= start and end <= last
+
+      if side is some(instant) {
+        first = min(first, instant)
+        last = max(last, instant)
+      }
+    }
+  }
+
+  Span {
+    first: first.clamp(calendar.first, calendar.last),
+    last: last.clamp(calendar.first, calendar.last),
+  }
+}
+
+// Counts back from the first record that has an earliest time, by the longest gaps.
+fn earliest_start(book: Logbook, limits: [Limits]) -> Int? {
+  proved require hold_for(book, limits)
+  claim if result is some(start) {
+    every times: List<Instant> {
+      if book.fits(times) {
+        every i in 0..times.size { start <= times[i] }
+      }
+    }
+  }
+
+  var lead: Distance = 0
+  for record, limit in limits {
+    invariant 0 <= lead
+    invariant every times: List<Instant> {
+      if book.fits(times) and record < times.size { times[record] - lead <= times[0] }
+    }
+
+    if limit.earliest is some(earliest) { return earliest - lead }
+    longest = try book.gap_before(record + 1).max
+    lead = min(lead + longest.micros(), forever)
+  }
+
+  none
+}
+
+fn latest_end(book: Logbook, limits: [Limits]) -> Int? {
+  proved require hold_for(book, limits)
+  claim if result is some(end) {
+    every times: List<Instant> {
+      if book.fits(times) {
+        every i in 0..times.size { times[i] <= end }
+      }
+    }
+  }
+
+  var trail: Distance = 0
+  for record, limit in reverse limits {
+    invariant 0 <= trail
+    invariant every times: List<Instant> {
+      if book.fits(times) and record > 0 { times[times.size - 1] <= times[record - 1] + trail }
+    }
+
+    if limit.latest is some(latest) { return latest + trail }
+    longest = try book.gap_before(record).max
+    trail = min(trail + longest.micros(), forever)
+  }
+
+  none
+}

@@ -1,0 +1,58 @@
+// What the caller knows, and what it means for a list of times to fit it.
+
+import zone { Zone }
+import ./partial { Partial }
+import ./spans { Distance, Instant }
+import ./wall_clock { shows }
+
+pub data Logbook {
+  records: List<Partial>,  // In the order in which they happened.
+  clock: Zone,             // The table of changes to the clock that the times were read from.
+  anchors: List<Anchor> = [],
+  gap: Gap = Gap {},                   // The limits between each record and the next.
+  gaps_before: Map<Int, Gap> = Map(),  // Takes the place of `gap` just before these records.
+}
+
+// What's known about when one record happened. Records count from 0, and both ends are included.
+pub data Anchor { record: Int, earliest: Moment? = none, latest: Moment? = none }
+
+pub fn Anchor.at(record: Int, moment: Moment) -> Anchor {
+  Anchor { record, earliest: moment, latest: moment }
+}
+
+// Limits on the time that really passed between two records. Both are included.
+pub data Gap { min: Duration = 0s, max: Duration? = none }
+  where 0s <= min and (max is not some(longest) or min <= longest)
+
+// This is longer than the calendar, so it's the same as having no limit.
+pub const forever = 1 << 60
+
+pub fn Gap.least(self) -> Distance { @min.micros() }
+
+pub fn Gap.most(self) -> Distance {
+  if @max is some(longest) { longest.micros() } else { forever }
+}
+
+pub fn Logbook.gap_before(self, record: Int) -> Gap { @gaps_before.get(record) else @gap }
+
+// Whether the records could have happened at these instants. The package's claims rest on this.
+pub spec fn Logbook.fits(self, times: [Instant]) -> Bool {
+  times.size == @records.size
+    and (every i in 0..times.size {
+      shows(@clock, @records[i], times[i]) and @anchors_allow(i, times[i])
+    })
+    and (every i in 1..times.size { @gap_before(i).allows(times[i] - times[i - 1]) })
+}
+
+pub spec fn Logbook.anchors_allow(self, record: Int, instant: Instant) -> Bool {
+  every anchor in @anchors { anchor.record != record or anchor.allows(instant) }
+}
+
+pub spec fn Anchor.allows(self, instant: Instant) -> Bool {
+  (@earliest is not some(earliest) or earliest.micros() <= instant)
+    and (@latest is not some(latest) or instant <= latest.micros())
+}
+
+pub spec fn Gap.allows(self, elapsed: Int) -> Bool {
+  @min.micros() <= elapsed and (@max is not some(longest) or elapsed <= longest.micros())
+}
