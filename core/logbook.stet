@@ -44,6 +44,13 @@ pub spec fn Logbook.fits(self, times: [Instant]) -> Bool {
     and (every i in 1..times.size { @gap_before(i).allows(times[i] - times[i - 1]) })
 }
 
+// Whether a record is at this instant in some list of times that fits.
+pub spec fn Logbook.can_be_at(self, record: Int, instant: Instant) -> Bool {
+  any times: List<Instant> {
+    @fits(times) and 0 <= record < times.size and times[record] == instant
+  }
+}
+
 pub spec fn Logbook.anchors_allow(self, record: Int, instant: Instant) -> Bool {
   every anchor in @anchors { anchor.record != record or anchor.allows(instant) }
 }

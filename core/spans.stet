@@ -63,13 +63,15 @@ pub fn SpanSet.add(edit self, span: Span) {
 pub fn SpanSet.reach(self, least: Distance, most: Distance, window: Span) -> SpanSet {
   require least <= most
   claim every to: Instant {
-    result.has(to) == (window.has(to) and reaches(@spans, least, most, to))
+    result.has(to) == (window.has(to) and @reaches(least, most, to))
+  } by {
+    reach_by_spans(self, least, most, to)
   }
 
   var reached = SpanSet.new()
   for at, span in @spans {
     invariant every to: Instant {
-      reached.has(to) == (window.has(to) and reaches(@spans[..at], least, most, to))
+      reached.has(to) == (window.has(to) and spans_reach(@spans[..at], least, most, to))
     }
 
     if window.clip(span.first + least, span.last + most) is some(part) { reached.add(part) }
@@ -78,8 +80,21 @@ pub fn SpanSet.reach(self, least: Distance, most: Distance, window: Span) -> Spa
   reached
 }
 
-pub spec fn reaches(spans: [Span], least: Int, most: Int, to: Instant) -> Bool {
+pub spec fn SpanSet.reaches(self, least: Int, most: Int, to: Instant) -> Bool {
+  any from: Instant { @has(from) and least <= to - from <= most }
+}
+
+spec fn spans_reach(spans: [Span], least: Int, most: Int, to: Instant) -> Bool {
   any span in spans { span.first + least <= to <= span.last + most }
+}
+
+proof fn reach_by_spans(set: SpanSet, least: Int, most: Int, to: Instant) {
+  require least <= most
+  claim set.reaches(least, most, to) == spans_reach(set.spans, least, most, to)
+
+  if set.spans.first_where(span => span.first + least <= to <= span.last + most) is some(span) {
+    prove set.has(max(span.first, to - most))
+  }
 }
 
 pub fn SpanSet.intersection(self, other: SpanSet) -> SpanSet {

@@ -1,0 +1,187 @@
+// Finds exactly which instants each record could have happened at.
+//
+// A record is only tied to its two neighbors, so two passes are enough. The first keeps what the
+// records before it can lead to, and the second keeps what can lead to the records after it.
+
+import ./bounds { is_impossible, keep_anchors, lose_nothing }
+import ./logbook { Gap, Logbook }
+import ./spans { Instant, Span, SpanSet, calendar }
+import ./wall_clock { WallClock, shows }
+
+// Returns a set for each record, or none if there's a contradiction.
+pub fn possible_instants(book: Logbook, clock: WallClock, windows: [Span]) -> List<SpanSet>? {
+  proved require identical(clock.zone, book.clock)
+  proved require lose_nothing(book, windows) and keep_anchors(book, windows)
+  claim if result is some(sets) {
+    sets.size == book.records.size and keep_every_fit(book, sets) and are_all_possible(book, sets)
+  } else {
+    is_impossible(book)
+  }
+
+  var sets = try forward(book, clock, windows)
+  backward(book, edit sets)
+  proof neighbors_are_enough(book, sets)
+  sets
+}
+
+// However the records happened, each one's instant is in its set.
+pub spec fn keep_every_fit(book: Logbook, sets: [SpanSet]) -> Bool {
+  sets.size <= book.records.size and every times: List<Instant> {
+    if book.fits(times) {
+      every i in 0..sets.size { sets[i].has(times[i]) }
+    }
+  }
+}
+
+// No set is empty, and each instant is part of some way in which all the records could have
+// happened.
+pub spec fn are_all_possible(book: Logbook, sets: [SpanSet]) -> Bool {
+  every i, set in sets {
+    set.spans.size > 0 and every instant: Instant {
+      if set.has(instant) { book.can_be_at(i, instant) }
+    }
+  }
+}
+
+// No set is empty, and each instant suits its record and can follow one in the set before.
+spec fn follow(book: Logbook, sets: [SpanSet]) -> Bool {
+  sets.size <= book.records.size and every i in 0..sets.size {
+    sets[i].spans.size > 0 and every instant: Instant {
+      if sets[i].has(instant) {
+        shows(book.clock, book.records[i], instant)
+          and book.anchors_allow(i, instant)
+          and (i == 0 or can_follow(sets[i - 1], book.gap_before(i), instant))
+      }
+    }
+  }
+}
+
+// From one set on, each instant can be followed by one in the next set.
+spec fn lead_on(book: Logbook, sets: [SpanSet], from: Int) -> Bool {
+  every i in max(from, 0)..sets.size - 1 {
+    every instant: Instant {
+      if sets[i].has(instant) { can_precede(sets[i + 1], book.gap_before(i + 1), instant) }
+    }
+  }
+}
+
+spec fn can_follow(before: SpanSet, gap: Gap, instant: Instant) -> Bool {
+  any earlier: Instant { before.has(earlier) and gap.allows(instant - earlier) }
+}
+
+spec fn can_precede(after: SpanSet, gap: Gap, instant: Instant) -> Bool {
+  any later: Instant { after.has(later) and gap.allows(later - instant) }
+}
+
+fn forward(book: Logbook, clock: WallClock, windows: [Span]) -> List<SpanSet>? {
+  proved require identical(clock.zone, book.clock)
+  proved require lose_nothing(book, windows) and keep_anchors(book, windows)
+  claim if result is some(sets) {
+    sets.size == book.records.size and keep_every_fit(book, sets) and follow(book, sets)
+  } else {
+    is_impossible(book)
+  }
+
+  var sets = List<SpanSet>()
+  for i, window in windows {
+    invariant sets.size == i and keep_every_fit(book, sets) and follow(book, sets)
+
+    allowed = if i == 0 {
+      SpanSet.of(window)
+    } else {
+      after(sets[i - 1], book.gap_before(i), window)
+    }
+
+    found = clock.matches(book.records[i], allowed)
+    if found.spans.is_empty() { return none }
+    sets.push(found)
+  }
+
+  sets
+}
+
+fn backward(book: Logbook, edit sets: List<SpanSet>) {
+  proved require keep_every_fit(book, sets) and follow(book, sets)
+  claim sets.size == old sets.size
+  claim keep_every_fit(book, sets) and follow(book, sets) and lead_on(book, sets, 0)
+
+  for i in reverse 1..sets.size {
+    invariant sets.size == old sets.size
+    invariant keep_every_fit(book, sets) and follow(book, sets) and lead_on(book, sets, i - 1)
+
+    sets[i - 1] = sets[i - 1].intersection(before(sets[i], book.gap_before(i)))
+    prove sets[i].has(sets[i].spans[0].first)
+  }
+}
+
+fn after(set: SpanSet, gap: Gap, window: Span) -> SpanSet {
+  claim every instant: Instant {
+    result.has(instant) == (window.has(instant) and can_follow(set, gap, instant))
+  }
+
+  set.reach(gap.least(), gap.most(), window)
+}
+
+fn before(set: SpanSet, gap: Gap) -> SpanSet {
+  claim every instant: Instant { result.has(instant) == can_precede(set, gap, instant) }
+
+  set.reach(-gap.most(), -gap.least(), calendar)
+}
+
+// An instant that has a neighbor on each side can be extended, a record at a time, to both ends.
+proof fn neighbors_are_enough(book: Logbook, sets: [SpanSet]) {
+  require sets.size == book.records.size and follow(book, sets) and lead_on(book, sets, 0)
+  claim are_all_possible(book, sets)
+
+  prove every i in 0..sets.size {
+    every instant: Instant {
+      if sets[i].has(instant) { book.can_be_at(i, instant) }
+    }
+  } by {
+    extends_to_both_ends(book, sets, i, i, [instant])
+  }
+}
+
+// Whether `times` has an instant from each set, starting at `from`, and keeps the gap limits.
+spec fn is_path(book: Logbook, sets: [SpanSet], from: Int, times: [Instant]) -> Bool {
+  0 <= from
+    and from + times.size <= sets.size
+    and (every k in 0..times.size { sets[from + k].has(times[k]) })
+    and (every k in 1..times.size { book.gap_before(from + k).allows(times[k] - times[k - 1]) })
+}
+
+proof fn extends_to_both_ends(
+  book: Logbook,
+  sets: [SpanSet],
+  record: Int,
+  from: Int,
+  times: [Instant],
+) {
+  require sets.size == book.records.size and follow(book, sets) and lead_on(book, sets, 0)
+  require is_path(book, sets, from, times) and from <= record < from + times.size
+  claim book.can_be_at(record, times[record - from])
+  decreases sets.size - times.size
+
+  next = from + times.size
+  if from > 0 {
+    prove can_follow(sets[from - 1], book.gap_before(from), times[0])
+    prove every earlier: Instant {
+      if sets[from - 1].has(earlier) and book.gap_before(from).allows(times[0] - earlier) {
+        book.can_be_at(record, times[record - from])
+      }
+    } by {
+      extends_to_both_ends(book, sets, record, from - 1, [earlier] + times)
+    }
+  } else if next < sets.size {
+    prove can_precede(sets[next], book.gap_before(next), times[next - 1])
+    prove every later: Instant {
+      if sets[next].has(later) and book.gap_before(next).allows(later - times[next - 1]) {
+        book.can_be_at(record, times[record])
+      }
+    } by {
+      extends_to_both_ends(book, sets, record, from, times + [later])
+    }
+  } else {
+    prove book.fits(times)
+  }
+}
