@@ -1,0 +1,75 @@
+// An instant as a wall clock shows it, to the precision that its record was written in.
+
+import time
+import zone { LocalTime, Zone }
+import ./partial { Partial, one_day, one_hour, one_minute, one_second }
+import ./spans { Instant }
+import ./wall_clock
+
+pub table Precision | unit: Int {
+  day               | one_day
+  hour              | one_hour
+  minute            | one_minute
+  second            | one_second
+  millisecond       | 1000
+  microsecond       | 1
+}
+
+// Returns the smallest part that was written. If that's larger than a day, as for a blank record,
+// the record isn't complete until it's known to the second.
+pub fn precision_of(record: Partial) -> Precision {
+  if record.microsecond is not none { return :microsecond }
+  if record.millisecond is not none { return :millisecond }
+  if record.second is not none { return :second }
+  if record.minute is not none { return :minute }
+  if record.hour is not none or record.hour12 is not none { return :hour }
+  if record.day is not none or record.weekday is not none { return :day }
+  :second
+}
+
+pub data Timestamp { moment: Moment, offset_seconds: zone.OffsetSeconds, precision: Precision }
+
+pub fn Timestamp.local(self) -> LocalTime {
+  LocalTime { date: time.date(@on_the_wall()), time: time.time_of_day(@on_the_wall()) }
+}
+
+fn Timestamp.on_the_wall(self) -> Moment { @moment + @offset_seconds * 1s }
+
+// Whether two timestamps of one precision are written the same. A date has no offset, since the
+// clocks can change in the middle of it.
+pub fn Timestamp.reads_like(self, other: Timestamp) -> Bool {
+  @tick() == other.tick() and (@precision == :day or @offset_seconds == other.offset_seconds)
+}
+
+fn Timestamp.tick(self) -> Int {
+  (@moment.micros() + @offset_seconds * one_second).floor_div(@precision.unit)
+}
+
+pub spec fn timestamp_at(clock: Zone, precision: Precision, instant: Instant) -> Timestamp {
+  moment = wall_clock.moment(instant)
+  Timestamp { moment, offset_seconds: clock.offset_at(moment).seconds, precision }
+}
+
+// ISO 8601, cut off at the precision, as in 2024-11-03T01:30-04:00.
+pub Timestamp is Shown {
+  fn text(self) -> Text {
+    pattern = match @precision {
+      :day => return "{@local().date}"
+      :hour => "%FT%H"
+      :minute => "%FT%H:%M"
+      :second => "%FT%T"
+      :millisecond => "%FT%T.%3f"
+      :microsecond => "%FT%T.%6f"
+    }
+
+    zone.format(pattern, @on_the_wall()) + offset_text(@offset_seconds)
+  }
+}
+
+// Before standard time, most places were an odd number of seconds from UTC.
+fn offset_text(offset_seconds: zone.OffsetSeconds) -> Text {
+  sign = if offset_seconds < 0 { "-" } else { "+" }
+  size = offset_seconds.abs()
+  text = "{sign}{(size / 3600).zero_pad(2)}:{(size / 60 % 60).zero_pad(2)}"
+  if size % 60 == 0 { text } else { "{text}:{(size % 60).zero_pad(2)}" }
+}

@@ -1,0 +1,40 @@
+fn stamp(text: Str, offset_seconds: zone.OffsetSeconds, precision: Precision) -> Timestamp {
+  Timestamp { moment: time.parse("{text}Z") else panic("a bad time"), offset_seconds, precision }
+}
+
+test "a timestamp is written to its precision" {
+  moment = time.parse("2024-11-03T03:04:05.006Z") else panic("a bad time")
+  texts = Precision.all.map(precision => {
+    "{Timestamp { moment: moment + 7us, offset_seconds: -4 * 3600, precision }}"
+  })
+
+  expect texts == [
+    "2024-11-02",
+    "2024-11-02T23-04:00",
+    "2024-11-02T23:04-04:00",
+    "2024-11-02T23:04:05-04:00",
+    "2024-11-02T23:04:05.006-04:00",
+    "2024-11-02T23:04:05.006007-04:00",
+  ]
+}
+
+expect "{stamp("1880-01-01T12:00:00", -17_762, :second)}" == "1880-01-01T07:03:58-04:56:02"
+expect "{stamp("0001-01-01T00:00:00", 20_700, :minute)}" == "0001-01-01T05:45+05:45"
+
+test "the two passes of a repeated hour read differently, but are on one date" {
+  precision = each(Precision.all)
+  first = stamp("2024-11-03T05:30:00", -4 * 3600, precision)
+  second = stamp("2024-11-03T06:30:00", -5 * 3600, precision)
+  expect first.local() == second.local()
+  expect first.reads_like(second) == (precision == :day)
+}
+
+test "the precision is that of the smallest part" {
+  expect precision_of(Partial { second: 1, millisecond: 2, microsecond: 2000 }) == :microsecond
+  expect precision_of(Partial { second: 1, millisecond: 2 }) == :millisecond
+  expect precision_of(Partial { minute: 1, second: 2 }) == :second
+  expect precision_of(Partial { hour: 1, minute: 2 }) == :minute
+  expect precision_of(each(Partial { day: 1, hour: 2 }, Partial { hour12: 2 })) == :hour
+  expect precision_of(each(Partial { day: 1, half_day: :pm }, Partial { weekday: :monday })) == :day
+  expect precision_of(each(Partial {}, Partial { year: 2024, month: 1 })) == :second
+}
