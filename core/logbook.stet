@@ -27,9 +27,9 @@ pub data Gap { min: Duration = 0s, max: Duration? = none }
 // This is longer than the calendar, so it's the same as having no limit.
 pub const forever = 1 << 60
 
-pub fn Gap.least(self) -> Distance { @min.micros() }
+internal fn Gap.least(self) -> Distance { @min.micros() }
 
-pub fn Gap.most(self) -> Distance {
+internal fn Gap.most(self) -> Distance {
   if @max is some(longest) { longest.micros() } else { forever }
 }
 

@@ -33,7 +33,7 @@ pub data Partial {
 }
 
 // Whether every part that was written is what a clock and a calendar show at this local time.
-pub spec fn Partial.agrees(self, local: Instant) -> Bool {
+internal spec fn Partial.agrees(self, local: Instant) -> Bool {
   @agrees_with_date(date_at(local))
     and @agrees_with_hour(local)
     and @agrees_within_hour(local)
@@ -79,7 +79,7 @@ pub data Stretch { span: Span, agrees: Bool }
 const always = Stretch { span: spans.calendar, agrees: true }
 
 // Returns a stretch around a local time, so that a search can step over all of it at once.
-pub fn Partial.stretch_at(self, local: Instant) -> Stretch {
+internal fn Partial.stretch_at(self, local: Instant) -> Stretch {
   claim result.span.has(local)
   claim every other: Instant {
     if result.span.has(other) { @agrees(other) == result.agrees }

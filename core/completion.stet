@@ -1,0 +1,165 @@
+// Turns a record's possible instants into readings, and decides whether its time is certain.
+
+import zone { Zone }
+import ./spans { Instant, Span, SpanSet }
+import ./timestamp { Precision, Timestamp, timestamp_at }
+import ./wall_clock { Era, WallClock }
+
+// One way to read a record, with the first and the last instant at which it can be read that way.
+// Both are written the same, unless the record has no day or time of day. Then it may be a range.
+pub data Reading { earliest: Timestamp, latest: Timestamp }
+
+pub type Alternatives = List<Reading> where not it.is_empty()
+
+// The alternatives are in order of time.
+pub type Completion = certain(Reading) | ambiguous(Alternatives)
+
+pub fn Reading.is_range(self) -> Bool { not @earliest.reads_like(@latest) }
+
+pub fn Completion.readings(self) -> Alternatives {
+  match self {
+    :certain(reading) => [reading]
+    :ambiguous(alternatives) => alternatives
+  }
+}
+
+pub Reading is Shown {
+  fn text(self) -> Text {
+    if @is_range() { "{@earliest} to {@latest}" } else { "{@earliest}" }
+  }
+}
+
+pub Completion is Shown {
+  fn text(self) -> Text { @readings().map(reading => "{reading}").join(" or ") }
+}
+
+pub spec fn Reading.has(self, instant: Instant) -> Bool {
+  @earliest.moment.micros() <= instant <= @latest.moment.micros()
+}
+
+// Whether a timestamp is what the clock shows at one of the set's instants.
+spec fn is_from(stamp: Timestamp, clock: Zone, precision: Precision, set: SpanSet) -> Bool {
+  instant = stamp.moment.micros()
+  spans.calendar.has(instant)
+    and set.has(instant)
+    and stamp == timestamp_at(clock, precision, instant)
+}
+
+spec fn all_read_like(stamp: Timestamp, clock: Zone, precision: Precision, set: SpanSet) -> Bool {
+  every instant: Instant {
+    if set.has(instant) { stamp.reads_like(timestamp_at(clock, precision, instant)) }
+  }
+}
+
+// Whether a completion says all that a set does, and no more.
+pub spec fn describes(answer: Completion, clock: Zone, precision: Precision, set: SpanSet) -> Bool {
+  readings = answer.readings()
+
+  are_from(readings, clock, precision, set)
+    and (every instant: Instant {
+      if set.has(instant) {
+        any reading in readings { reading.has(instant) }
+      }
+    })
+    and (answer is :certain(_)) == all_read_like(readings[0].earliest, clock, precision, set)
+}
+
+spec fn are_from(readings: [Reading], clock: Zone, precision: Precision, set: SpanSet) -> Bool {
+  (every reading in readings {
+    is_from(reading.earliest, clock, precision, set)
+      and is_from(reading.latest, clock, precision, set)
+      and reading.earliest.moment <= reading.latest.moment
+  })
+    and every j in 0..readings.size {
+      every i in 0..j { readings[i].latest.moment < readings[j].earliest.moment }
+    }
+}
+
+pub fn completion_of(clock: WallClock, precision: Precision, set: SpanSet) -> Completion {
+  require not set.spans.is_empty()
+  claim describes(result, clock.zone, precision, set)
+
+  readings = readings_of(clock, precision, set)
+  if readings is [only] and not only.is_range() { :certain(only) } else { :ambiguous(readings) }
+}
+
+fn readings_of(clock: WallClock, precision: Precision, set: SpanSet) -> List<Reading> {
+  claim are_from(result, clock.zone, precision, set)
+  claim every instant: Instant {
+    if set.has(instant) { is_listed(result, clock.zone, precision, instant) }
+  }
+
+  claim are_merged(result)
+
+  var readings = List<Reading>()
+  for at, span in set.spans {
+    invariant are_from(readings, clock.zone, precision, set) and are_merged(readings)
+    invariant every reading in readings {
+      at > 0 and reading.latest.moment.micros() <= set.spans[at - 1].last
+    }
+
+    invariant every instant: Instant {
+      if spans.covers(set.spans[..at], instant) {
+        is_listed(readings, clock.zone, precision, instant)
+      }
+    }
+
+    // The wall clock only runs steadily within an era, so a span is read one era at a time.
+    var first: Int = span.first
+    while first <= span.last {
+      invariant span.first <= first <= span.last + 1
+      invariant are_from(readings, clock.zone, precision, set) and are_merged(readings)
+      invariant every reading in readings { reading.latest.moment.micros() < first }
+      invariant every instant: Instant {
+        if spans.covers(set.spans[..at], instant) or span.first <= instant < first {
+          is_listed(readings, clock.zone, precision, instant)
+        }
+      }
+
+      era = clock.era_at(first)
+      part = Span { first, last: min(span.last, era.span.last) }
+      add_reading(edit readings, reading_in(era, precision, part))
+      first = part.last + 1
+    }
+  }
+
+  readings
+}
+
+spec fn is_listed(
+  readings: [Reading],
+  clock: Zone,
+  precision: Precision,
+  instant: Instant,
+) -> Bool {
+  any reading in readings {
+    reading.has(instant)
+      and (reading.is_range()
+        or reading.earliest.reads_like(timestamp_at(clock, precision, instant)))
+  }
+}
+
+spec fn are_merged(readings: [Reading]) -> Bool {
+  every i in 1..readings.size { not readings[i - 1].is_same_as(readings[i]) }
+}
+
+fn Reading.is_same_as(self, other: Reading) -> Bool {
+  not @is_range() and not other.is_range() and @earliest.reads_like(other.earliest)
+}
+
+fn reading_in(era: Era, precision: Precision, span: Span) -> Reading {
+  offset_seconds = era.offset_seconds
+  Reading {
+    earliest: Timestamp { moment: wall_clock.moment(span.first), offset_seconds, precision },
+    latest: Timestamp { moment: wall_clock.moment(span.last), offset_seconds, precision },
+  }
+}
+
+// A reading comes in several parts if a clock change or a neighbor's gap limits cut through it.
+fn add_reading(edit readings: List<Reading>, reading: Reading) {
+  if edit readings.last() is some(previous) and previous.is_same_as(reading) {
+    previous.latest = reading.latest
+  } else {
+    readings.push(reading)
+  }
+}

@@ -1,0 +1,131 @@
+import time
+import tzdata
+import zone { Zone }
+
+fn new_york() -> Zone { tzdata.load("America/New_York") else panic("no such zone") }
+
+fn at(text: Str) -> Moment { time.parse(text) else panic("a bad time") }
+
+fn texts(book: Logbook) -> List<Text> { complete(book).map(answer => "{answer}") }
+
+fn clock_time(hour: time.Hour, minute: time.MinuteOrSecond) -> Partial { Partial { hour, minute } }
+
+test "a log's years are counted back from when it was last written" {
+  book = Logbook {
+    records: [
+      Partial { month: 12, day: 31, hour: 23, minute: 59, second: 58 },
+      Partial { month: 1, day: 1, hour: 0, minute: 0, second: 3 },
+    ],
+    clock: Zone.new_utc(),
+    anchors: [Anchor.at(1, at("2024-01-01T00:00:03.5Z"))],
+    gap: Gap { max: 30 * 24h },
+  }
+
+  expect texts(book) == ["2023-12-31T23:59:58+00:00", "2024-01-01T00:00:03+00:00"]
+}
+
+test "a leap day and a weekday pick the year" {
+  var book = Logbook {
+    records: [Partial { month: 2, day: 29 }, Partial { month: 3, day: 1 }],
+    clock: new_york(),
+    anchors: [
+      Anchor {
+        record: 0,
+        earliest: at("1897-01-01T00:00:00Z"),
+        latest: at("1910-01-01T00:00:00Z"),
+      },
+    ],
+    gap: Gap { max: 7 * 24h },
+  }
+
+  expect texts(book) == ["1904-02-29 or 1908-02-29", "1904-03-01 or 1908-03-01"]
+  book.records[1].weekday = :sunday
+  expect texts(book) == ["1908-02-29", "1908-03-01"]
+}
+
+test "a sheet's afternoons and dates follow from its one full time" {
+  book = Logbook {
+    records: [
+      Partial { hour12: 11, minute: 40 },
+      Partial { year: 2024, month: 6, day: 30, hour12: 6, half_day: :pm, minute: 0 },
+      Partial { hour12: 12, minute: 5 },
+    ],
+    clock: new_york(),
+    gap: Gap { max: 8h },
+  }
+
+  expect texts(book)
+    == ["2024-06-30T11:40-04:00", "2024-06-30T18:00-04:00", "2024-07-01T00:05-04:00"]
+}
+
+fn fall_night(records: List<Partial>) -> Logbook {
+  night = Anchor {
+    record: 0,
+    earliest: at("2024-11-03T00:00:00Z"),
+    latest: at("2024-11-03T12:00:00Z"),
+  }
+
+  Logbook { records, clock: new_york(), anchors: [night], gap: Gap { max: 2h } }
+}
+
+test "a step back shows which pass of the repeated hour is which" {
+  expect texts(fall_night([clock_time(1, 20), clock_time(1, 50), clock_time(1, 10)]))
+    == ["2024-11-03T01:20-04:00", "2024-11-03T01:50-04:00", "2024-11-03T01:10-05:00"]
+}
+
+test "with no step back, either pass is possible" {
+  expect texts(fall_night([clock_time(1, 20)]))
+    == ["2024-11-03T01:20-04:00 or 2024-11-03T01:20-05:00"]
+}
+
+test "a date is certain though the clocks change in it" {
+  [:certain(reading)] = complete(fall_night([Partial { day: 3 }])) else panic("it isn't certain")
+  expect reading.earliest.moment == at("2024-11-03T04:00:00Z")
+  expect reading.latest.moment == at("2024-11-03T12:00:00Z")
+}
+
+test "a caller's own table of clock changes is followed" {
+  var book = fall_night([clock_time(2, 55), clock_time(2, 45)])
+  change = (at("2024-11-03T03:00:00Z"), zone.Offset { seconds: -1200, name: "slow" })
+  book.clock = Zone.from_changes(zone.Offset { seconds: 0, name: "right" }, [change])
+  expect texts(book) == ["2024-11-03T02:55+00:00", "2024-11-03T02:45-00:20"]
+}
+
+test "a blank record gets a range, unless it's pinned down" {
+  var book = fall_night([clock_time(3, 0), Partial {}, clock_time(3, 30)])
+  expect texts(book)[1] == "2024-11-03T03:00:00-05:00 to 2024-11-03T03:30:59-05:00"
+  expect complete(book)[1] is :ambiguous(_)
+
+  book.anchors.push(Anchor.at(1, at("2024-11-03T08:10:00Z")))
+  expect complete(book)[1] is :certain(_)
+}
+
+test "records may be at the same time" {
+  var book = fall_night([clock_time(3, 0), clock_time(3, 0)])
+  book.gap = Gap { max: 0s }
+  expect texts(book) == ["2024-11-03T03:00-05:00", "2024-11-03T03:00-05:00"]
+}
+
+test "a gap limit allows for the seconds that weren't written" {
+  var book = fall_night([clock_time(3, 0), clock_time(3, 2)])
+  book.gap = Gap { max: 1m + 1us }
+  expect complete(book).size == 2
+  book.gap = Gap { max: 1m }
+  expect complete(book) fails :contradiction(_)
+}
+
+test "one gap can have limits of its own" {
+  var book = fall_night([clock_time(3, 0), clock_time(4, 0), clock_time(5, 0)])
+  book.gaps_before[1] = Gap { min: 24h, max: 36h }
+  expect texts(book)
+    == ["2024-11-03T03:00-05:00", "2024-11-04T04:00-05:00", "2024-11-04T05:00-05:00"]
+}
+
+test "records that are out of order aren't sorted" {
+  expect complete(fall_night([clock_time(4, 0), clock_time(3, 0)])) fails :contradiction(_)
+}
+
+test "no records have no times" {
+  expect complete(Logbook { records: [], clock: new_york() }).is_empty()
+  expect complete(fall_night([])) fails :no_such_record(0)
+}
