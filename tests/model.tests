@@ -1,0 +1,234 @@
+// Compares the package with a plain model, on random logbooks in small worlds.
+//
+// A world is a short stretch of time that's cut into cells. Every written part, anchor, gap limit
+// and clock change lines up with the cells, so the model can try them one by one and still be
+// exact.
+
+import random
+import time
+import timestamps { Anchor, Gap, Logbook, Partial, Weekday, complete }
+import tzdata
+import zone { Zone }
+
+table Place          | zone_name: Str        | start: Str                 | cell: Duration | cells: Int {
+  fall_back          | "America/New_York"    | "2024-11-03T04:30:00Z"     | 1m             | 170
+  half_hour_back     | "Australia/Lord_Howe" | "2024-04-06T14:00:00Z"     | 1m             | 130
+  back_over_midnight | "America/St_Johns"    | "2006-10-29T02:00:00Z"     | 1m             | 120
+  spring_forward     | "Europe/Berlin"       | "2024-03-29T12:00:00Z"     | 1h             | 90
+  skipped_day        | "Pacific/Apia"        | "2011-12-28T12:00:00Z"     | 1h             | 100
+  new_year           | "America/Chicago"     | "1969-12-30T00:00:00Z"     | 1h             | 100
+  turn_of_century    | "UTC"                 | "1899-12-01T00:00:00Z"     | 24h            | 470
+  midnight           | "UTC"                 | "1999-12-31T23:58:50Z"     | 1s             | 140
+  blink              | "UTC"                 | "1999-12-31T23:59:59.990Z" | 1ms            | 30
+}
+
+data World { clock: Zone, start: Moment, cell: Duration, cells: Int }
+
+fn World.new(place: Place) -> World {
+  clock = tzdata.load(place.zone_name) else panic("no such zone")
+  start = time.parse(place.start) else panic("a bad time")
+  World { clock, start, cell: place.cell, cells: place.cells }
+}
+
+fn World.start_of(self, cell: Int) -> Moment { @start + @cell * cell }
+
+fn World.end_of(self, cell: Int) -> Moment { @start_of(cell + 1) - 1us }
+
+fn World.anchor(self, record: Int, first: Int, last: Int) -> Anchor {
+  Anchor { record, earliest: @start_of(first), latest: @end_of(last) }
+}
+
+// Every part that stays the same throughout a cell.
+fn World.parts_of(self, cell: Int) -> Partial {
+  local = @clock.to_local(@start_of(cell))
+  hour = local.time.hour
+  var parts = Partial {
+    year: local.date.year,
+    year_of_century: local.date.year % 100,
+    month: local.date.month,
+    day: local.date.day,
+    weekday: Weekday.all[local.date.weekday() - 1],
+  }
+
+  if @cell <= 1h {
+    parts.hour = hour
+    parts.hour12 = (hour + 11) % 12 + 1
+    parts.half_day = if hour < 12 { :am } else { :pm }
+  }
+
+  if @cell <= 1m { parts.minute = local.time.minute }
+  if @cell <= 1s { parts.second = local.time.second }
+  if @cell <= 1ms { parts.millisecond = local.time.ms }
+
+  parts
+}
+
+fn sometimes<T: Copy>(edit rng: random.Rng, part: T?) -> T? {
+  if rng.chance(0.3) { part } else { none }
+}
+
+fn some_parts(edit rng: random.Rng, all: Partial) -> Partial {
+  Partial {
+    year: sometimes(edit rng, all.year),
+    year_of_century: sometimes(edit rng, all.year_of_century),
+    month: sometimes(edit rng, all.month),
+    day: sometimes(edit rng, all.day),
+    weekday: sometimes(edit rng, all.weekday),
+    hour: sometimes(edit rng, all.hour),
+    hour12: sometimes(edit rng, all.hour12),
+    half_day: sometimes(edit rng, all.half_day),
+    minute: sometimes(edit rng, all.minute),
+    second: sometimes(edit rng, all.second),
+    millisecond: sometimes(edit rng, all.millisecond),
+  }
+}
+
+fn World.random_gap(self, edit rng: random.Rng, around: Int) -> Gap {
+  least = if rng.chance(0.5) { 0 } else { max(0, around - rng.below(4)) }
+  most = around + rng.below(if rng.chance(0.5) { 3 } else { @cells / 3 })
+  Gap { min: @cell * least, max: if rng.chance(0.2) { none } else { @cell * most } }
+}
+
+// Writes down part of a true history, with now and then a mistake.
+fn World.random_logbook(self, edit rng: random.Rng) -> Logbook {
+  truth = List.filled_by(1 + rng.below(6), _ => rng.below(@cells)).sorted()
+  var book = Logbook { records: [], clock: @clock, gap: Gap { max: @cell * (@cells / 2) } }
+  for record, cell in truth {
+    written = if rng.chance(0.15) { rng.below(@cells) } else { cell }
+    book.records.push(some_parts(edit rng, @parts_of(written)))
+    book.anchors.push(@anchor(record, 0, @cells - 1))
+    if rng.chance(0.2) {
+      book.anchors.push(@anchor(record, cell - rng.below(3), cell + rng.below(3)))
+    }
+
+    if record > 0 and rng.chance(0.6) {
+      book.gaps_before[record] = @random_gap(edit rng, cell - truth[record - 1])
+    }
+  }
+
+  rng.shuffle(edit book.anchors)
+  book
+}
+
+fn is_kept<T: Equal + Copy>(written: T?, actual: T?) -> Bool {
+  written is none or written == actual
+}
+
+fn World.suits(self, book: Logbook, record: Int, cell: Int) -> Bool {
+  written = book.records[record]
+  actual = @parts_of(cell)
+  moment = @start_of(cell)
+
+  is_kept(written.year, actual.year)
+    and is_kept(written.year_of_century, actual.year_of_century)
+    and is_kept(written.month, actual.month)
+    and is_kept(written.day, actual.day)
+    and is_kept(written.weekday, actual.weekday)
+    and is_kept(written.hour, actual.hour)
+    and is_kept(written.hour12, actual.hour12)
+    and is_kept(written.half_day, actual.half_day)
+    and is_kept(written.minute, actual.minute)
+    and is_kept(written.second, actual.second)
+    and is_kept(written.millisecond, actual.millisecond)
+    and book.anchors.all(anchor => {
+      anchor.record != record
+        or (anchor.earliest else moment) <= moment <= (anchor.latest else moment)
+    })
+}
+
+fn World.can_pass(self, gap: Gap, cells: Int) -> Bool {
+  elapsed = @cell * cells
+  gap.min <= elapsed <= (gap.max else elapsed)
+}
+
+// The cells that a run of records could be in. It crosses out any that a neighbor can't go with,
+// until there are no more to cross out.
+fn World.possible_cells(self, book: Logbook, first: Int, last: Int) -> List<List<Int>> {
+  all = List.filled_by(@cells, cell => cell)
+  var possible =
+    List.filled_by(last - first + 1, i => all.filter(cell => @suits(book, first + i, cell)))
+  loop {
+    before = copy possible
+    for i in 1..possible.size {
+      gap = book.gaps_before.get(first + i) else book.gap
+      possible[i].retain(cell => before[i - 1].any(earlier => @can_pass(gap, cell - earlier)))
+      possible[i - 1].retain(cell => before[i].any(later => @can_pass(gap, later - cell)))
+    }
+
+    if possible == before { return possible }
+  }
+}
+
+fn World.is_possible(self, book: Logbook, first: Int, last: Int) -> Bool {
+  @possible_cells(book, first, last).all(cells => not cells.is_empty())
+}
+
+// How a record's time is written in full, or none if it has no day or time of day.
+fn full_pattern(record: Partial) -> Str? {
+  if record.millisecond is not none { return "%FT%T.%3f%:z" }
+  if record.second is not none { return "%FT%T%:z" }
+  if record.minute is not none { return "%FT%H:%M%:z" }
+  if record.hour is not none or record.hour12 is not none { return "%FT%H%:z" }
+  if record.day is not none or record.weekday is not none { return "%F" }
+  none
+}
+
+test "the answers are the model's" (seed: u32) {
+  world = World.new(each(Place.all))
+  var rng = random.new(seed)
+  book = world.random_logbook(edit rng)
+  last = book.records.size - 1
+  if not world.is_possible(book, 0, last) {
+    expect complete(book) fails :contradiction(_)
+    return
+  }
+
+  answers = complete(book)
+  expect answers.size == book.records.size
+  for record, cells in world.possible_cells(book, 0, last) {
+    readings = answers[record].readings()
+    pattern = full_pattern(book.records[record]) else {
+      listed = List.filled_by(world.cells, cell => cell).filter(cell => {
+        readings.any(
+          reading => reading.earliest.moment <= world.start_of(cell) <= reading.latest.moment
+        )
+      })
+
+      expect listed == cells
+      continue
+    }
+
+    var expected = List<(Text, Moment, Moment)>()
+    for cell in cells {
+      text = world.clock.format(pattern, world.start_of(cell))
+      if edit expected.last() is some(previous) and previous.0 == text {
+        previous.2 = world.end_of(cell)
+      } else {
+        expected.push((text, world.start_of(cell), world.end_of(cell)))
+      }
+    }
+
+    expect readings.map(reading => ("{reading}", reading.earliest.moment, reading.latest.moment))
+      == expected
+    expect (answers[record] is :certain(_)) == (expected.size == 1)
+  }
+}
+
+test "the random logbooks have certain times, alternatives and contradictions" {
+  world = World.new(each(Place.all))
+  var rng = random.new(1), certain = 0, ambiguous = 0, contradictions = 0
+  for _ in 0..200 {
+    answers = complete(world.random_logbook(edit rng)) catch :contradiction(_) {
+      contradictions += 1
+      continue
+    }
+
+    certain += answers.count(answer => answer is :certain(_))
+    ambiguous += answers.count(answer => answer is :ambiguous(_))
+  }
+
+  expect certain > 20 and contradictions > 10
+
+  // Nothing repeats within a second.
+  if world.cell >= 1s { expect ambiguous > 20 }
+}
