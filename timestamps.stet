@@ -46,6 +46,9 @@ pub fn complete(book: Logbook) -> List<Completion> fails Problem {
     every record, answer in result { is_right(book, record, answer) }
   }
 
+  // Taking each record's earliest time keeps the order, and every other limit too.
+  claim if succeeds { book.fits(earliest_times(result)) }
+
   if book.records.is_empty() and book.anchors.is_empty() and book.gaps_before.is_empty() {
     return []
   }
@@ -63,6 +66,7 @@ pub fn complete(book: Logbook) -> List<Completion> fails Problem {
     answers.push(completion.completion_of(clock, precision_of(book.records[record]), set))
   }
 
+  proof earliest_times_fit(book, answers)
   answers
 }
 
@@ -71,8 +75,14 @@ spec fn is_right(book: Logbook, record: Int, answer: Completion) -> Bool {
 
   // Each time that's offered is possible, so it agrees with the written parts and the anchors.
   (every reading in readings {
-    is_possible(book, record, reading.earliest) and is_possible(book, record, reading.latest)
+    is_possible(book, record, reading.earliest)
+      and is_possible(book, record, reading.latest)
+      and reading.earliest.moment <= reading.latest.moment
   })
+    // They're in order, and don't overlap.
+    and (every j in 0..readings.size {
+      every i in 0..j { readings[i].latest.moment < readings[j].earliest.moment }
+    })
     // No possible time is left out.
     and (every instant: Instant {
       if book.can_be_at(record, instant) {
@@ -96,4 +106,18 @@ spec fn is_possible(book: Logbook, record: Int, stamp: Timestamp) -> Bool {
 
 spec fn written_at(book: Logbook, record: Int, instant: Instant) -> Timestamp {
   timestamp_at(book.clock, precision_of(book.records.get(record) else Partial {}), instant)
+}
+
+spec fn earliest_times(answers: [Completion]) -> [Instant] {
+  answers.map(answer => Instant.of(answer.earliest().moment.micros()) else 0)
+}
+
+proof fn earliest_times_fit(book: Logbook, answers: [Completion]) {
+  require answers.size == book.records.size
+  require every record, answer in answers { is_right(book, record, answer) }
+  claim book.fits(earliest_times(answers))
+
+  times = earliest_times(answers)
+  prove every i in 0..times.size { book.is_earliest(i, times[i]) }
+  logbook.earliest_instants_fit(book, times)
 }

@@ -23,6 +23,14 @@ pub fn Completion.readings(self) -> Alternatives {
   }
 }
 
+// Returns the first instant that's possible. For all of a logbook's records, these are in order.
+pub fn Completion.earliest(self) -> Timestamp {
+  match self {
+    :certain(reading) => reading.earliest
+    :ambiguous(alternatives) => alternatives[0].earliest
+  }
+}
+
 pub Reading is Shown {
   fn text(self) -> Text {
     if @is_range() { "{@earliest} to {@latest}" } else { "{@earliest}" }

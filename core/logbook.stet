@@ -63,3 +63,23 @@ pub spec fn Anchor.allows(self, instant: Instant) -> Bool {
 pub spec fn Gap.allows(self, elapsed: Int) -> Bool {
   @min.micros() <= elapsed and (@max is not some(longest) or elapsed <= longest.micros())
 }
+
+pub spec fn Logbook.is_earliest(self, record: Int, instant: Instant) -> Bool {
+  @can_be_at(record, instant) and every other: Instant {
+    if @can_be_at(record, other) { instant <= other }
+  }
+}
+
+// The gap between two earliest instants is no longer than in a list of times that has the first of
+// them, and no shorter than in one that has the second.
+pub proof fn earliest_instants_fit(book: Logbook, earliest: [Instant]) {
+  require earliest.size == book.records.size
+  require every record, instant in earliest { book.is_earliest(record, instant) }
+  claim book.fits(earliest)
+
+  prove every times: List<Instant> {
+    if book.fits(times) {
+      every i in 0..times.size { book.can_be_at(i, times[i]) }
+    }
+  }
+}

@@ -186,6 +186,7 @@ test "the answers are the model's" (seed: u32) {
   answers = complete(book)
   expect answers.size == book.records.size
   for record, cells in world.possible_cells(book, 0, last) {
+    expect answers[record].earliest().moment == world.start_of(cells[0])
     readings = answers[record].readings()
     pattern = full_pattern(book.records[record]) else {
       listed = List.filled_by(world.cells, cell => cell).filter(cell => {
