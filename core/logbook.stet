@@ -2,7 +2,7 @@
 
 import zone { Zone }
 import ./partial { Partial }
-import ./spans { Distance, Instant }
+import ./spans { Distance, Instant, Span }
 import ./wall_clock { shows }
 
 pub data Logbook {
@@ -31,6 +31,16 @@ internal fn Gap.least(self) -> Distance { @min.micros() }
 
 internal fn Gap.most(self) -> Distance {
   if @max is some(longest) { longest.micros() } else { forever }
+}
+
+// Returns the part of `window` that can come this gap after some time in `earlier`.
+internal fn Gap.after(self, earlier: Span, window: Span) -> Span? {
+  window.clip(earlier.first + @least(), earlier.last + @most())
+}
+
+// Returns the part of `window` that can come this gap before some time in `later`.
+internal fn Gap.before(self, later: Span, window: Span) -> Span? {
+  window.clip(later.first - @most(), later.last - @least())
 }
 
 pub fn Logbook.gap_before(self, record: Int) -> Gap { @gaps_before.get(record) else @gap }

@@ -6,6 +6,7 @@
 import ./bounds { is_impossible, keep_anchors, lose_nothing }
 import ./logbook { Gap, Logbook }
 import ./spans { Instant, Span, SpanSet, calendar }
+import ./trimming
 import ./wall_clock { WallClock, shows }
 
 // Returns a set for each record, or none if there's a contradiction.
@@ -18,7 +19,7 @@ pub fn possible_instants(book: Logbook, clock: WallClock, windows: [Span]) -> Li
     is_impossible(book)
   }
 
-  var sets = try forward(book, clock, windows)
+  var sets = try forward(book, clock, try trimming.trim(book, clock, windows))
   backward(book, edit sets)
   proof neighbors_are_enough(book, sets)
   sets

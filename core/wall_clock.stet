@@ -127,3 +127,49 @@ pub fn WallClock.matches(self, record: Partial, windows: SpanSet) -> SpanSet {
 
   found
 }
+
+pub fn WallClock.first_match(self, record: Partial, window: Span) -> Instant? {
+  claim if result is some(first) { window.has(first) and shows(@zone, record, first) }
+  claim every instant: Instant {
+    if window.has(instant) and shows(@zone, record, instant) {
+      result is some(first) and first <= instant
+    }
+  }
+
+  var next: Int = window.first
+  while next <= window.last {
+    invariant window.first <= next
+    invariant every instant: Instant {
+      if window.first <= instant < next { not shows(@zone, record, instant) }
+    }
+
+    stretch = @stretch_at(record, next)
+    if stretch.agrees { return next }
+    next = stretch.span.last + 1
+  }
+
+  none
+}
+
+pub fn WallClock.last_match(self, record: Partial, window: Span) -> Instant? {
+  claim if result is some(last) { window.has(last) and shows(@zone, record, last) }
+  claim every instant: Instant {
+    if window.has(instant) and shows(@zone, record, instant) {
+      result is some(last) and instant <= last
+    }
+  }
+
+  var next: Int = window.last
+  while next >= window.first {
+    invariant next <= window.last
+    invariant every instant: Instant {
+      if next < instant <= window.last { not shows(@zone, record, instant) }
+    }
+
+    stretch = @stretch_at(record, next)
+    if stretch.agrees { return next }
+    next = stretch.span.first - 1
+  }
+
+  none
+}

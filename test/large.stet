@@ -1,0 +1,79 @@
+// Completes long logbooks whose true times are known, and prints how long each one takes. A search
+// whose work grew with the square of the length would never finish these.
+
+import random
+import time
+import timestamps { Anchor, Gap, Logbook, Partial, complete }
+import tzdata
+import zone { LocalTime, Zone }
+
+const size = 300_000
+
+data WrongAnswer { logbook: Text, record: Int }
+
+fn true_times(least: Duration, most: Duration) -> List<Moment> {
+  var rng = random.new(1), now = Moment.from_seconds(0), times = List<Moment>()
+  for _ in 0..size {
+    now += 1s * rng.between(least.seconds(), most.seconds())
+    times.push(now)
+  }
+
+  times
+}
+
+fn without_year(local: LocalTime) -> Partial {
+  time.TimeOfDay { hour, minute, second, .. } = local.time
+  Partial { month: local.date.month, day: local.date.day, hour, minute, second }
+}
+
+fn twelve_hour(local: LocalTime) -> Partial {
+  Partial { hour12: (local.time.hour + 11) % 12 + 1, minute: local.time.minute }
+}
+
+// Nearly every time has to be certain, and the true one always has to be among the readings.
+fn check(name: Str, book: Logbook, truth: [Moment]) {
+  started = Clock.monotonic()
+  answers = complete(book)
+  took = Clock.monotonic() - started
+
+  var ambiguous = 0
+  for record, moment in truth {
+    readings = answers[record].readings()
+    if answers[record] is :ambiguous(_) { ambiguous += 1 }
+    has_truth = readings.any(reading => reading.earliest.moment <= moment <= reading.latest.moment)
+    if not has_truth or ambiguous > size / 1000 { fail WrongAnswer { logbook: name, record } }
+  }
+
+  Console.print("{name}: {size} records in {took.ms()} ms, {ambiguous} ambiguous")
+}
+
+fn main() {
+  clock = tzdata.load("America/New_York") else panic("no such zone")
+  last = size - 1
+
+  logged = true_times(0s, 2h)
+  log = Logbook {
+    records: logged.map(moment => without_year(clock.to_local(moment))),
+    clock,
+    anchors: [Anchor.at(last, logged[last])],
+    gap: Gap { max: 300 * 24h },
+  }
+
+  check("no years, anchored at the end", log, logged)
+
+  noted = true_times(70m, 5h)
+  var sheet = Logbook {
+    records: noted.map(moment => twelve_hour(clock.to_local(moment))),
+    clock,
+    gap: Gap { max: 6h },
+  }
+
+  for record in [0, size / 2, last] {
+    sheet.anchors = [Anchor.at(record, noted[record])]
+    check("no dates, anchored at record {record}", sheet, noted)
+  }
+
+  sheet.anchors = [Anchor.at(0, noted[0]), Anchor.at(last, noted[last])]
+  sheet.gap = Gap {}
+  check("no dates or gap limits, anchored at both ends", sheet, noted)
+}
