@@ -3,6 +3,7 @@
 
 pub module
 
+import ./core/blame
 import ./core/bounds
 import ./core/completion
 import ./core/logbook
@@ -56,7 +57,7 @@ pub fn complete(book: Logbook) -> List<Completion> fails Problem {
   known = bounds.find(book)
   clock = WallClock.new(book.clock, known.period)
   sets = narrowing.possible_instants(book, clock, known.windows)
-    else fail :contradiction(Run { first: 0, last: book.records.size - 1 })
+    else fail :contradiction(blame.conflicting_run(book))
 
   var answers = List<Completion>()
   for record, set in sets {

@@ -122,10 +122,74 @@ test "one gap can have limits of its own" {
 }
 
 test "records that are out of order aren't sorted" {
-  expect complete(fall_night([clock_time(4, 0), clock_time(3, 0)])) fails :contradiction(_)
+  expect complete(fall_night([clock_time(4, 0), clock_time(3, 0)])) fails :contradiction(Run {
+    first: 0,
+    last: 1,
+  })
 }
 
 test "no records have no times" {
   expect complete(Logbook { records: [], clock: new_york() }).is_empty()
   expect complete(fall_night([])) fails :no_such_record(0)
 }
+
+// Eight records on a summer's day, an hour apart from 9:00.
+fn working_day(anchors: List<Anchor>) -> Logbook {
+  records = List.filled_by(8, i => clock_time(9 + i, 0))
+  Logbook { records, clock: new_york(), anchors, gap: Gap { max: 2h } }
+}
+
+fn on_working_day(record: Int) -> Anchor {
+  Anchor.at(record, at("2024-06-03T09:00:00-04:00") + record * 1h)
+}
+
+test "a slip of the pen is found wherever the anchor is" {
+  var book = working_day([on_working_day(each(0, 3, 7))])
+  book.records[5].hour = 4
+  expect complete(book) fails :contradiction(Run { first: 4, last: 5 })
+}
+
+test "a record that no clock shows is blamed alone" {
+  var book = working_day([on_working_day(0)])
+  book.records[2] = each(Partial { month: 2, day: 30 }, Partial { hour: 11, half_day: :pm })
+  expect complete(book) fails :contradiction(Run { first: 2, last: 2 })
+}
+
+test "a record that disagrees with its anchor is blamed alone" {
+  book = working_day([on_working_day(0), Anchor.at(6, at("2024-06-03T15:01:00-04:00"))])
+  expect complete(book) fails :contradiction(Run { first: 6, last: 6 })
+}
+
+test "two anchors that disagree are blamed with the records between them" {
+  wrong_year = each("2023", "2042")
+  book = working_day([on_working_day(1), Anchor.at(5, at("{wrong_year}-06-03T14:00:00-04:00"))])
+  expect complete(book) fails :contradiction(Run { first: 1, last: 5 })
+}
+
+test "records that only run out of time aren't blamed without the anchor that's wrong" {
+  book = Logbook {
+    records: List.filled_by(30, i => Partial { month: 1 + i * 6 % 12 }),
+    clock: new_york(),
+    anchors: [Anchor.at(0, at("2000-01-15T00:00:00Z")), Anchor.at(29, at("2001-07-15T00:00:00Z"))],
+  }
+
+  expect complete(book) fails :contradiction(Run { first: 0, last: 29 })
+}
+
+test "a step back on a night when the clocks didn't change is blamed with the anchor" {
+  var book = fall_night([clock_time(0, 30), clock_time(1, 50), clock_time(1, 10), clock_time(2, 0)])
+  book.anchors = [Anchor.at(0, at("2024-11-02T00:30:00-04:00"))]
+  expect complete(book) fails :contradiction(Run { first: 0, last: 2 })
+}
+
+test "a wrong year doesn't put the blame on sound records" {
+  var book = working_day([])
+  for edit record in book.records { record.year = 2024 }
+  book.records[0].year = 2042
+  expect complete(book) fails :contradiction(Run { first: 0, last: 1 })
+}
+
+expect "{Problem.contradiction(Run { first: 4, last: 5 })}"
+  == "records 4 to 5 contradict each other"
+
+expect "{Problem.contradiction(Run { first: 2, last: 2 })}" == "no time fits record 2"

@@ -10,6 +10,8 @@ import ./wall_clock
 // No `zone.OffsetSeconds` is this large, so a year begins on any clock within this long of UTC.
 const widest_offset = 8 * one_day
 
+pub type Margin = Int where 0 <= it <= forever
+
 // The whole logbook is within `period`, and each record is within its window.
 pub data Bounds { period: Span, windows: List<Span> }
 
@@ -42,7 +44,8 @@ pub spec fn is_impossible(book: Logbook) -> Bool {
   every times: List<Instant> { not book.fits(times) }
 }
 
-pub fn find(book: Logbook) -> Bounds fails Problem {
+// The period gets a margin at each end, as far as the calendar goes.
+pub fn find(book: Logbook, margin: Margin = 0) -> Bounds fails Problem {
   claim if succeeds {
     lose_nothing(book, result.windows) and keep_anchors(book, result.windows)
   }
@@ -50,7 +53,7 @@ pub fn find(book: Logbook) -> Bounds fails Problem {
   claim if fails :contradiction(_) { is_impossible(book) }
 
   limits = own_limits(book)
-  period = period_of(book, limits)
+  period = period_of(book, limits, margin)
 
   var windows = List<Span>()
   for record, limit in limits {
@@ -129,7 +132,7 @@ fn year_limits(record: Partial) -> Limits {
 
 // The period takes in every limit, even those that others rule out. If it didn't, one wrong anchor
 // could push sound records out of it, and they'd be blamed for the contradiction.
-fn period_of(book: Logbook, limits: [Limits]) -> Span fails Problem {
+fn period_of(book: Logbook, limits: [Limits], margin: Margin) -> Span fails Problem {
   proved require hold_for(book, limits)
   claim never fails :contradiction(_)
   claim if succeeds {
@@ -158,8 +161,8 @@ fn period_of(book: Logbook, limits: [Limits]) -> Span fails Problem {
   }
 
   Span {
-    first: first.clamp(calendar.first, calendar.last),
-    last: last.clamp(calendar.first, calendar.last),
+    first: (first - margin).clamp(calendar.first, calendar.last),
+    last: (last + margin).clamp(calendar.first, calendar.last),
   }
 }
 

@@ -3,7 +3,7 @@
 
 import random
 import time
-import timestamps { Anchor, Gap, Logbook, Partial, complete }
+import timestamps { Anchor, Gap, Logbook, Partial, Run, complete }
 import tzdata
 import zone { LocalTime, Zone }
 
@@ -47,6 +47,17 @@ fn check(name: Str, book: Logbook, truth: [Moment]) {
   Console.print("{name}: {size} records in {took.ms()} ms, {ambiguous} ambiguous")
 }
 
+fn check_blame(name: Str, book: Logbook, expected: Run) {
+  started = Clock.monotonic()
+  _ = complete(book) catch :contradiction(run) {
+    if run != expected { fail WrongAnswer { logbook: name, record: run.last } }
+    Console.print("{name}: found in {(Clock.monotonic() - started).ms()} ms")
+    return
+  }
+
+  fail WrongAnswer { logbook: name, record: expected.last }
+}
+
 fn main() {
   clock = tzdata.load("America/New_York") else panic("no such zone")
   last = size - 1
@@ -73,7 +84,15 @@ fn main() {
     check("no dates, anchored at record {record}", sheet, noted)
   }
 
+  var slipped = copy sheet
+  slip = size - 10
+  slipped.records[slip] = twelve_hour(clock.to_local(noted[slip - 1] - 2h))
+  check_blame("a slip near the end", slipped, Run { first: slip - 1, last: slip })
+
   sheet.anchors = [Anchor.at(0, noted[0]), Anchor.at(last, noted[last])]
   sheet.gap = Gap {}
   check("no dates or gap limits, anchored at both ends", sheet, noted)
+
+  sheet.anchors[1] = Anchor.at(last, noted[last] - 24h)
+  check_blame("anchors that are a day too close", sheet, Run { first: 0, last })
 }

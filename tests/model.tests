@@ -215,6 +215,19 @@ test "the answers are the model's" (seed: u32) {
   }
 }
 
+test "the records that are blamed conflict, and both ends are needed" (seed: u32) {
+  world = World.new(each(Place.all))
+  var rng = random.new(seed)
+  for _ in 0..3 {
+    book = world.random_logbook(edit rng)
+    _ = complete(book) catch :contradiction(run) {
+      expect not world.is_possible(book, run.first, run.last)
+      expect world.is_possible(book, run.first + 1, run.last)
+      expect world.is_possible(book, run.first, run.last - 1)
+    }
+  }
+}
+
 test "the random logbooks have certain times, alternatives and contradictions" {
   world = World.new(each(Place.all))
   var rng = random.new(1), certain = 0, ambiguous = 0, contradictions = 0
