@@ -128,6 +128,22 @@ test "records that are out of order aren't sorted" {
   })
 }
 
+test "a caller can limit the alternatives" {
+  var book = fall_night([clock_time(3, 0), clock_time(4, 0)])
+  book.gap = Gap { max: 5 * 24h }
+  book.max_alternatives = 5
+  expect complete(book)[1].readings().size == 5
+  book.max_alternatives = 4
+  expect complete(book) fails :too_many_alternatives(1)
+}
+
+test "the limit stops a search that would fill memory" {
+  var book = fall_night([clock_time(3, 0), Partial { second: 0 }])
+  book.gap = Gap { max: 3_000_000 * 24h }
+  book.max_alternatives = 1000
+  expect complete(book) fails :too_many_alternatives(1)
+}
+
 test "no records have no times" {
   expect complete(Logbook { records: [], clock: new_york() }).is_empty()
   expect complete(fall_night([])) fails :no_such_record(0)

@@ -11,6 +11,10 @@ pub data Logbook {
   anchors: List<Anchor> = [],
   gap: Gap = Gap {},                   // The limits between each record and the next.
   gaps_before: Map<Int, Gap> = Map(),  // Takes the place of `gap` just before these records.
+
+  // Gives up if one record has more alternatives than this at any point in the search. Loose
+  // anchors or gaps can leave enough to fill memory, so set it for input that you don't control.
+  max_alternatives: Size? = none,
 }
 
 // What's known about when one record happened. Records count from 0, and both ends are included.

@@ -5,18 +5,26 @@
 
 import ./bounds { is_impossible, keep_anchors, lose_nothing }
 import ./logbook { Gap, Logbook }
+import ./problem { Problem }
 import ./spans { Instant, Span, SpanSet, calendar }
 import ./trimming
 import ./wall_clock { WallClock, shows }
 
 // Returns a set for each record, or none if there's a contradiction.
-pub fn possible_instants(book: Logbook, clock: WallClock, windows: [Span]) -> List<SpanSet>? {
+pub fn possible_instants(book: Logbook, clock: WallClock, windows: [Span]) -> List<SpanSet>?
+    fails Problem {
   proved require identical(clock.zone, book.clock)
   proved require lose_nothing(book, windows) and keep_anchors(book, windows)
-  claim if result is some(sets) {
-    sets.size == book.records.size and keep_every_fit(book, sets) and are_all_possible(book, sets)
-  } else {
-    is_impossible(book)
+  claim if fails {
+    book.max_alternatives is not none and fails :too_many_alternatives(_)
+  }
+
+  claim if succeeds {
+    if result is some(sets) {
+      sets.size == book.records.size and keep_every_fit(book, sets) and are_all_possible(book, sets)
+    } else {
+      is_impossible(book)
+    }
   }
 
   var sets = try forward(book, clock, try trimming.trim(book, clock, windows))
@@ -74,13 +82,19 @@ spec fn can_precede(after: SpanSet, gap: Gap, instant: Instant) -> Bool {
   any later: Instant { after.has(later) and gap.allows(later - instant) }
 }
 
-fn forward(book: Logbook, clock: WallClock, windows: [Span]) -> List<SpanSet>? {
+fn forward(book: Logbook, clock: WallClock, windows: [Span]) -> List<SpanSet>? fails Problem {
   proved require identical(clock.zone, book.clock)
   proved require lose_nothing(book, windows) and keep_anchors(book, windows)
-  claim if result is some(sets) {
-    sets.size == book.records.size and keep_every_fit(book, sets) and follow(book, sets)
-  } else {
-    is_impossible(book)
+  claim if fails {
+    book.max_alternatives is not none and fails :too_many_alternatives(_)
+  }
+
+  claim if succeeds {
+    if result is some(sets) {
+      sets.size == book.records.size and keep_every_fit(book, sets) and follow(book, sets)
+    } else {
+      is_impossible(book)
+    }
   }
 
   var sets = List<SpanSet>()
@@ -93,7 +107,10 @@ fn forward(book: Logbook, clock: WallClock, windows: [Span]) -> List<SpanSet>? {
       after(sets[i - 1], book.gap_before(i), window)
     }
 
-    found = clock.matches(book.records[i], allowed)
+    found = clock.matches(book.records[i], allowed, book.max_alternatives) catch _ {
+      fail :too_many_alternatives(i)
+    }
+
     if found.spans.is_empty() { return none }
     sets.push(found)
   }

@@ -8,6 +8,7 @@ pub type Problem =
   | contradiction(Run)
   | open_start  // Nothing limits how early the first record is, so its alternatives have no end.
   | open_end  // Nothing limits how late the last record is.
+  | too_many_alternatives(Int)  // This record went over `max_alternatives`.
   | no_such_record(Int)  // An anchor names this record.
   | no_such_gap(Int)  // `gaps_before` has this key, which isn't a record that follows another.
 
@@ -20,6 +21,8 @@ Problem is Shown {
         "the first record could be any time ago: give it an earliest time, or limit the gaps"
       :open_end =>
         "the last record could be any time ahead: give it a latest time, or limit the gaps"
+      :too_many_alternatives(record) =>
+        "record {record} has more alternatives than max_alternatives allows"
       :no_such_record(record) => "an anchor is for record {record}, which doesn't exist"
       :no_such_gap(record) => "there's no gap before record {record} to limit"
     }

@@ -94,10 +94,20 @@ fn WallClock.stretch_at(self, record: Partial, instant: Instant) -> Stretch {
   Stretch { span: era.span.clip(from, to) else panic("both have the instant"), agrees }
 }
 
+pub data TooManySpans {}
+
 // Returns all the instants in `windows` at which the clocks showed the record.
-pub fn WallClock.matches(self, record: Partial, windows: SpanSet) -> SpanSet {
-  claim every instant: Instant {
-    result.has(instant) == (windows.has(instant) and shows(@zone, record, instant))
+pub fn WallClock.matches(
+  self,
+  record: Partial,
+  windows: SpanSet,
+  max_spans: Size? = none,
+) -> SpanSet fails TooManySpans {
+  claim if max_spans is none { succeeds }
+  claim if succeeds {
+    every instant: Instant {
+      result.has(instant) == (windows.has(instant) and shows(@zone, record, instant))
+    }
   }
 
   var found = SpanSet.new()
@@ -119,6 +129,7 @@ pub fn WallClock.matches(self, record: Partial, windows: SpanSet) -> SpanSet {
       stretch = @stretch_at(record, next)
       if stretch.agrees {
         found.add(Span { first: next, last: min(stretch.span.last, window.last) })
+        if max_spans is some(limit) and found.spans.size > limit { fail TooManySpans {} }
       }
 
       next = stretch.span.last + 1
