@@ -6,6 +6,8 @@
   could be the wrong one, and so nothing that depends on them is certain. One is reported at a time.
 - **How exact must a certain time be?** The spec doesn't say. Here it's as exact as the record was
   written, so "9:15" is certain once it can only be one minute of one day.
+- **What if nothing bounds the first or the last record?** Its alternatives would have no end, so the
+  call is refused. It never assumes the present year, or the nearest reading.
 
 ## Rules that must always hold
 1. A completed time agrees with every part that I wrote down, and with my anchors.
@@ -15,3 +17,14 @@
    called certain.
 5. My records are never reordered: each answer is in its record's place, and time never runs back.
 6. I'm told of a contradiction only if there is one, and the records that it names do conflict.
+
+## Other rules
+- A written part is cut off and not rounded: "9:15" is any time from 9:15:00 until 9:16.
+- A gap limit is on the true times, so "9:00" and "9:02" can be just over a minute apart.
+- Two records can be at the same instant, unless the gap has a `min`.
+- A time that the clocks skipped, or a date such as 30 February, is a contradiction.
+- Dates are Gregorian, in the years 0 to 9999, and there are no leap seconds.
+- If there are several contradictions, one is reported, and short runs are looked for first.
+- A run that's blamed fits at no time within a year of the period that the anchors allow.
+- A `Gap` with a negative `min`, or a `max` below its `min`, can't be made.
+- A logbook with no records has no answers, and isn't an error.
