@@ -42,7 +42,7 @@ demo/main.stet does the same for lines of text, and shows a contradiction. Build
 ## What goes in
 | Field of `Logbook` | What it holds |
 |-|-|
-| `records` | A `Partial` for each record, in order. It can have any of `year`, `year_of_century`, `month`, `day`, `weekday`, `hour`, `hour12`, `half_day`, `minute`, `second`, `millisecond` and `microsecond`. |
+| `records` | A `Partial` for each record, in order. It can have any of `year`, `year_of_century`, `month`, `day`, `weekday`, `hour`, `hour12`, `half_day`, `minute`, `second` and `fraction`, which is `:milliseconds(n)` or `:microseconds(n)`. |
 | `clock` | The table of clock changes, as a `zone.Zone`. Load one from `tzdata`, or list your own with `Zone.from_changes`. |
 | `anchors` | What you know of single records, which count from 0. `Anchor.at(record, moment)` is exact to the microsecond. `Anchor { record, earliest, latest }` is a range, and either end can be left out. |
 | `gap` | The `min` and `max` time that really passed from one record to the next. By default it's anything from zero up. |

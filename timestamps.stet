@@ -19,6 +19,7 @@ pub type Logbook = logbook.Logbook
 pub type Partial = partial.Partial
 pub type Hour12 = partial.Hour12
 pub type YearOfCentury = partial.YearOfCentury
+pub type Fraction = partial.Fraction
 pub type Millisecond = partial.Millisecond
 pub type Microsecond = partial.Microsecond
 pub type HalfDay = partial.HalfDay

@@ -209,3 +209,35 @@ expect "{Problem.contradiction(Run { first: 4, last: 5 })}"
   == "records 4 to 5 contradict each other"
 
 expect "{Problem.contradiction(Run { first: 2, last: 2 })}" == "no time fits record 2"
+
+// Generated values lean toward the ends of their ranges, which the model's small worlds never
+// reach.
+test "extreme input gets an answer or a problem" (
+  records: [Partial; 3],
+  ends: [Moment; 2],
+  gaps: [Gap; 2],
+  offsets: [zone.OffsetSeconds; 2],
+  change: Moment,
+) {
+  [before, after] = offsets
+  book = Logbook {
+    records: copy records[..],
+    clock: Zone.from_changes(zone.Offset { seconds: before, name: "a" }, [
+      (change, zone.Offset { seconds: after, name: "b" }),
+    ]),
+    anchors: [
+      Anchor { record: 0, earliest: min(ends[0], ends[1]) },
+      Anchor { record: 2, latest: max(ends[0], ends[1]) },
+    ],
+    gap: gaps[0],
+    gaps_before: Map.of_pairs([(2, gaps[1])]),
+    max_alternatives: 100,
+  }
+
+  answers = complete(book) catch problem {
+    expect problem is :contradiction(_) | :too_many_alternatives(_)
+    return
+  }
+
+  expect answers.map(answer => answer.earliest().moment).is_sorted()
+}

@@ -13,6 +13,10 @@ pub type YearOfCentury = Int where 0 <= it <= 99
 pub type Hour12 = Int where 1 <= it <= 12
 pub type Millisecond = Int where 0 <= it <= 999
 pub type Microsecond = Int where 0 <= it <= 999_999
+
+// The digits after the seconds: either three or six.
+pub type Fraction = milliseconds(Millisecond) | microseconds(Microsecond)
+
 pub type HalfDay = am | pm
 pub type Weekday = monday | tuesday | wednesday | thursday | friday | saturday | sunday
 
@@ -28,8 +32,7 @@ pub data Partial {
   half_day: HalfDay? = none,
   minute: time.MinuteOrSecond? = none,
   second: time.MinuteOrSecond? = none,
-  millisecond: Millisecond? = none,  // A fraction of a second that has three digits.
-  microsecond: Microsecond? = none,  // One that has six.
+  fraction: Fraction? = none,
 }
 
 // Whether every part that was written is what a clock and a calendar show at this local time.
@@ -58,8 +61,11 @@ spec fn Partial.agrees_with_hour(self, local: Instant) -> Bool {
 spec fn Partial.agrees_within_hour(self, local: Instant) -> Bool {
   is_blank_or(@minute, count_at(local, one_minute, 60))
     and is_blank_or(@second, count_at(local, one_second, 60))
-    and is_blank_or(@millisecond, count_at(local, 1000, 1000))
-    and is_blank_or(@microsecond, count_at(local, 1, one_second))
+    and match @fraction {
+      some(:milliseconds(written)) => written == count_at(local, 1000, 1000)
+      some(:microseconds(written)) => written == count_at(local, 1, one_second)
+      none => true
+    }
 }
 
 spec fn date_at(local: Instant) -> time.Date { time.date_of_epoch_day(local.floor_div(one_day)) }
@@ -132,10 +138,15 @@ fn Partial.stretch_within_hour_at(self, local: Instant) -> Stretch {
     if result.span.has(other) { @agrees_within_hour(other) == result.agrees }
   }
 
+  fraction = match @fraction {
+    some(:milliseconds(written)) => dial_stretch_at(local, 1000, 1000, written)
+    some(:microseconds(written)) => dial_stretch_at(local, 1, one_second, written)
+    none => always
+  }
+
   dial_stretch_at(local, one_minute, 60, @minute)
     .then(dial_stretch_at(local, one_second, 60, @second))
-    .then(dial_stretch_at(local, 1000, 1000, @millisecond))
-    .then(dial_stretch_at(local, 1, one_second, @microsecond))
+    .then(fraction)
 }
 
 // Like stretch_at, for one part that counts `count` units and then starts over.

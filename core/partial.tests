@@ -34,8 +34,8 @@ test "each part agrees with a known time, and its neighbor doesn't" {
     (Partial { half_day: :pm }, Partial { half_day: :am }),
     (Partial { minute: 34 }, Partial { minute: 35 }),
     (Partial { second: 56 }, Partial { second: 57 }),
-    (Partial { millisecond: 789 }, Partial { millisecond: 788 }),
-    (Partial { microsecond: 789_012 }, Partial { microsecond: 12 }),
+    (Partial { fraction: :milliseconds(789) }, Partial { fraction: :milliseconds(788) }),
+    (Partial { fraction: :microseconds(789_012) }, Partial { fraction: :microseconds(12) }),
   ]
 
   for (right, wrong) in pairs {

@@ -18,8 +18,8 @@ pub table Precision | unit: Int {
 // Returns the smallest part that was written. If that's larger than a day, as for a blank record,
 // the record isn't complete until it's known to the second.
 pub fn precision_of(record: Partial) -> Precision {
-  if record.microsecond is not none { return :microsecond }
-  if record.millisecond is not none { return :millisecond }
+  if record.fraction is some(:microseconds(_)) { return :microsecond }
+  if record.fraction is some(:milliseconds(_)) { return :millisecond }
   if record.second is not none { return :second }
   if record.minute is not none { return :minute }
   if record.hour is not none or record.hour12 is not none { return :hour }

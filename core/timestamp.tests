@@ -30,8 +30,8 @@ test "the two passes of a repeated hour read differently, but are on one date" {
 }
 
 test "the precision is that of the smallest part" {
-  expect precision_of(Partial { second: 1, millisecond: 2, microsecond: 2000 }) == :microsecond
-  expect precision_of(Partial { second: 1, millisecond: 2 }) == :millisecond
+  expect precision_of(Partial { second: 1, fraction: :microseconds(2000) }) == :microsecond
+  expect precision_of(Partial { second: 1, fraction: :milliseconds(2) }) == :millisecond
   expect precision_of(Partial { minute: 1, second: 2 }) == :second
   expect precision_of(Partial { hour: 1, minute: 2 }) == :minute
   expect precision_of(each(Partial { day: 1, hour: 2 }, Partial { hour12: 2 })) == :hour

@@ -58,7 +58,7 @@ fn World.parts_of(self, cell: Int) -> Partial {
 
   if @cell <= 1m { parts.minute = local.time.minute }
   if @cell <= 1s { parts.second = local.time.second }
-  if @cell <= 1ms { parts.millisecond = local.time.ms }
+  if @cell <= 1ms { parts.fraction = :milliseconds(local.time.ms) }
 
   parts
 }
@@ -79,7 +79,7 @@ fn some_parts(edit rng: random.Rng, all: Partial) -> Partial {
     half_day: sometimes(edit rng, all.half_day),
     minute: sometimes(edit rng, all.minute),
     second: sometimes(edit rng, all.second),
-    millisecond: sometimes(edit rng, all.millisecond),
+    fraction: sometimes(edit rng, all.fraction),
   }
 }
 
@@ -129,7 +129,7 @@ fn World.suits(self, book: Logbook, record: Int, cell: Int) -> Bool {
     and is_kept(written.half_day, actual.half_day)
     and is_kept(written.minute, actual.minute)
     and is_kept(written.second, actual.second)
-    and is_kept(written.millisecond, actual.millisecond)
+    and is_kept(written.fraction, actual.fraction)
     and book.anchors.all(anchor => {
       anchor.record != record
         or (anchor.earliest else moment) <= moment <= (anchor.latest else moment)
@@ -165,7 +165,7 @@ fn World.is_possible(self, book: Logbook, first: Int, last: Int) -> Bool {
 
 // How a record's time is written in full, or none if it has no day or time of day.
 fn full_pattern(record: Partial) -> Str? {
-  if record.millisecond is not none { return "%FT%T.%3f%:z" }
+  if record.fraction is not none { return "%FT%T.%3f%:z" }
   if record.second is not none { return "%FT%T%:z" }
   if record.minute is not none { return "%FT%H:%M%:z" }
   if record.hour is not none or record.hour12 is not none { return "%FT%H%:z" }
