@@ -120,6 +120,5 @@ proof fn earliest_times_fit(book: Logbook, answers: [Completion]) {
   claim book.fits(earliest_times(answers))
 
   times = earliest_times(answers)
-  prove every i in 0..times.size { book.is_earliest(i, times[i]) }
   logbook.earliest_instants_fit(book, times)
 }

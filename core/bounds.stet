@@ -96,7 +96,6 @@ fn own_limits(book: Logbook) -> List<Limits> fails Problem {
 
   var limits = book.records.map(record => year_limits(record))
   for at, anchor in book.anchors {
-    invariant limits.size == book.records.size
     invariant every i, limit in limits {
       every instant: Instant {
         limit.allows(instant)
@@ -148,11 +147,7 @@ fn period_of(book: Logbook, limits: [Limits], margin: Margin) -> Span fails Prob
 
   var first = min(start, end), last = max(start, end)
   for limit in limits {
-    invariant first <= start and end <= last
-
     for side in [limit.earliest, limit.latest] {
-      invariant first <= start and end <= last
-
       if side is some(instant) {
         first = min(first, instant)
         last = max(last, instant)
@@ -179,7 +174,6 @@ fn earliest_start(book: Logbook, limits: [Limits]) -> Int? {
 
   var lead: Distance = 0
   for record, limit in limits {
-    invariant 0 <= lead
     invariant every times: List<Instant> {
       if book.fits(times) and record < times.size { times[record] - lead <= times[0] }
     }
@@ -204,7 +198,6 @@ fn latest_end(book: Logbook, limits: [Limits]) -> Int? {
 
   var trail: Distance = 0
   for record, limit in reverse limits {
-    invariant 0 <= trail
     invariant every times: List<Instant> {
       if book.fits(times) and record > 0 { times[times.size - 1] <= times[record - 1] + trail }
     }

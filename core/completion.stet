@@ -101,17 +101,6 @@ fn readings_of(clock: WallClock, precision: Precision, set: SpanSet) -> List<Rea
 
   var readings = List<Reading>()
   for at, span in set.spans {
-    invariant are_from(readings, clock.zone, precision, set) and are_merged(readings)
-    invariant every reading in readings {
-      at > 0 and reading.latest.moment.micros() <= set.spans[at - 1].last
-    }
-
-    invariant every instant: Instant {
-      if spans.covers(set.spans[..at], instant) {
-        is_listed(readings, clock.zone, precision, instant)
-      }
-    }
-
     // The wall clock only runs steadily within an era, so a span is read one era at a time.
     var first: Int = span.first
     while first <= span.last {

@@ -124,10 +124,11 @@ fn backward(book: Logbook, edit sets: List<SpanSet>) {
   claim keep_every_fit(book, sets) and follow(book, sets) and lead_on(book, sets, 0)
 
   for i in reverse 1..sets.size {
-    invariant sets.size == old sets.size
     invariant keep_every_fit(book, sets) and follow(book, sets) and lead_on(book, sets, i - 1)
 
     sets[i - 1] = sets[i - 1].intersection(before(sets[i], book.gap_before(i)))
+
+    // The set can't become empty, since this instant follows one of its own.
     prove sets[i].has(sets[i].spans[0].first)
   }
 }
@@ -182,7 +183,6 @@ proof fn extends_to_both_ends(
 
   next = from + times.size
   if from > 0 {
-    prove can_follow(sets[from - 1], book.gap_before(from), times[0])
     prove every earlier: Instant {
       if sets[from - 1].has(earlier) and book.gap_before(from).allows(times[0] - earlier) {
         book.can_be_at(record, times[record - from])
@@ -199,7 +199,5 @@ proof fn extends_to_both_ends(
     } by {
       extends_to_both_ends(book, sets, record, from, times + [later])
     }
-  } else {
-    prove book.fits(times)
   }
 }

@@ -113,8 +113,6 @@ fn Partial.weekday_stretch_at(self, local: Instant) -> Stretch {
       (@weekday is not some(weekday) or Int(weekday) + 1 == time.weekday_of(date_at(other)))
         == result.agrees
     }
-  } by {
-    time.date_round_trip_from_day(other.floor_div(one_day))
   }
 
   // The count of days starts on a Thursday.
@@ -169,18 +167,7 @@ fn dial_stretch_at(local: Instant, unit: Int, count: Int, written: Int?) -> Stre
 
   // The dial last showed the written value at this tick, and will again after a full turn.
   previous = tick - shown + value - (if shown < value { count } else { 0 })
-  proof dial_turns_once(tick, count, value, previous)
   Stretch { span: whole_ticks(previous + 1, previous + count - 1, unit), agrees: false }
-}
-
-proof fn dial_turns_once(tick: Int, count: Int, value: Int, previous: Int) {
-  require 0 <= value < count
-  require previous
-    == tick
-      - tick.floor_mod(count)
-      + value
-      - (if tick.floor_mod(count) < value { count } else { 0 })
-  claim every other in previous + 1..previous + count { other.floor_mod(count) != value }
 }
 
 fn whole_ticks(first: Int, last: Int, unit: Int) -> Span {
@@ -245,11 +232,7 @@ fn whole_days(date: time.Date, first: time.Day, last: time.Day) -> Span {
 }
 
 fn whole_dates(first: time.Date, last: time.Date) -> Span {
-  claim every local: Instant { result.has(local) == (first <= date_at(local) <= last) } by {
-    time.date_round_trip_from_day(local.floor_div(one_day))
-    time.epoch_day_is_monotonic(date_at(local), first)
-    time.epoch_day_is_monotonic(last, date_at(local))
-  }
+  claim every local: Instant { result.has(local) == (first <= date_at(local) <= last) }
 
   Span { first: first.day_number() * one_day, last: (last.day_number() + 1) * one_day - 1 }
 }

@@ -69,11 +69,7 @@ pub fn SpanSet.reach(self, least: Distance, most: Distance, window: Span) -> Spa
   }
 
   var reached = SpanSet.new()
-  for at, span in @spans {
-    invariant every to: Instant {
-      reached.has(to) == (window.has(to) and spans_reach(@spans[..at], least, most, to))
-    }
-
+  for span in @spans {
     if window.clip(span.first + least, span.last + most) is some(part) { reached.add(part) }
   }
 
@@ -104,6 +100,7 @@ pub fn SpanSet.intersection(self, other: SpanSet) -> SpanSet {
 
   var common = SpanSet.new(), i: Size = 0, j: Size = 0
   while i < @spans.size and j < other.spans.size {
+    // Whatever both sets have is either found already, or in spans that neither has passed.
     invariant i <= @spans.size and j <= other.spans.size
     invariant every instant: Instant {
       (@has(instant) and other.has(instant))

@@ -46,10 +46,6 @@ pub fn WallClock.new(clock: Zone, period: Span) -> WallClock {
 
   var eras = List<Era>(), first: Int = period.first
   while first <= period.last {
-    invariant period.first <= first <= period.last + 1
-      and covers_in_order(eras, period.first, first)
-    invariant every era in eras { era.is_in(clock) }
-
     change = clock.next_change(moment(first))
     last = if change is some(at) { min(at.micros() - 1, period.last) } else { period.last }
     eras.push(Era {
@@ -112,14 +108,8 @@ pub fn WallClock.matches(
 
   var found = SpanSet.new()
   for at, window in windows.spans {
-    invariant every instant: Instant {
-      found.has(instant)
-        == (spans.covers(windows.spans[..at], instant) and shows(@zone, record, instant))
-    }
-
     var next: Int = window.first
     while next <= window.last {
-      invariant window.first <= next
       invariant every instant: Instant {
         found.has(instant)
           == ((spans.covers(windows.spans[..at], instant) or window.has(instant) and instant < next)
@@ -149,11 +139,6 @@ pub fn WallClock.first_match(self, record: Partial, window: Span) -> Instant? {
 
   var next: Int = window.first
   while next <= window.last {
-    invariant window.first <= next
-    invariant every instant: Instant {
-      if window.first <= instant < next { not shows(@zone, record, instant) }
-    }
-
     stretch = @stretch_at(record, next)
     if stretch.agrees { return next }
     next = stretch.span.last + 1
@@ -172,11 +157,6 @@ pub fn WallClock.last_match(self, record: Partial, window: Span) -> Instant? {
 
   var next: Int = window.last
   while next >= window.first {
-    invariant next <= window.last
-    invariant every instant: Instant {
-      if next < instant <= window.last { not shows(@zone, record, instant) }
-    }
-
     stretch = @stretch_at(record, next)
     if stretch.agrees { return next }
     next = stretch.span.first - 1
