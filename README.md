@@ -67,7 +67,8 @@ no day or time of day gets ranges, unless it's known to the second.
 | `:too_many_alternatives(n)` | Record `n` went over `max_alternatives`. |
 
 The time that it takes grows with the number of records and alternatives. 300,000 records take 0.2
-to 0.7 seconds, and a contradiction that spans them all takes about 4.
+to 0.7 seconds, and a contradiction that spans them all takes about 4. `max_alternatives` limits
+memory and not time: naming a contradiction may try its records at every time that the anchors allow.
 
 ## What's proved
 A list of times *fits* if the clock shows each record's written parts at its time, and all the
