@@ -38,6 +38,11 @@ fn Timestamp.on_the_wall(self) -> Moment { @moment + @offset_seconds * 1s }
 // Whether two timestamps of one precision are written the same. A date has no offset, since the
 // clocks can change in the middle of it.
 pub fn Timestamp.reads_like(self, other: Timestamp) -> Bool {
+  // Times that are a whole unit apart are never taken for one, even if the clock shows them alike.
+  claim if result and @precision == other.precision and @precision != :day {
+    (@moment - other.moment).abs().micros() < @precision.unit
+  }
+
   @tick() == other.tick() and (@precision == :day or @offset_seconds == other.offset_seconds)
 }
 
