@@ -72,7 +72,7 @@ memory and not time: naming a contradiction may try its records at every time th
 
 ## What's proved
 A list of times *fits* if the clock shows each record's written parts at its time, and all the
-anchors and gap limits hold. Whenever `complete` returns:
+anchors and gap limits hold, with `gaps_before` in place of `gap` where it has an entry. Whenever `complete` returns:
 - The earliest and the latest time of each reading are part of a list that fits. So they agree with
   everything that was written down.
 - No time that's part of a list that fits is left out of the readings.
@@ -88,6 +88,5 @@ from the `time` and `zone` packages.
 These are only tested, by examples and against a plain model:
 - which records a contradiction names
 - which precision a record has, and that times read alike just when they're printed the same
-- that `gaps_before` takes the place of `gap`
 - how an ambiguous record's times are grouped into readings, and how they're printed
 - when it fails for the other reasons, and that it finishes without a panic

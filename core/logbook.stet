@@ -47,7 +47,17 @@ internal fn Gap.before(self, later: Span, window: Span) -> Span? {
   window.clip(later.first - @most(), later.last - @least())
 }
 
-pub fn Logbook.gap_before(self, record: Int) -> Gap { @gaps_before.get(record) else @gap }
+pub fn Logbook.gap_before(self, record: Int) -> Gap {
+  claim result == @limits_before(record)
+
+  @gaps_before.get(record) else @gap
+}
+
+// What the caller said of the gap before a record. It's kept apart from `gap_before`, so that a
+// slip there can't change what fits.
+pub spec fn Logbook.limits_before(self, record: Int) -> Gap {
+  if @gaps_before.has(record) { @gaps_before[record] } else { @gap }
+}
 
 // Whether the records could have happened at these instants. The package's claims rest on this.
 pub spec fn Logbook.fits(self, times: [Instant]) -> Bool {
@@ -55,7 +65,7 @@ pub spec fn Logbook.fits(self, times: [Instant]) -> Bool {
     and (every i in 0..times.size {
       shows(@clock, @records[i], times[i]) and @anchors_allow(i, times[i])
     })
-    and (every i in 1..times.size { @gap_before(i).allows(times[i] - times[i - 1]) })
+    and (every i in 1..times.size { @limits_before(i).allows(times[i] - times[i - 1]) })
 }
 
 // Whether a record is at this instant in some list of times that fits.

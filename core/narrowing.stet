@@ -59,7 +59,7 @@ spec fn follow(book: Logbook, sets: [SpanSet]) -> Bool {
       if sets[i].has(instant) {
         shows(book.clock, book.records[i], instant)
           and book.anchors_allow(i, instant)
-          and (i == 0 or can_follow(sets[i - 1], book.gap_before(i), instant))
+          and (i == 0 or can_follow(sets[i - 1], book.limits_before(i), instant))
       }
     }
   }
@@ -69,7 +69,7 @@ spec fn follow(book: Logbook, sets: [SpanSet]) -> Bool {
 spec fn lead_on(book: Logbook, sets: [SpanSet], from: Int) -> Bool {
   every i in max(from, 0)..sets.size - 1 {
     every instant: Instant {
-      if sets[i].has(instant) { can_precede(sets[i + 1], book.gap_before(i + 1), instant) }
+      if sets[i].has(instant) { can_precede(sets[i + 1], book.limits_before(i + 1), instant) }
     }
   }
 }
@@ -166,7 +166,7 @@ spec fn is_path(book: Logbook, sets: [SpanSet], from: Int, times: [Instant]) -> 
   0 <= from
     and from + times.size <= sets.size
     and (every k in 0..times.size { sets[from + k].has(times[k]) })
-    and (every k in 1..times.size { book.gap_before(from + k).allows(times[k] - times[k - 1]) })
+    and (every k in 1..times.size { book.limits_before(from + k).allows(times[k] - times[k - 1]) })
 }
 
 proof fn extends_to_both_ends(
@@ -184,16 +184,16 @@ proof fn extends_to_both_ends(
   next = from + times.size
   if from > 0 {
     prove every earlier: Instant {
-      if sets[from - 1].has(earlier) and book.gap_before(from).allows(times[0] - earlier) {
+      if sets[from - 1].has(earlier) and book.limits_before(from).allows(times[0] - earlier) {
         book.can_be_at(record, times[record - from])
       }
     } by {
       extends_to_both_ends(book, sets, record, from - 1, [earlier] + times)
     }
   } else if next < sets.size {
-    prove can_precede(sets[next], book.gap_before(next), times[next - 1])
+    prove can_precede(sets[next], book.limits_before(next), times[next - 1])
     prove every later: Instant {
-      if sets[next].has(later) and book.gap_before(next).allows(later - times[next - 1]) {
+      if sets[next].has(later) and book.limits_before(next).allows(later - times[next - 1]) {
         book.can_be_at(record, times[record])
       }
     } by {
