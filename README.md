@@ -76,9 +76,10 @@ anchors and gap limits hold, with `gaps_before` in place of `gap` where it has a
 - The earliest and the latest time of each reading are part of a list that fits. So they agree with
   everything that was written down.
 - No time that's part of a list that fits is left out of the readings.
-- A record is certain exactly when all its possible times read alike. Unless it's just a date, times
-  that read alike are less than one unit of its precision apart, so the two passes of a repeated hour
-  never count as one.
+- A record's precision is that of its smallest part, or a second if it has no day or time of day.
+- A record is certain exactly when all its possible times *read alike*: the clock shows the same up
+  to that precision and, unless it's just a date, has the same offset. So the two passes of a
+  repeated hour never count as one time of day.
 - There's one answer for each record, in the same order. Their `earliest()` times fit as a list, so
   they never run backward.
 
@@ -87,6 +88,6 @@ from the `time` and `zone` packages.
 
 These are only tested, by examples and against a plain model:
 - which records a contradiction names
-- which precision a record has, and that times read alike just when they're printed the same
+- that times read alike just when they're printed the same
 - how an ambiguous record's times are grouped into readings, and how they're printed
 - when it fails for the other reasons, and that it finishes without a panic

@@ -94,7 +94,7 @@ spec fn is_right(book: Logbook, record: Int, answer: Completion) -> Bool {
     // It's certain exactly when all the possible times are written the same way.
     and (answer is :certain(_)) == every instant: Instant {
       if book.can_be_at(record, instant) {
-        readings[0].earliest.reads_like(written_at(book, record, instant))
+        readings[0].earliest.is_written_like(written_at(book, record, instant))
       }
     }
 }

@@ -17,6 +17,9 @@ pub type Completion = certain(Reading) | ambiguous(Alternatives)
 pub fn Reading.is_range(self) -> Bool { not @earliest.reads_like(@latest) }
 
 pub fn Completion.readings(self) -> Alternatives {
+  claim if self is :certain(reading) { result == [reading] }
+  claim if self is :ambiguous(alternatives) { result == alternatives }
+
   match self {
     :certain(reading) => [reading]
     :ambiguous(alternatives) => alternatives
@@ -25,6 +28,8 @@ pub fn Completion.readings(self) -> Alternatives {
 
 // Returns the first instant that's possible. For all of a logbook's records, these are in order.
 pub fn Completion.earliest(self) -> Timestamp {
+  claim result == @readings()[0].earliest
+
   match self {
     :certain(reading) => reading.earliest
     :ambiguous(alternatives) => alternatives[0].earliest

@@ -18,6 +18,14 @@ pub table Precision | unit: Int {
 // Returns the smallest part that was written. If that's larger than a day, as for a blank record,
 // the record isn't complete until it's known to the second.
 pub fn precision_of(record: Partial) -> Precision {
+  claim if has_day_or_time(record) {
+    has_part(record, result) and every other: Precision {
+      if has_part(record, other) { result.unit <= other.unit }
+    }
+  } else {
+    result == :second
+  }
+
   if record.fraction is some(:microseconds(_)) { return :microsecond }
   if record.fraction is some(:milliseconds(_)) { return :millisecond }
   if record.second is not none { return :second }
@@ -25,6 +33,22 @@ pub fn precision_of(record: Partial) -> Precision {
   if record.hour is not none or record.hour12 is not none { return :hour }
   if record.day is not none or record.weekday is not none { return :day }
   :second
+}
+
+// Whether a record has a part that counts in this unit.
+pub spec fn has_part(record: Partial, precision: Precision) -> Bool {
+  match precision {
+    :day => record.day is not none or record.weekday is not none
+    :hour => record.hour is not none or record.hour12 is not none
+    :minute => record.minute is not none
+    :second => record.second is not none
+    :millisecond => record.fraction is some(:milliseconds(_))
+    :microsecond => record.fraction is some(:microseconds(_))
+  }
+}
+
+pub spec fn has_day_or_time(record: Partial) -> Bool {
+  Precision.all.any(precision => has_part(record, precision))
 }
 
 pub data Timestamp { moment: Moment, offset_seconds: zone.OffsetSeconds, precision: Precision }
@@ -38,6 +62,8 @@ fn Timestamp.on_the_wall(self) -> Moment { @moment + @offset_seconds * 1s }
 // Whether two timestamps of one precision are written the same. A date has no offset, since the
 // clocks can change in the middle of it.
 pub fn Timestamp.reads_like(self, other: Timestamp) -> Bool {
+  claim if @precision == other.precision { result == @is_written_like(other) }
+
   // Times that are a whole unit apart are never taken for one, even if the clock shows them alike.
   claim if result and @precision == other.precision and @precision != :day {
     (@moment - other.moment).abs().micros() < @precision.unit
@@ -45,6 +71,24 @@ pub fn Timestamp.reads_like(self, other: Timestamp) -> Bool {
 
   @tick() == other.tick() and (@precision == :day or @offset_seconds == other.offset_seconds)
 }
+
+// What the claims mean by reading alike. It takes its units from the language and not from
+// `Precision`, so that a slip in that table can't change what's certain.
+pub spec fn Timestamp.is_written_like(self, other: Timestamp) -> Bool {
+  unit = match @precision {
+    :day => 24h
+    :hour => 1h
+    :minute => 1m
+    :second => 1s
+    :millisecond => 1ms
+    :microsecond => 1us
+  }
+
+  @wall_micros().floor_div(unit.micros()) == other.wall_micros().floor_div(unit.micros())
+    and (@precision == :day or @offset_seconds == other.offset_seconds)
+}
+
+spec fn Timestamp.wall_micros(self) -> Int { @moment.micros() + @offset_seconds * 1_000_000 }
 
 fn Timestamp.tick(self) -> Int {
   (@moment.micros() + @offset_seconds * one_second).floor_div(@precision.unit)

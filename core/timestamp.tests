@@ -1,3 +1,5 @@
+import random
+
 fn stamp(text: Str, offset_seconds: zone.OffsetSeconds, precision: Precision) -> Timestamp {
   Timestamp { moment: time.parse("{text}Z") else panic("a bad time"), offset_seconds, precision }
 }
@@ -27,6 +29,26 @@ test "the two passes of a repeated hour read differently, but are on one date" {
   second = stamp("2024-11-03T06:30:00", -5 * 3600, precision)
   expect first.local() == second.local()
   expect first.reads_like(second) == (precision == :day)
+}
+
+test "times read alike just when they're printed the same" (seed: u32) {
+  precision = each(Precision.all)
+  var rng = random.new(seed)
+  moment = wall_clock.moment(rng.between(-1 << 55, 1 << 55))
+  offset_seconds = rng.between(-50_000, 50_000)
+  first = Timestamp { moment, offset_seconds, precision }
+
+  // The second time's clock may have been put back, and shows nearly the same.
+  for put_back in [0, 1, 3600] {
+    apart = 1us * rng.between(-precision.unit, precision.unit) + put_back * 1s
+    second = Timestamp {
+      moment: moment + apart,
+      offset_seconds: offset_seconds - put_back,
+      precision,
+    }
+
+    expect first.reads_like(second) == ("{first}" == "{second}")
+  }
 }
 
 test "the precision is that of the smallest part" {
