@@ -75,6 +75,9 @@ A list of times *fits* if the clock shows each record's written parts at its tim
 anchors and gap limits hold, with `gaps_before` in place of `gap` where it has an entry. Whenever `complete` returns:
 - The earliest and the latest time of each reading are part of a list that fits. So they agree with
   everything that was written down.
+- Every instant in a range is part of a list that fits, and only a record with no day or time of day
+  gets a range. Any other reading is one written time: the possible instants in it all read alike,
+  and the next such reading differs. So "11:40 or 23:40" always comes back as two readings.
 - No time that's part of a list that fits is left out of the readings.
 - A record's precision is that of its smallest part, or a second if it has no day or time of day.
 - A record is certain exactly when all its possible times *read alike*: the clock shows the same up
@@ -89,5 +92,5 @@ from the `time` and `zone` packages.
 These are only tested, by examples and against a plain model:
 - which records a contradiction names
 - that times read alike just when they're printed the same
-- how an ambiguous record's times are grouped into readings, and how they're printed
+- where one range ends and the next begins, and how readings are printed
 - when it fails for the other reasons, and that it finishes without a panic

@@ -48,6 +48,11 @@ pub fn complete(book: Logbook) -> List<Completion> fails Problem {
     every record, answer in result { is_right(book, record, answer) }
   }
 
+  // A record that has a day or a time of day is only offered full times, and never a range.
+  claim if succeeds {
+    every record, answer in result { has_no_needless_range(book, record, answer) }
+  }
+
   // Taking each record's earliest time keeps the order, and every other limit too.
   claim if succeeds { book.fits(earliest_times(result)) }
 
@@ -64,8 +69,11 @@ pub fn complete(book: Logbook) -> List<Completion> fails Problem {
   for record, set in sets {
     invariant answers.size == record
     invariant every i, answer in answers { is_right(book, i, answer) }
+    invariant every i, answer in answers { has_no_needless_range(book, i, answer) }
 
-    answers.push(completion.completion_of(clock, precision_of(book.records[record]), set))
+    answer = completion.completion_of(clock, precision_of(book.records[record]), set)
+    proof ranges_are_needed(book, record, answer, set)
+    answers.push(answer)
   }
 
   proof earliest_times_fit(book, answers)
@@ -81,6 +89,14 @@ spec fn is_right(book: Logbook, record: Int, answer: Completion) -> Bool {
       and is_possible(book, record, reading.latest)
       and reading.earliest.moment <= reading.latest.moment
   })
+    // That goes for what's between a reading's ends too.
+    and (every reading in readings { offers_only_possible(book, record, reading) })
+    // One time isn't offered twice in a row.
+    and (every i in 1..readings.size {
+      not readings[i - 1].earliest.is_written_like(readings[i].latest)
+        or is_range(readings[i - 1])
+        or is_range(readings[i])
+    })
     // They're in order, and don't overlap.
     and (every j in 0..readings.size {
       every i in 0..j { readings[i].latest.moment < readings[j].earliest.moment }
@@ -106,6 +122,28 @@ spec fn is_possible(book: Logbook, record: Int, stamp: Timestamp) -> Bool {
     and stamp == written_at(book, record, instant)
 }
 
+// A range offers every instant in it, so they all have to be possible. Any other reading offers one
+// written time, so it can't stand for a possible time that's written another way.
+spec fn offers_only_possible(book: Logbook, record: Int, reading: Reading) -> Bool {
+  every instant: Instant {
+    if reading.has(instant) {
+      if is_range(reading) {
+        book.can_be_at(record, instant)
+      } else {
+        not book.can_be_at(record, instant)
+          or reading.earliest.is_written_like(written_at(book, record, instant))
+      }
+    }
+  }
+}
+
+spec fn has_no_needless_range(book: Logbook, record: Int, answer: Completion) -> Bool {
+  not timestamp.has_day_or_time(book.records.get(record) else Partial {})
+    or every reading in answer.readings() { not is_range(reading) }
+}
+
+spec fn is_range(reading: Reading) -> Bool { not reading.earliest.is_written_like(reading.latest) }
+
 spec fn written_at(book: Logbook, record: Int, instant: Instant) -> Timestamp {
   timestamp_at(book.clock, precision_of(book.records.get(record) else Partial {}), instant)
 }
@@ -121,4 +159,27 @@ proof fn earliest_times_fit(book: Logbook, answers: [Completion]) {
 
   times = earliest_times(answers)
   logbook.earliest_instants_fit(book, times)
+}
+
+proof fn ranges_are_needed(book: Logbook, record: Int, answer: Completion, set: spans.SpanSet) {
+  require 0 <= record < book.records.size
+  require completion.describes(answer, book.clock, precision_of(book.records[record]), set)
+  require every instant: Instant {
+    if set.has(instant) { book.can_be_at(record, instant) }
+  }
+
+  claim has_no_needless_range(book, record, answer)
+
+  if timestamp.has_day_or_time(book.records[record]) {
+    prove every reading in answer.readings() { not is_range(reading) } by {
+      if is_range(reading) {
+        timestamp.steady_times_read_alike(
+          book.clock,
+          book.records[record],
+          reading.earliest.moment.micros(),
+          reading.latest.moment.micros(),
+        )
+      }
+    }
+  }
 }

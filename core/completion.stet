@@ -7,6 +7,8 @@ import ./wall_clock { Era, WallClock }
 
 // One way to read a record, with the first and the last instant at which it can be read that way.
 // Both are written the same, unless the record has no day or time of day. Then it may be a range.
+// Every instant in a range is possible. In any other reading, a gap limit or a clock change may
+// rule out some of those between its ends.
 pub data Reading { earliest: Timestamp, latest: Timestamp }
 
 pub type Alternatives = List<Reading> where not it.is_empty()
@@ -69,6 +71,8 @@ pub spec fn describes(answer: Completion, clock: Zone, precision: Precision, set
   readings = answer.readings()
 
   are_from(readings, clock, precision, set)
+    and (every reading in readings { is_whole(reading, clock, precision, set) })
+    and are_merged(readings)
     and (every instant: Instant {
       if set.has(instant) {
         any reading in readings { reading.has(instant) }
@@ -88,6 +92,21 @@ spec fn are_from(readings: [Reading], clock: Zone, precision: Precision, set: Sp
     }
 }
 
+// A range has no holes, and no clock change. Any other reading may have holes, but all of the set
+// that's in it is written one way.
+spec fn is_whole(reading: Reading, clock: Zone, precision: Precision, set: SpanSet) -> Bool {
+  every instant: Instant {
+    if reading.has(instant) {
+      stamp = timestamp_at(clock, precision, instant)
+      if reading.is_range() {
+        set.has(instant) and stamp.offset_seconds == reading.earliest.offset_seconds
+      } else {
+        not set.has(instant) or reading.earliest.reads_like(stamp)
+      }
+    }
+  }
+}
+
 pub fn completion_of(clock: WallClock, precision: Precision, set: SpanSet) -> Completion {
   require not set.spans.is_empty()
   claim describes(result, clock.zone, precision, set)
@@ -102,6 +121,7 @@ fn readings_of(clock: WallClock, precision: Precision, set: SpanSet) -> List<Rea
     if set.has(instant) { is_listed(result, clock.zone, precision, instant) }
   }
 
+  claim every reading in result { is_whole(reading, clock.zone, precision, set) }
   claim are_merged(result)
 
   var readings = List<Reading>()
@@ -111,6 +131,7 @@ fn readings_of(clock: WallClock, precision: Precision, set: SpanSet) -> List<Rea
     while first <= span.last {
       invariant span.first <= first <= span.last + 1
       invariant are_from(readings, clock.zone, precision, set) and are_merged(readings)
+      invariant every reading in readings { is_whole(reading, clock.zone, precision, set) }
       invariant every reading in readings { reading.latest.moment.micros() < first }
       invariant every instant: Instant {
         if spans.covers(set.spans[..at], instant) or span.first <= instant < first {

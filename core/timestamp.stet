@@ -4,7 +4,7 @@ import time
 import zone { LocalTime, Zone }
 import ./partial { Partial, one_day, one_hour, one_minute, one_second }
 import ./spans { Instant }
-import ./wall_clock
+import ./wall_clock { offset_seconds_at, shows }
 
 pub table Precision | unit: Int {
   day               | one_day
@@ -97,6 +97,39 @@ fn Timestamp.tick(self) -> Int {
 pub spec fn timestamp_at(clock: Zone, precision: Precision, instant: Instant) -> Timestamp {
   moment = wall_clock.moment(instant)
   Timestamp { moment, offset_seconds: clock.offset_at(moment).seconds, precision }
+}
+
+// A record's smallest part changes with each unit of its precision. So a stretch of time in which a
+// steady clock always shows the record is all written one way.
+pub proof fn steady_times_read_alike(clock: Zone, record: Partial, first: Instant, last: Instant) {
+  require has_day_or_time(record) and first <= last
+  require every instant: Instant {
+    if first <= instant <= last {
+      shows(clock, record, instant)
+        and offset_seconds_at(clock, instant) == offset_seconds_at(clock, first)
+    }
+  }
+
+  claim timestamp_at(clock, precision_of(record), first)
+    .is_written_like(timestamp_at(clock, precision_of(record), last))
+
+  unit = precision_of(record).unit
+  offset = offset_seconds_at(clock, first) * one_second
+  next_tick = ((first + offset).floor_div(unit) + 1) * unit - offset
+  prove next_tick > first by { cases precision_of(record) }
+  if next_tick <= last {
+    prove shows(clock, record, first) and shows(clock, record, next_tick)
+    next_tick_disagrees(record, first + offset, next_tick + offset)
+  }
+}
+
+proof fn next_tick_disagrees(record: Partial, local: Instant, next: Instant) {
+  require has_day_or_time(record) and record.agrees(local)
+  require next == (local.floor_div(precision_of(record).unit) + 1) * precision_of(record).unit
+  claim not record.agrees(next) by { cases precision_of(record) }
+
+  time.date_round_trip_from_day(local.floor_div(one_day))
+  time.date_round_trip_from_day(next.floor_div(one_day))
 }
 
 // ISO 8601, cut off at the precision, as in 2024-11-03T01:30-04:00.
