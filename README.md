@@ -86,11 +86,19 @@ anchors and gap limits hold, with `gaps_before` in place of `gap` where it has a
 - There's one answer for each record, in the same order. Their `earliest()` times fit as a list, so
   they never run backward.
 
-It only reports a contradiction if no list fits. The proofs take the calendar and the zone's offsets
+And whenever it fails:
+- It only reports a contradiction if no list fits.
+- `:no_such_record(n)` and `:no_such_gap(n)` name an anchor or a gap that really is for a missing
+  record, and a logbook that has one is always refused.
+- `:open_start` means that no record has a year or an earliest time with a `max` on every gap before
+  it, and `:open_end` means the same of the other end. Such a logbook is always refused, unless it
+  has no records.
+
+The proofs take the calendar and the zone's offsets
 from the `time` and `zone` packages.
 
 These are only tested, by examples and against a plain model:
 - which records a contradiction names
 - that times read alike just when they're printed the same
 - where one range ends and the next begins, and how readings are printed
-- when it fails for the other reasons, and that it finishes without a panic
+- when it goes over `max_alternatives`, and that it finishes without a panic

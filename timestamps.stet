@@ -42,7 +42,19 @@ pub type Instant = spans.Instant
 // Returns each record's full time if only one is possible, and otherwise all of its alternatives.
 // The answers are in the order of the records.
 pub fn complete(book: Logbook) -> List<Completion> fails Problem {
+  // Each refusal is for the reason that it gives.
   claim if fails :contradiction(_) { bounds.is_impossible(book) }
+  claim if fails :no_such_record(record) { book.is_stray_anchor(record) }
+  claim if fails :no_such_gap(record) { book.is_stray_gap(record) }
+  claim if fails :open_start { not book.records.is_empty() and not book.has_start() }
+  claim if fails :open_end { not book.records.is_empty() and not book.has_end() }
+  claim if fails :too_many_alternatives(_) { book.max_alternatives is not none }
+
+  // No anchor or gap is ignored, and no end of the logbook is guessed.
+  claim if succeeds or fails :contradiction(_) {
+    book.has_no_strays() and (book.records.is_empty() or book.has_start() and book.has_end())
+  }
+
   claim if succeeds { result.size == book.records.size }
   claim if succeeds {
     every record, answer in result { is_right(book, record, answer) }

@@ -210,6 +210,26 @@ expect "{Problem.contradiction(Run { first: 4, last: 5 })}"
 
 expect "{Problem.contradiction(Run { first: 2, last: 2 })}" == "no time fits record 2"
 
+test "each refusal says what to mend" {
+  expect "{Problem.open_start}"
+    == "the first record could be any time ago: give it an earliest time, or limit the gaps"
+  expect "{Problem.open_end}"
+    == "the last record could be any time ahead: give it a latest time, or limit the gaps"
+  expect "{Problem.too_many_alternatives(3)}"
+    == "record 3 has more alternatives than max_alternatives allows"
+  expect "{Problem.no_such_record(9)}" == "an anchor is for record 9, which doesn't exist"
+  expect "{Problem.no_such_gap(0)}" == "there's no gap before record 0 to limit"
+}
+
+test "an anchor with one end only limits that end of the logbook" {
+  noon = at("2024-06-03T12:00:00-04:00")
+  expect complete(working_day([Anchor { record: 3, earliest: noon }])) fails :open_end
+  expect complete(working_day([Anchor { record: 3, latest: noon }])) fails :open_start
+
+  both = [Anchor { record: 3, earliest: noon }, Anchor { record: 2, latest: noon }]
+  expect texts(working_day(both))[0] == "2024-06-03T09:00-04:00"
+}
+
 // Generated values lean toward the ends of their ranges, which the model's small worlds never
 // reach.
 test "extreme input gets an answer or a problem" (

@@ -12,6 +12,9 @@ const first_margin = 366 * one_day
 // Returns a run of records that can't all be right, though they can if either end of the run is
 // left out. The logbook has to have a contradiction.
 pub fn conflicting_run(book: Logbook) -> Run fails Problem {
+  proved require book.is_well_formed()
+  claim if fails { fails :contradiction(_) }
+
   var search = Search.new(book, 0), margin = first_margin
   loop {
     run = search.short_run()

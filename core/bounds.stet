@@ -51,6 +51,12 @@ pub fn find(book: Logbook, margin: Margin = 0) -> Bounds fails Problem {
   }
 
   claim if fails :contradiction(_) { is_impossible(book) }
+  claim if fails :no_such_record(record) { book.is_stray_anchor(record) }
+  claim if fails :no_such_gap(record) { book.is_stray_gap(record) }
+  claim if fails :open_start { book.has_no_strays() and not book.has_start() }
+  claim if fails :open_end { book.has_no_strays() and not book.has_end() }
+  claim never fails :too_many_alternatives(_)
+  claim if succeeds or fails :contradiction(_) { book.is_well_formed() }
 
   limits = own_limits(book)
   period = period_of(book, limits, margin)
@@ -72,16 +78,25 @@ pub fn find(book: Logbook, margin: Margin = 0) -> Bounds fails Problem {
 }
 
 spec fn hold_for(book: Logbook, limits: [Limits]) -> Bool {
-  limits.size == book.records.size and every times: List<Instant> {
-    if book.fits(times) {
-      every i in 0..times.size { limits[i].allows(times[i]) }
+  limits.size == book.records.size
+    and (every i, limit in limits {
+      (limit.earliest is not none) == book.has_earliest(i)
+        and (limit.latest is not none) == book.has_latest(i)
+    })
+    and every times: List<Instant> {
+      if book.fits(times) {
+        every i in 0..times.size { limits[i].allows(times[i]) }
+      }
     }
-  }
 }
 
 fn own_limits(book: Logbook) -> List<Limits> fails Problem {
-  claim never fails :contradiction(_)
-  claim if succeeds { hold_for(book, result) }
+  claim if fails {
+    fails :no_such_record(record) and book.is_stray_anchor(record)
+      or fails :no_such_gap(later) and book.is_stray_gap(later)
+  }
+
+  claim if succeeds { book.has_no_strays() and hold_for(book, result) }
   claim if succeeds {
     every i, limit in result {
       every instant: Instant {
@@ -103,6 +118,21 @@ fn own_limits(book: Logbook) -> List<Limits> fails Problem {
             earlier.record != i or earlier.allows(instant)
           })
       }
+    }
+
+    invariant every earlier in book.anchors[..at] { 0 <= earlier.record < book.records.size }
+    invariant every i, limit in limits {
+      (limit.earliest is not none)
+        == (book.records[i].year is not none or any earlier in book.anchors[..at] {
+          earlier.record == i and earlier.earliest is not none
+        })
+    }
+
+    invariant every i, limit in limits {
+      (limit.latest is not none)
+        == (book.records[i].year is not none or any earlier in book.anchors[..at] {
+          earlier.record == i and earlier.latest is not none
+        })
     }
 
     edit limit = limits.get(anchor.record) else fail :no_such_record(anchor.record)
@@ -133,7 +163,11 @@ fn year_limits(record: Partial) -> Limits {
 // could push sound records out of it, and they'd be blamed for the contradiction.
 fn period_of(book: Logbook, limits: [Limits], margin: Margin) -> Span fails Problem {
   proved require hold_for(book, limits)
-  claim never fails :contradiction(_)
+  claim succeeds == (book.has_start() and book.has_end())
+  claim if fails {
+    fails :open_start and not book.has_start() or fails :open_end and not book.has_end()
+  }
+
   claim if succeeds {
     every times: List<Instant> {
       if book.fits(times) {
@@ -164,6 +198,7 @@ fn period_of(book: Logbook, limits: [Limits], margin: Margin) -> Span fails Prob
 // Counts back from the first record that has an earliest time, by the longest gaps.
 fn earliest_start(book: Logbook, limits: [Limits]) -> Int? {
   proved require hold_for(book, limits)
+  claim (result is not none) == book.has_start()
   claim if result is some(start) {
     every times: List<Instant> {
       if book.fits(times) {
@@ -178,6 +213,9 @@ fn earliest_start(book: Logbook, limits: [Limits]) -> Int? {
       if book.fits(times) and record < times.size { times[record] - lead <= times[0] }
     }
 
+    invariant every i in 0..record { not book.has_earliest(i) }
+    invariant every i in 1..record + 1 { book.limits_before(i).max is not none }
+
     if limit.earliest is some(earliest) { return earliest - lead }
     longest = try book.gap_before(record + 1).max
     lead = min(lead + longest.micros(), forever)
@@ -188,6 +226,7 @@ fn earliest_start(book: Logbook, limits: [Limits]) -> Int? {
 
 fn latest_end(book: Logbook, limits: [Limits]) -> Int? {
   proved require hold_for(book, limits)
+  claim (result is not none) == book.has_end()
   claim if result is some(end) {
     every times: List<Instant> {
       if book.fits(times) {
@@ -200,6 +239,10 @@ fn latest_end(book: Logbook, limits: [Limits]) -> Int? {
   for record, limit in reverse limits {
     invariant every times: List<Instant> {
       if book.fits(times) and record > 0 { times[times.size - 1] <= times[record - 1] + trail }
+    }
+
+    invariant every i in record..limits.size {
+      not book.has_latest(i) and book.limits_before(i).max is not none
     }
 
     if limit.latest is some(latest) { return latest + trail }
