@@ -26,5 +26,7 @@
 - Dates are Gregorian, in the years 0 to 9999, and there are no leap seconds.
 - If there are several contradictions, one is reported, and short runs are looked for first.
 - A run that's blamed fits at no time within a year of the period that the anchors allow.
+- `max_alternatives` counts a record's separate stretches of time, and a clock change starts a new
+  one in a range. The search may go over it though later records would have left fewer.
 - A `Gap` with a negative `min`, or a `max` below its `min`, can't be made.
 - A logbook with no records has no answers, and isn't an error.

@@ -83,6 +83,7 @@ anchors and gap limits hold, with `gaps_before` in place of `gap` where it has a
 - A record is certain exactly when all its possible times *read alike*: the clock shows the same up
   to that precision and, unless it's just a date, has the same offset. So the two passes of a
   repeated hour never count as one time of day.
+- No ambiguous record has more readings than `max_alternatives`.
 - There's one answer for each record, in the same order. Their `earliest()` times fit as a list, so
   they never run backward.
 

@@ -65,6 +65,10 @@ pub fn complete(book: Logbook) -> List<Completion> fails Problem {
     every record, answer in result { has_no_needless_range(book, record, answer) }
   }
 
+  claim if succeeds {
+    every answer in result { is_within_limit(book, answer) }
+  }
+
   // Taking each record's earliest time keeps the order, and every other limit too.
   claim if succeeds { book.fits(earliest_times(result)) }
 
@@ -82,9 +86,16 @@ pub fn complete(book: Logbook) -> List<Completion> fails Problem {
     invariant answers.size == record
     invariant every i, answer in answers { is_right(book, i, answer) }
     invariant every i, answer in answers { has_no_needless_range(book, i, answer) }
+    invariant every answer in answers { is_within_limit(book, answer) }
 
     answer = completion.completion_of(clock, precision_of(book.records[record]), set)
     proof ranges_are_needed(book, record, answer, set)
+
+    // A span is more than one reading if the clocks change in it.
+    if answer is :ambiguous(readings) and logbook.is_too_many(book, readings.size) {
+      fail :too_many_alternatives(record)
+    }
+
     answers.push(answer)
   }
 
@@ -152,6 +163,12 @@ spec fn offers_only_possible(book: Logbook, record: Int, reading: Reading) -> Bo
 spec fn has_no_needless_range(book: Logbook, record: Int, answer: Completion) -> Bool {
   not timestamp.has_day_or_time(book.records.get(record) else Partial {})
     or every reading in answer.readings() { not is_range(reading) }
+}
+
+spec fn is_within_limit(book: Logbook, answer: Completion) -> Bool {
+  book.max_alternatives is not some(limit)
+    or answer is not :ambiguous(readings)
+    or readings.size <= limit
 }
 
 spec fn is_range(reading: Reading) -> Bool { not reading.earliest.is_written_like(reading.latest) }

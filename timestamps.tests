@@ -137,6 +137,47 @@ test "a caller can limit the alternatives" {
   expect complete(book) fails :too_many_alternatives(1)
 }
 
+test "the limit counts the ranges that clock changes cut a record into" {
+  var book = fall_night([Partial {}])
+  book.max_alternatives = 2
+  expect complete(book)[0].readings().size == 2
+  book.max_alternatives = 1
+  expect complete(book) fails :too_many_alternatives(0)
+}
+
+// The first record is on one of two mornings, and the second at one of three noons. No noon is the
+// right time after 5:00 to 7:59, which cuts each morning in two.
+fn two_mornings() -> Logbook {
+  Logbook {
+    records: [Partial { half_day: :am }, Partial { hour: 12 }],
+    clock: Zone.new_utc(),
+    anchors: [
+      Anchor {
+        record: 0,
+        earliest: at("2024-06-03T00:00:00Z"),
+        latest: at("2024-06-04T12:00:00Z"),
+      },
+    ],
+    gap: Gap { min: 8h, max: 28h },
+  }
+}
+
+test "the limit counts the pieces that later records cut a record into" {
+  var book = two_mornings()
+  book.max_alternatives = 4
+  expect complete(book).map(answer => answer.readings().size) == [4, 3]
+  book.max_alternatives = 3
+  expect complete(book) fails :too_many_alternatives(0)
+}
+
+test "the limit stops those pieces before they're passed on to earlier records" {
+  var book = two_mornings()
+  book.records.insert(0, Partial { half_day: :am })
+  book.gaps_before[1] = Gap { max: 0s }
+  book.max_alternatives = 3
+  expect complete(book) fails :too_many_alternatives(1)
+}
+
 test "the limit stops a search that would fill memory" {
   var book = fall_night([clock_time(3, 0), Partial { second: 0 }])
   book.gap = Gap { max: 3_000_000 * 24h }

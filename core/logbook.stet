@@ -53,6 +53,10 @@ pub fn Logbook.gap_before(self, record: Int) -> Gap {
   @gaps_before.get(record) else @gap
 }
 
+pub fn is_too_many(book: Logbook, alternatives: Size) -> Bool {
+  book.max_alternatives is some(limit) and alternatives > limit
+}
+
 // What the caller said of the gap before a record. It's kept apart from `gap_before`, so that a
 // slip there can't change what fits.
 pub spec fn Logbook.limits_before(self, record: Int) -> Gap {

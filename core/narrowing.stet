@@ -4,7 +4,7 @@
 // records before it can lead to, and the second keeps what can lead to the records after it.
 
 import ./bounds { is_impossible, keep_anchors, lose_nothing }
-import ./logbook { Gap, Logbook }
+import ./logbook { Gap, Logbook, is_too_many }
 import ./problem { Problem }
 import ./spans { Instant, Span, SpanSet, calendar }
 import ./trimming
@@ -118,10 +118,16 @@ fn forward(book: Logbook, clock: WallClock, windows: [Span]) -> List<SpanSet>? f
   sets
 }
 
-fn backward(book: Logbook, edit sets: List<SpanSet>) {
+fn backward(book: Logbook, edit sets: List<SpanSet>) fails Problem {
   proved require keep_every_fit(book, sets) and follow(book, sets)
   claim sets.size == old sets.size
-  claim keep_every_fit(book, sets) and follow(book, sets) and lead_on(book, sets, 0)
+  claim if fails {
+    book.max_alternatives is not none and fails :too_many_alternatives(_)
+  }
+
+  claim if succeeds {
+    keep_every_fit(book, sets) and follow(book, sets) and lead_on(book, sets, 0)
+  }
 
   for i in reverse 1..sets.size {
     invariant keep_every_fit(book, sets) and follow(book, sets) and lead_on(book, sets, i - 1)
@@ -130,6 +136,9 @@ fn backward(book: Logbook, edit sets: List<SpanSet>) {
 
     // The set can't become empty, since this instant follows one of its own.
     prove sets[i].has(sets[i].spans[0].first)
+
+    // But it can be cut into more spans, and those would cut up each set before it in turn.
+    if is_too_many(book, sets[i - 1].spans.size) { fail :too_many_alternatives(i - 1) }
   }
 }
 
