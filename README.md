@@ -78,6 +78,8 @@ anchors and gap limits hold, with `gaps_before` in place of `gap` where it has a
 - Every instant in a range is part of a list that fits, and only a record with no day or time of day
   gets a range. Any other reading is one written time: the possible instants in it all read alike,
   and the next such reading differs. So "11:40 or 23:40" always comes back as two readings.
+- A reading only begins just after an impossible instant, or at a clock change. So a range is never
+  cut in two for no reason.
 - No time that's part of a list that fits is left out of the readings.
 - A record's precision is that of its smallest part, or a second if it has no day or time of day.
 - A record is certain exactly when all its possible times *read alike*: the clock shows the same up
@@ -94,6 +96,8 @@ And whenever it fails:
 - `:open_start` means that no record has a year or an earliest time with a `max` on every gap before
   it, and `:open_end` means the same of the other end. Such a logbook is always refused, unless it
   has no records.
+- `:too_many_alternatives(n)` means that the records up to `n` leave it more separate stretches of
+  time than `max_alternatives`. Later records might still have ruled them out.
 
 The proofs take the calendar and the zone's offsets
 from the `time` and `zone` packages.
@@ -101,5 +105,6 @@ from the `time` and `zone` packages.
 These are only tested, by examples and against a plain model:
 - which records a contradiction names
 - that times read alike just when they're printed the same
-- where one range ends and the next begins, and how readings are printed
-- when it goes over `max_alternatives`, and that it finishes without a panic
+- how readings are printed
+- that a small `max_alternatives` is enough for a long logbook whose anchor is at the end
+- that it finishes without a panic

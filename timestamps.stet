@@ -48,7 +48,7 @@ pub fn complete(book: Logbook) -> List<Completion> fails Problem {
   claim if fails :no_such_gap(record) { book.is_stray_gap(record) }
   claim if fails :open_start { not book.records.is_empty() and not book.has_start() }
   claim if fails :open_end { not book.records.is_empty() and not book.has_end() }
-  claim if fails :too_many_alternatives(_) { book.max_alternatives is not none }
+  claim if fails :too_many_alternatives(record) { book.is_over_limit(record) }
 
   // No anchor or gap is ignored, and no end of the logbook is guessed.
   claim if succeeds or fails :contradiction(_) {
@@ -93,6 +93,7 @@ pub fn complete(book: Logbook) -> List<Completion> fails Problem {
 
     // A span is more than one reading if the clocks change in it.
     if answer is :ambiguous(readings) and logbook.is_too_many(book, readings.size) {
+      proof readings_are_over_limit(book, record, answer)
       fail :too_many_alternatives(record)
     }
 
@@ -120,6 +121,8 @@ spec fn is_right(book: Logbook, record: Int, answer: Completion) -> Bool {
         or is_range(readings[i - 1])
         or is_range(readings[i])
     })
+    // A range isn't cut in two for no reason.
+    and (every reading in readings { book.has_break_before(record, instant_of(reading.earliest)) })
     // They're in order, and don't overlap.
     and (every j in 0..readings.size {
       every i in 0..j { readings[i].latest.moment < readings[j].earliest.moment }
@@ -178,8 +181,10 @@ spec fn written_at(book: Logbook, record: Int, instant: Instant) -> Timestamp {
 }
 
 spec fn earliest_times(answers: [Completion]) -> [Instant] {
-  answers.map(answer => Instant.of(answer.earliest().moment.micros()) else 0)
+  answers.map(answer => instant_of(answer.earliest()))
 }
+
+spec fn instant_of(stamp: Timestamp) -> Instant { Instant.of(stamp.moment.micros()) else 0 }
 
 proof fn earliest_times_fit(book: Logbook, answers: [Completion]) {
   require answers.size == book.records.size
@@ -211,4 +216,16 @@ proof fn ranges_are_needed(book: Logbook, record: Int, answer: Completion, set: 
       }
     }
   }
+}
+
+proof fn readings_are_over_limit(book: Logbook, record: Int, answer: Completion) {
+  require is_right(book, record, answer) and not is_within_limit(book, answer)
+  claim book.is_over_limit(record)
+
+  starts = answer.readings().map(reading => instant_of(reading.earliest))
+  prove every times: List<Instant> {
+    if book.fits(times) { book.run_fits(0, record, times) }
+  }
+
+  prove book.are_starts(record, starts)
 }

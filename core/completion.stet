@@ -72,6 +72,7 @@ pub spec fn describes(answer: Completion, clock: Zone, precision: Precision, set
 
   are_from(readings, clock, precision, set)
     and (every reading in readings { is_whole(reading, clock, precision, set) })
+    and (every reading in readings { begins_anew(reading, clock, set) })
     and are_merged(readings)
     and (every instant: Instant {
       if set.has(instant) {
@@ -107,6 +108,12 @@ spec fn is_whole(reading: Reading, clock: Zone, precision: Precision, set: SpanS
   }
 }
 
+// A reading only begins where a span of the set does, or at a clock change.
+spec fn begins_anew(reading: Reading, clock: Zone, set: SpanSet) -> Bool {
+  first = reading.earliest.moment.micros()
+  set.starts_at(first) or wall_clock.changes_at(clock, first)
+}
+
 pub fn completion_of(clock: WallClock, precision: Precision, set: SpanSet) -> Completion {
   require not set.spans.is_empty()
   claim describes(result, clock.zone, precision, set)
@@ -122,6 +129,7 @@ fn readings_of(clock: WallClock, precision: Precision, set: SpanSet) -> List<Rea
   }
 
   claim every reading in result { is_whole(reading, clock.zone, precision, set) }
+  claim every reading in result { begins_anew(reading, clock.zone, set) }
   claim are_merged(result)
 
   var readings = List<Reading>()
@@ -132,6 +140,11 @@ fn readings_of(clock: WallClock, precision: Precision, set: SpanSet) -> List<Rea
       invariant span.first <= first <= span.last + 1
       invariant are_from(readings, clock.zone, precision, set) and are_merged(readings)
       invariant every reading in readings { is_whole(reading, clock.zone, precision, set) }
+      invariant every reading in readings { begins_anew(reading, clock.zone, set) }
+      invariant first > span.last
+        or first == span.first
+        or wall_clock.changes_at(clock.zone, first)
+        or first > clock.period.last
       invariant every reading in readings { reading.latest.moment.micros() < first }
       invariant every instant: Instant {
         if spans.covers(set.spans[..at], instant) or span.first <= instant < first {

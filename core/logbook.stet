@@ -3,7 +3,7 @@
 import zone { Zone }
 import ./partial { Partial }
 import ./spans { Distance, Instant, Span }
-import ./wall_clock { shows }
+import ./wall_clock { changes_at, shows }
 
 pub data Logbook {
   records: List<Partial>,  // In the order in which they happened.
@@ -77,6 +77,45 @@ pub spec fn Logbook.can_be_at(self, record: Int, instant: Instant) -> Bool {
   any times: List<Instant> {
     @fits(times) and 0 <= record < times.size and times[record] == instant
   }
+}
+
+// Like `fits`, but only for the records from `first` to `last` and the gaps between them.
+pub spec fn Logbook.run_fits(self, first: Int, last: Int, times: [Instant]) -> Bool {
+  times.size == @records.size
+    and (every i in 0..times.size {
+      if first <= i <= last {
+        shows(@clock, @records[i], times[i]) and @anchors_allow(i, times[i])
+      }
+    })
+    and (every i in 1..times.size {
+      if first < i <= last { @limits_before(i).allows(times[i] - times[i - 1]) }
+    })
+}
+
+// Whether a record can be at this instant, if the records after it are left out.
+pub spec fn Logbook.can_reach(self, record: Int, instant: Instant) -> Bool {
+  any times: List<Instant> {
+    @run_fits(0, record, times) and 0 <= record < times.size and times[record] == instant
+  }
+}
+
+// Whether the instant before this one is impossible, or the clocks change between the two.
+pub spec fn Logbook.has_break_before(self, record: Int, instant: Instant) -> Bool {
+  instant == spans.first_instant
+    or not @can_be_at(record, instant - 1)
+    or changes_at(@clock, instant)
+}
+
+// Whether the records so far leave one in more separate stretches of time than the caller allows.
+pub spec fn Logbook.is_over_limit(self, record: Int) -> Bool {
+  @max_alternatives is some(limit)
+    and any starts: List<Instant> { starts.size > limit and @are_starts(record, starts) }
+}
+
+pub spec fn Logbook.are_starts(self, record: Int, starts: [Instant]) -> Bool {
+  (every start in starts {
+    @can_reach(record, start) and @has_break_before(record, start)
+  }) and every i in 1..starts.size { starts[i - 1] < starts[i] }
 }
 
 pub spec fn Logbook.anchors_allow(self, record: Int, instant: Instant) -> Bool {

@@ -16,7 +16,7 @@ pub fn possible_instants(book: Logbook, clock: WallClock, windows: [Span]) -> Li
   proved require identical(clock.zone, book.clock)
   proved require lose_nothing(book, windows) and keep_anchors(book, windows)
   claim if fails {
-    book.max_alternatives is not none and fails :too_many_alternatives(_)
+    fails :too_many_alternatives(record) and book.is_over_limit(record)
   }
 
   claim if succeeds {
@@ -86,7 +86,7 @@ fn forward(book: Logbook, clock: WallClock, windows: [Span]) -> List<SpanSet>? f
   proved require identical(clock.zone, book.clock)
   proved require lose_nothing(book, windows) and keep_anchors(book, windows)
   claim if fails {
-    book.max_alternatives is not none and fails :too_many_alternatives(_)
+    fails :too_many_alternatives(record) and book.is_over_limit(record)
   }
 
   claim if succeeds {
@@ -107,7 +107,8 @@ fn forward(book: Logbook, clock: WallClock, windows: [Span]) -> List<SpanSet>? f
       after(sets[i - 1], book.gap_before(i), window)
     }
 
-    found = clock.matches(book.records[i], allowed, book.max_alternatives) catch _ {
+    found = clock.matches(book.records[i], allowed, book.max_alternatives) catch too_many {
+      proof spans_are_over_limit(book, sets + [too_many.found], too_many.found)
       fail :too_many_alternatives(i)
     }
 
@@ -122,7 +123,7 @@ fn backward(book: Logbook, edit sets: List<SpanSet>) fails Problem {
   proved require keep_every_fit(book, sets) and follow(book, sets)
   claim sets.size == old sets.size
   claim if fails {
-    book.max_alternatives is not none and fails :too_many_alternatives(_)
+    fails :too_many_alternatives(record) and book.is_over_limit(record)
   }
 
   claim if succeeds {
@@ -138,7 +139,10 @@ fn backward(book: Logbook, edit sets: List<SpanSet>) fails Problem {
     prove sets[i].has(sets[i].spans[0].first)
 
     // But it can be cut into more spans, and those would cut up each set before it in turn.
-    if is_too_many(book, sets[i - 1].spans.size) { fail :too_many_alternatives(i - 1) }
+    if is_too_many(book, sets[i - 1].spans.size) {
+      proof spans_are_over_limit(book, sets[..i], sets[i - 1])
+      fail :too_many_alternatives(i - 1)
+    }
   }
 }
 
@@ -207,6 +211,38 @@ proof fn extends_to_both_ends(
       }
     } by {
       extends_to_both_ends(book, sets, record, from, times + [later])
+    }
+  }
+}
+
+// The last of the sets may be unfinished, as long as no span in it could have begun any sooner.
+proof fn spans_are_over_limit(book: Logbook, sets: [SpanSet], last: SpanSet) {
+  require sets.size > 0 and identical(last, sets[sets.size - 1]) and follow(book, sets)
+  require book.max_alternatives is some(limit) and last.spans.size > limit
+  require every span in last.spans { book.has_break_before(sets.size - 1, span.first) }
+  claim book.is_over_limit(sets.size - 1)
+
+  record = sets.size - 1
+  prove every span in last.spans { book.can_reach(record, span.first) } by {
+    extends_to_start(book, sets, record, book.records.map(_ => span.first))
+  }
+
+  prove book.are_starts(record, last.spans.map(span => span.first))
+}
+
+proof fn extends_to_start(book: Logbook, sets: [SpanSet], from: Int, times: [Instant]) {
+  require follow(book, sets) and 0 <= from < sets.size
+  require book.run_fits(from, sets.size - 1, times) and sets[from].has(times[from])
+  claim book.can_reach(sets.size - 1, times[sets.size - 1])
+  decreases from
+
+  if from > 0 {
+    prove every earlier: Instant {
+      if sets[from - 1].has(earlier) and book.limits_before(from).allows(times[from] - earlier) {
+        book.can_reach(sets.size - 1, times[sets.size - 1])
+      }
+    } by {
+      extends_to_start(book, sets, from - 1, times.with_item_at(from - 1, earlier))
     }
   }
 }

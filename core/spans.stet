@@ -33,6 +33,13 @@ pub type SpanSet { pub readonly spans: List<Span> = [] }
 
 pub spec fn SpanSet.has(self, instant: Instant) -> Bool { covers(@spans, instant) }
 
+// Whether the set has this instant, and not the one before it.
+pub spec fn SpanSet.starts_at(self, instant: Int) -> Bool {
+  calendar.first <= instant <= calendar.last
+    and @has(instant)
+    and (instant == calendar.first or not @has(instant - 1))
+}
+
 pub spec fn covers(spans: [Span], instant: Instant) -> Bool {
   any span in spans { span.has(instant) }
 }

@@ -12,6 +12,9 @@ pub data Era { span: Span, offset_seconds: zone.OffsetSeconds }
 pub type WallClock { pub readonly zone: Zone, pub readonly period: Span, eras: List<Era> }
   claim covers_in_order(@eras, @period.first, @period.last + 1)
   claim every era in @eras { era.is_in(@zone) }
+  claim every era in @eras {
+    era.span.last == @period.last or changes_at(@zone, era.span.last + 1)
+  }
 
 spec fn covers_in_order(eras: [Era], from: Int, until: Int) -> Bool {
   (every i in 0..eras.size {
@@ -27,6 +30,12 @@ pub spec fn Era.is_in(self, clock: Zone) -> Bool {
 
 pub spec fn offset_seconds_at(clock: Zone, instant: Instant) -> Int {
   clock.offset_at(moment(instant)).seconds
+}
+
+// Whether the zone's table has a change at this instant, if only of the offset's name.
+pub spec fn changes_at(clock: Zone, instant: Int) -> Bool {
+  spans.first_instant < instant <= spans.last_instant
+    and clock.offset_at(moment(instant)) != clock.offset_at(moment(instant - 1))
 }
 
 // Whether the zone's clocks showed all of a record's written parts at this instant.
@@ -62,6 +71,7 @@ pub fn WallClock.new(clock: Zone, period: Span) -> WallClock {
 pub fn WallClock.era_at(self, instant: Instant) -> Era {
   require @period.has(instant)
   claim result.span.has(instant) and result.is_in(@zone)
+  claim result.span.last == @period.last or changes_at(@zone, result.span.last + 1)
 
   @eras[@eras.partition_point(era => era.span.last < instant)]
 }
@@ -90,7 +100,8 @@ fn WallClock.stretch_at(self, record: Partial, instant: Instant) -> Stretch {
   Stretch { span: era.span.clip(from, to) else panic("both have the instant"), agrees }
 }
 
-pub data TooManySpans {}
+// It has the matches up to the point where the search stopped.
+pub data TooManySpans { found: SpanSet }
 
 // Returns all the instants in `windows` at which the clocks showed the record.
 pub fn WallClock.matches(
@@ -99,7 +110,14 @@ pub fn WallClock.matches(
   windows: SpanSet,
   max_spans: Size? = none,
 ) -> SpanSet fails TooManySpans {
-  claim if max_spans is none { succeeds }
+  claim if fails TooManySpans { found } {
+    max_spans is some(limit) and found.spans.size > limit and every instant: Instant {
+      if instant <= found.spans[found.spans.size - 1].last {
+        found.has(instant) == (windows.has(instant) and shows(@zone, record, instant))
+      }
+    }
+  }
+
   claim if succeeds {
     every instant: Instant {
       result.has(instant) == (windows.has(instant) and shows(@zone, record, instant))
@@ -119,7 +137,7 @@ pub fn WallClock.matches(
       stretch = @stretch_at(record, next)
       if stretch.agrees {
         found.add(Span { first: next, last: min(stretch.span.last, window.last) })
-        if max_spans is some(limit) and found.spans.size > limit { fail TooManySpans {} }
+        if max_spans is some(limit) and found.spans.size > limit { fail TooManySpans { found } }
       }
 
       next = stretch.span.last + 1

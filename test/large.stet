@@ -9,6 +9,9 @@ import zone { LocalTime, Zone }
 
 const size = 300_000
 
+// The two passes of a repeated hour. The search shouldn't need more, wherever the anchor is.
+const max_alternatives = 2
+
 data WrongAnswer { logbook: Text, record: Int }
 
 fn true_times(least: Duration, most: Duration) -> List<Moment> {
@@ -68,6 +71,7 @@ fn main() {
     clock,
     anchors: [Anchor.at(last, logged[last])],
     gap: Gap { max: 300 * 24h },
+    max_alternatives,
   }
 
   check("no years, anchored at the end", log, logged)
@@ -77,6 +81,7 @@ fn main() {
     records: noted.map(moment => twelve_hour(clock.to_local(moment))),
     clock,
     gap: Gap { max: 6h },
+    max_alternatives,
   }
 
   for record in [0, size / 2, last] {
