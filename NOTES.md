@@ -8,6 +8,10 @@
   written, so "9:15" is certain once it can only be one minute of one day.
 - **What if nothing bounds the first or the last record?** Its alternatives would have no end, so the
   call is refused. It never assumes the present year, or the nearest reading.
+- **Do the records that are blamed have to conflict in every year?** A run that has a date does. One
+  that has only times of day or weekdays is just tried within a year of the period that the anchors
+  allow, since trying all 10,000 years would take from seconds to hours. So "1:50, then 1:10" is
+  blamed in a zone that stopped changing its clocks some years before, though it fits back then.
 
 ## Rules that must always hold
 1. A completed time agrees with every part that I wrote down, and with my anchors.
@@ -25,7 +29,9 @@
 - A time that the clocks skipped, or a date such as 30 February, is a contradiction.
 - Dates are Gregorian, in the years 0 to 9999, and there are no leap seconds.
 - If there are several contradictions, one is reported, and short runs are looked for first.
-- A run that's blamed fits at no time within a year of the period that the anchors allow.
+- A run that's blamed fits at no time within a year of the period that the anchors allow. If it has
+  a year, a month or a day, it fits in no year at all, unless one of its records has a second with no
+  minute, or a fraction with no second. Those come round too often to try in every year.
 - `max_alternatives` counts a record's separate stretches of time, and a clock change starts a new
   one in a range. The search may go over it though later records would have left fewer.
 - A `Gap` with a negative `min`, or a `max` below its `min`, can't be made.

@@ -246,6 +246,50 @@ test "a wrong year doesn't put the blame on sound records" {
   expect complete(book) fails :contradiction(Run { first: 0, last: 1 })
 }
 
+test "a leap day isn't blamed without the anchor that's in the wrong year" {
+  book = Logbook {
+    records: [28, 28, 29].map(day => Partial { month: 2, day }),
+    clock: new_york(),
+    anchors: [Anchor.at(0, at("{each(2022, 2023, 2100)}-02-28T15:00:00Z"))],
+    gap: Gap { max: 48h },
+  }
+
+  expect complete(book) fails :contradiction(Run { first: 0, last: 2 })
+}
+
+test "dates with weekdays aren't blamed for an anchor that's years out" {
+  book = Logbook {
+    records: [
+      Partial { weekday: :monday, month: 6, day: 3, hour: 9, minute: 5, second: 30 },
+      Partial { weekday: :tuesday, month: 6, day: 4, hour: 11, minute: 0, second: 0 },
+    ],
+    clock: new_york(),
+    anchors: [Anchor.at(1, at("2021-06-04T15:00:00Z"))],
+    gap: Gap { max: 48h },
+  }
+
+  expect complete(book) fails :contradiction(Run { first: 1, last: 1 })
+}
+
+test "a short year isn't blamed without the anchor that it disagrees with" {
+  var book = working_day([on_working_day(0)])
+  book.records[2].year_of_century = 87
+  expect complete(book) fails :contradiction(Run { first: 0, last: 2 })
+}
+
+test "a date with only a fraction isn't tried at every second of the calendar" {
+  var book =
+    fall_night([9, 5].map(ms => Partial { month: 11, day: 3, fraction: :milliseconds(ms) }))
+  book.gap = Gap { max: 100ms }
+  expect complete(book) fails :contradiction(Run { first: 0, last: 1 })
+}
+
+test "a gap of years isn't blamed without the anchors that leave it no room" {
+  var book = working_day([on_working_day(0), on_working_day(7)])
+  book.gaps_before[3] = Gap { min: 2000 * 24h }
+  expect complete(book) fails :contradiction(Run { first: 0, last: 7 })
+}
+
 expect "{Problem.contradiction(Run { first: 4, last: 5 })}"
   == "records 4 to 5 contradict each other"
 

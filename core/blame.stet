@@ -2,12 +2,12 @@
 
 import ./bounds
 import ./logbook { Logbook, forever }
-import ./partial { one_day }
+import ./partial { Partial, one_day }
 import ./problem { Problem, Run }
 import ./spans { Span }
 import ./wall_clock { WallClock }
 
-const first_margin = 366 * one_day
+const one_year = 366 * one_day
 
 // Returns a run of records that can't all be right, though they can if either end of the run is
 // left out. The logbook has to have a contradiction.
@@ -15,16 +15,45 @@ pub fn conflicting_run(book: Logbook) -> Run fails Problem {
   proved require book.is_well_formed()
   claim if fails { fails :contradiction(_) }
 
-  var search = Search.new(book, 0), margin = first_margin
+  var run = Search.new(book, 0).short_run(), margin = first_margin(book)
   loop {
-    run = search.short_run()
-
     // The run may only have run out of time, because of a wrong anchor somewhere else. If it fits
     // when there's more room, it isn't to blame. That ends once the period is the whole calendar.
     search = Search.new(book, margin)
-    if search.first_misfit(run.first, run.last) is not none { return run }
-    margin *= 2
+    if not search.rules_out(run) {
+      run = search.short_run()
+    } else if not needs_every_year(book, run) or Search.new(book, forever).rules_out(run) {
+      return run
+    }
+
+    margin = min(2 * margin, forever)
   }
+}
+
+// A year takes in the clock changes of every season. A run may need a whole gap's room beyond that.
+fn first_margin(book: Logbook) -> bounds.Margin {
+  var longest = book.gap.least()
+  for _, gap in book.gaps_before { longest = max(longest, gap.least()) }
+  min(one_year + longest, forever)
+}
+
+// A date such as 29 February, or Monday 3 June, may only fit in a year that's far from the anchors.
+// But a record that comes round every minute would take too long to try in them all.
+fn needs_every_year(book: Logbook, run: Run) -> Bool {
+  records = book.records[run.first..=run.last]
+  records.any(has_date) and not records.any(repeats_within_hour)
+}
+
+fn has_date(record: Partial) -> Bool {
+  record.year is not none
+    or record.year_of_century is not none
+    or record.month is not none
+    or record.day is not none
+}
+
+fn repeats_within_hour(record: Partial) -> Bool {
+  record.second is not none and record.minute is none
+    or record.fraction is not none and record.second is none
 }
 
 type Search { book: read Logbook, clock: WallClock, windows: List<Span> }
@@ -33,6 +62,8 @@ fn Search.new(book: Logbook, margin: bounds.Margin) -> Search fails Problem {
   known = bounds.find(book, margin)
   Search { book, clock: WallClock.new(book.clock, known.period), windows: known.windows }
 }
+
+fn Search.rules_out(self, run: Run) -> Bool { @first_misfit(run.first, run.last) is not none }
 
 // Short pieces are tried first, since a short run tells the caller most. It's also quicker, because
 // a piece with no anchor has to be tried on every date before it's known to be wrong.

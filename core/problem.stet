@@ -4,7 +4,8 @@
 pub data Run { first: Int, last: Int }
 
 pub type Problem =
-  // These records, their anchors and the gaps between them can't all be right.
+  // These records, their anchors and the gaps between them can't all be right. With only times of
+  // day, they might still fit under the clock changes of a year that's far from the anchors.
   | contradiction(Run)
   | open_start  // Nothing limits how early the first record is, so its alternatives have no end.
   | open_end  // Nothing limits how late the last record is.

@@ -76,6 +76,14 @@ fn main() {
 
   check("no years, anchored at the end", log, logged)
 
+  // Its run has dates, so it's tried in every year.
+  var misdated = copy log
+  misdated.records[size / 2] = without_year(clock.to_local(logged[size / 2 - 1] - 2h))
+  check_blame("a slip in a log with no years", misdated, Run {
+    first: size / 2 - 1,
+    last: size / 2,
+  })
+
   noted = true_times(70m, 5h)
   var sheet = Logbook {
     records: noted.map(moment => twelve_hour(clock.to_local(moment))),

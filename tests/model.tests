@@ -115,9 +115,11 @@ fn is_kept<T: Equal + Copy>(written: T?, actual: T?) -> Bool {
 }
 
 fn World.suits(self, book: Logbook, record: Int, cell: Int) -> Bool {
+  agrees(book, record, @start_of(cell), @parts_of(cell))
+}
+
+fn agrees(book: Logbook, record: Int, moment: Moment, actual: Partial) -> Bool {
   written = book.records[record]
-  actual = @parts_of(cell)
-  moment = @start_of(cell)
 
   is_kept(written.year, actual.year)
     and is_kept(written.year_of_century, actual.year_of_century)
@@ -245,4 +247,105 @@ test "the random logbooks have certain times, alternatives and contradictions" {
 
   // Nothing repeats within a second.
   if world.cell >= 1s { expect ambiguous > 20 }
+}
+
+// A record with no anchor could be at any time, so it takes a wider world to judge the blame. Each
+// of these has everything that its logbooks could meet: every kind of year, or both clock changes.
+table Span | zone_name: Str | start: Str | cell: Duration | cells: Int | longest_gap: Int
+    | slip: Int {
+  leap_years    | "UTC"              | "2004-02-24T00:00:00Z" | 24h | 14_610 | 300 | 6 * 365
+  clock_changes | "America/New_York" | "2023-11-08T18:00:00Z" | 1h  | 17_280 | 14  | 48
+}
+
+// The middle of it is just before a leap day, or before the clocks go back.
+data WideWorld { span: Span, world: World, parts: List<Partial> }
+
+fn WideWorld.new(span: Span) -> WideWorld {
+  clock = tzdata.load(span.zone_name) else panic("no such zone")
+  start = time.parse(span.start) else panic("a bad time")
+  world = World { clock, start, cell: span.cell, cells: span.cells }
+  WideWorld { span, world, parts: List.filled_by(span.cells, cell => world.parts_of(cell)) }
+}
+
+// Leaves out the parts that could put a record beyond the world.
+fn WideWorld.write(self, edit rng: random.Rng, cell: Int) -> Partial {
+  all = Partial { ..@parts[cell], year_of_century: none }
+  match @span {
+    :leap_years if rng.chance(0.7) => {
+      Partial { month: all.month, day: all.day, weekday: sometimes(edit rng, all.weekday) }
+    }
+    :leap_years => some_parts(edit rng, all)
+    :clock_changes => some_parts(edit rng, Partial { ..all, year: none, month: none, day: none })
+  }
+}
+
+// Has just one or two anchors. Now and then one is wrong, or a record is.
+fn WideWorld.random_logbook(self, edit rng: random.Rng) -> Logbook {
+  gap = Gap { max: @span.cell * @span.longest_gap }
+  var book = Logbook { records: [], clock: @world.clock, gap }
+  var truth = List<Int>(), now = @span.cells / 2
+  for record in 0..rng.between(2, 8) {
+    step = rng.below(if rng.chance(0.8) { 4 } else { @span.longest_gap })
+    now += step
+    truth.push(now)
+    book.records.push(@write(edit rng, now + if rng.chance(0.1) { rng.between(-9, 9) } else { 0 }))
+    if record > 0 and rng.chance(0.5) {
+      least = max(0, step - rng.below(2))
+      book.gaps_before[record] = Gap { min: @span.cell * least, max: @span.cell * (least + 2) }
+    }
+  }
+
+  for _ in 0..rng.between(1, 2) {
+    record = rng.below(truth.size)
+    slip = if rng.chance(0.4) { rng.between(-@span.slip, @span.slip) } else { 0 }
+    book.anchors.push(@world.anchor(record, truth[record] + slip, truth[record] + slip))
+  }
+
+  book
+}
+
+// Whether a run of records fits anywhere in the world. It follows every way through them at once.
+fn WideWorld.is_possible(self, book: Logbook, first: Int, last: Int) -> Bool {
+  var reached = List.filled_by(@span.cells, cell => cell)
+  for record in first..last + 1 {
+    if record > first {
+      reached = @cells_after(reached, book.gaps_before.get(record) else book.gap)
+    }
+
+    reached.retain(cell => agrees(book, record, @world.start_of(cell), @parts[cell]))
+  }
+
+  not reached.is_empty()
+}
+
+fn WideWorld.cells_after(self, cells: [Int], gap: Gap) -> List<Int> {
+  least = gap.min.micros() / @span.cell.micros()
+  most = (gap.max else panic("every gap has a max")).micros() / @span.cell.micros()
+  var later = List<Int>()
+  for cell in cells {
+    unseen = (later.last() else -1) + 1
+    for next in max(cell + least, unseen)..min(cell + most + 1, @span.cells) { later.push(next) }
+  }
+
+  later
+}
+
+test "with few anchors, the records that are blamed conflict, and both ends are needed" {
+  set_time_limit(120s)
+  wide = WideWorld.new(each(Span.all))
+  var rng = random.new(1), anchored = 0, unanchored = 0
+  for _ in 0..400 {
+    book = wide.random_logbook(edit rng)
+    _ = complete(book) catch :contradiction(run) {
+      expect 0 <= run.first <= run.last < book.records.size
+      expect not wide.is_possible(book, run.first, run.last)
+      expect wide.is_possible(book, run.first + 1, run.last)
+      expect wide.is_possible(book, run.first, run.last - 1)
+
+      has_anchor = book.anchors.any(anchor => run.first <= anchor.record <= run.last)
+      if has_anchor { anchored += 1 } else { unanchored += 1 }
+    }
+  }
+
+  expect anchored > 20 and unanchored > 10
 }
