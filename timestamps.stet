@@ -43,7 +43,7 @@ pub type Instant = spans.Instant
 // The answers are in the order of the records.
 pub fn complete(book: Logbook) -> List<Completion> fails Problem {
   // Each refusal is for the reason that it gives.
-  claim if fails :contradiction(_) { bounds.is_impossible(book) }
+  claim if fails :contradiction(run) { bounds.is_impossible(book) and blame.is_to_blame(book, run) }
   claim if fails :no_such_record(record) { book.is_stray_anchor(record) }
   claim if fails :no_such_gap(record) { book.is_stray_gap(record) }
   claim if fails :open_start { not book.records.is_empty() and not book.has_start() }

@@ -4,7 +4,7 @@ import ./bounds
 import ./logbook { Logbook, forever }
 import ./partial { Partial, one_day }
 import ./problem { Problem, Run }
-import ./spans { Span }
+import ./spans { Instant, Span, calendar }
 import ./wall_clock { WallClock }
 
 const one_year = 366 * one_day
@@ -13,10 +13,13 @@ const one_year = 366 * one_day
 // left out. The logbook has to have a contradiction.
 pub fn conflicting_run(book: Logbook) -> Run fails Problem {
   proved require book.is_well_formed()
-  claim if fails { fails :contradiction(_) }
+  claim if fails { fails :contradiction(run) and is_to_blame(book, run) }
+  claim if succeeds { is_to_blame(book, result) }
 
   var run = Search.new(book, 0).short_run(), margin = first_margin(book)
   loop {
+    invariant needs_both_ends(book, run)
+
     // The run may only have run out of time, because of a wrong anchor somewhere else. If it fits
     // when there's more room, it isn't to blame. That ends once the period is the whole calendar.
     search = Search.new(book, margin)
@@ -30,6 +33,34 @@ pub fn conflicting_run(book: Logbook) -> Run fails Problem {
   }
 }
 
+pub spec fn is_to_blame(book: Logbook, run: Run) -> Bool {
+  needs_both_ends(book, run)
+    and (not is_dated(book, run) or not book.run_can_fit(run.first, run.last, calendar))
+}
+
+// The run is in the logbook, and its records could be right without the first, or without the last.
+spec fn needs_both_ends(book: Logbook, run: Run) -> Bool {
+  0 <= run.first <= run.last < book.records.size
+    and book.run_can_fit(run.first + 1, run.last, calendar)
+    and book.run_can_fit(run.first, run.last - 1, calendar)
+}
+
+// Some record in the run has part of a date. None has a second with no minute, or a fraction with
+// no second.
+spec fn is_dated(book: Logbook, run: Run) -> Bool {
+  (any i, record in book.records {
+    run.first <= i <= run.last
+      and (record.year, record.year_of_century, record.month, record.day)
+        != (none, none, none, none)
+  })
+    and every i, record in book.records {
+      if run.first <= i <= run.last {
+        (record.second is none or record.minute is not none)
+          and (record.fraction is none or record.second is not none)
+      }
+    }
+}
+
 // A year takes in the clock changes of every season. A run may need a whole gap's room beyond that.
 fn first_margin(book: Logbook) -> bounds.Margin {
   var longest = book.gap.least()
@@ -40,6 +71,9 @@ fn first_margin(book: Logbook) -> bounds.Margin {
 // A date such as 29 February, or Monday 3 June, may only fit in a year that's far from the anchors.
 // But a record that comes round every minute would take too long to try in them all.
 fn needs_every_year(book: Logbook, run: Run) -> Bool {
+  proved require 0 <= run.first <= run.last < book.records.size
+  claim result == is_dated(book, run)
+
   records = book.records[run.first..=run.last]
   records.any(has_date) and not records.any(repeats_within_hour)
 }
@@ -57,17 +91,26 @@ fn repeats_within_hour(record: Partial) -> Bool {
 }
 
 type Search { book: read Logbook, clock: WallClock, windows: List<Span> }
+  claim identical(@clock.zone, @book.clock) and @windows.size == @book.records.size
+  claim bounds.keep_anchors(@book, @windows) and bounds.fill_period(@book, @clock.period, @windows)
 
 fn Search.new(book: Logbook, margin: bounds.Margin) -> Search fails Problem {
   known = bounds.find(book, margin)
   Search { book, clock: WallClock.new(book.clock, known.period), windows: known.windows }
 }
 
-fn Search.rules_out(self, run: Run) -> Bool { @first_misfit(run.first, run.last) is not none }
+fn Search.rules_out(self, run: Run) -> Bool {
+  proved require 0 <= run.first <= run.last < @windows.size
+  claim result == not @book.run_can_fit(run.first, run.last, @clock.period)
+
+  @first_misfit(run.first, run.last) is not none
+}
 
 // Short pieces are tried first, since a short run tells the caller most. It's also quicker, because
 // a piece with no anchor has to be tried on every date before it's known to be wrong.
 fn Search.short_run(self) -> Run {
+  claim needs_both_ends(@book, result)
+
   count = @windows.size
   var stride = 1
   while stride <= count {
@@ -89,9 +132,34 @@ fn Search.short_run(self) -> Run {
 // too far from the one before, that one is moved on, and so on back. To use the same code in both
 // directions, a position is an instant that's negated when the walk goes back.
 fn Search.first_misfit(self, from: Int, to: Int) -> Int? {
+  proved require 0 <= from < @windows.size and 0 <= to < @windows.size
+  claim if result is some(misfit) {
+    min(from, to) <= misfit <= max(from, to)
+      and not @can_walk(from, from <= to, (misfit - from).abs() + 1)
+      and @can_walk(from, from <= to, (misfit - from).abs())
+  } else {
+    @can_walk(from, from <= to, (to - from).abs() + 1)
+  }
+
   direction = if from <= to { 1 } else { -1 }
   var positions = List<Int>(), step = 0
+  spec is_forward = from <= to
+  spec var times: List<Instant> = @windows.map(window => window.first)
   while step <= (to - from).abs() {
+    invariant 0 <= step <= positions.size <= (to - from).abs() + 1
+
+    // The records before this step fit, at their positions.
+    invariant @is_walk(from, is_forward, step, times)
+    invariant every k in 0..step { positions[k] == position_in(times, from, is_forward, k) }
+    invariant @can_walk(from, is_forward, positions.size - 1)
+
+    // No record is ever moved past a time at which they could all be.
+    invariant every other: List<Instant> {
+      if @is_walk(from, is_forward, positions.size, other) {
+        every k in 0..positions.size { positions[k] <= position_in(other, from, is_forward, k) }
+      }
+    }
+
     if step == positions.size { positions.push(-forever) }
     record = from + direction * step
     gap = @book.gap_before(max(record, record - direction))
@@ -106,6 +174,7 @@ fn Search.first_misfit(self, from: Int, to: Int) -> Int? {
       positions[step - 1] = positions[step] - gap.most()
       step -= 1
     } else {
+      spec times = times.with_item_at(record, direction * positions[step])
       step += 1
     }
   }
@@ -113,8 +182,42 @@ fn Search.first_misfit(self, from: Int, to: Int) -> Int? {
   none
 }
 
+// Whether this many records fit, counting forward or back from one of them.
+spec fn Search.can_walk(self, from: Int, is_forward: Bool, count: Int) -> Bool {
+  if is_forward {
+    @book.run_can_fit(from, from + count - 1, @clock.period)
+  } else {
+    @book.run_can_fit(from - count + 1, from, @clock.period)
+  }
+}
+
+spec fn Search.is_walk(self, from: Int, is_forward: Bool, count: Int, times: [Instant]) -> Bool {
+  if is_forward {
+    @book.run_fits_within(from, from + count - 1, @clock.period, times)
+  } else {
+    @book.run_fits_within(from - count + 1, from, @clock.period, times)
+  }
+}
+
+spec fn position_in(times: [Instant], from: Int, is_forward: Bool, step: Int) -> Int {
+  if is_forward { times.get(from + step) else 0 } else { -(times.get(from - step) else 0) }
+}
+
 // Returns the first position, from this one on, that suits a record.
 fn Search.soonest_match(self, record: Int, direction: Int, position: Int) -> Int? {
+  proved require 0 <= record < @windows.size and (direction == 1 or direction == -1)
+  claim if result is some(found) {
+    instant = if direction > 0 { found } else { -found }
+    position <= found and @clock.period.has(instant) and @book.suits(record, instant)
+  }
+
+  claim every instant: Instant {
+    ahead = if direction > 0 { instant } else { -instant }
+    if position <= ahead and @clock.period.has(instant) and @book.suits(record, instant) {
+      result is some(found) and found <= ahead
+    }
+  }
+
   window = @windows[record]
   written = @book.records[record]
   if direction > 0 {

@@ -16,11 +16,30 @@ pub type Margin = Int where 0 <= it <= forever
 pub data Bounds { period: Span, windows: List<Span> }
 
 // What's known about one record without looking at the others.
-data Limits { earliest: Distance? = none, latest: Distance? = none }
+data Limits { earliest: Limit? = none, latest: Limit? = none }
+
+// Any Moment, in microseconds.
+type Limit = Int where -(1 << 59) <= it <= 1 << 59
 
 spec fn Limits.allows(self, instant: Instant) -> Bool {
   (@earliest is not some(earliest) or earliest <= instant)
     and (@latest is not some(latest) or instant <= latest)
+}
+
+spec fn Limits.is_between(self, first: Int, last: Int) -> Bool {
+  (@earliest is not some(earliest) or first <= earliest <= last)
+    and (@latest is not some(latest) or first <= latest <= last)
+}
+
+spec fn Limits.is_taken_in(self, period: Span, margin: Int) -> Bool {
+  (@earliest is not some(earliest) or surrounds(period, earliest, margin))
+    and (@latest is not some(latest) or surrounds(period, latest, margin))
+}
+
+// Whether a period reaches a margin beyond a time on each side, or else to the calendar's end.
+spec fn surrounds(period: Span, time: Int, margin: Int) -> Bool {
+  period.first <= max(time - margin, calendar.first)
+    and min(time + margin, calendar.last) <= period.last
 }
 
 // Whether the windows leave out no way in which the records could have happened.
@@ -40,6 +59,22 @@ pub spec fn keep_anchors(book: Logbook, windows: [Span]) -> Bool {
   }
 }
 
+// Whether each window is within the period, and has all of it that suits its record.
+pub spec fn fill_period(book: Logbook, period: Span, windows: [Span]) -> Bool {
+  every i, window in windows {
+    period.first <= window.first and window.last <= period.last and every instant: Instant {
+      if period.has(instant) and book.suits(i, instant) { window.has(instant) }
+    }
+  }
+}
+
+// Whether a run is one record, which no instant suits.
+pub spec fn is_lone_misfit(book: Logbook, run: Run) -> Bool {
+  0 <= run.first < book.records.size
+    and run.last == run.first
+    and every instant: Instant { not book.suits(run.first, instant) }
+}
+
 pub spec fn is_impossible(book: Logbook) -> Bool {
   every times: List<Instant> { not book.fits(times) }
 }
@@ -50,7 +85,9 @@ pub fn find(book: Logbook, margin: Margin = 0) -> Bounds fails Problem {
     lose_nothing(book, result.windows) and keep_anchors(book, result.windows)
   }
 
-  claim if fails :contradiction(_) { is_impossible(book) }
+  claim if succeeds { fill_period(book, result.period, result.windows) }
+  claim if succeeds and margin == forever { result.period == calendar }
+  claim if fails :contradiction(run) { is_impossible(book) and is_lone_misfit(book, run) }
   claim if fails :no_such_record(record) { book.is_stray_anchor(record) }
   claim if fails :no_such_gap(record) { book.is_stray_gap(record) }
   claim if fails :open_start { book.has_no_strays() and not book.has_start() }
@@ -83,9 +120,9 @@ spec fn hold_for(book: Logbook, limits: [Limits]) -> Bool {
       (limit.earliest is not none) == book.has_earliest(i)
         and (limit.latest is not none) == book.has_latest(i)
     })
-    and every times: List<Instant> {
-      if book.fits(times) {
-        every i in 0..times.size { limits[i].allows(times[i]) }
+    and every i, limit in limits {
+      every instant: Instant {
+        if book.suits(i, instant) { limit.allows(instant) }
       }
     }
 }
@@ -176,11 +213,20 @@ fn period_of(book: Logbook, limits: [Limits], margin: Margin) -> Span fails Prob
     }
   }
 
+  claim if succeeds {
+    every limit in limits { limit.is_taken_in(result, margin) }
+  }
+
+  claim if succeeds and margin == forever { result == calendar }
+
   start = earliest_start(book, limits) else fail :open_start
   end = latest_end(book, limits) else fail :open_end
 
   var first = min(start, end), last = max(start, end)
-  for limit in limits {
+  for at, limit in limits {
+    invariant first <= min(start, end) and max(start, end) <= last
+    invariant every done in limits[..at] { done.is_between(first, last) }
+
     for side in [limit.earliest, limit.latest] {
       if side is some(instant) {
         first = min(first, instant)

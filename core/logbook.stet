@@ -83,13 +83,35 @@ pub spec fn Logbook.can_be_at(self, record: Int, instant: Instant) -> Bool {
 pub spec fn Logbook.run_fits(self, first: Int, last: Int, times: [Instant]) -> Bool {
   times.size == @records.size
     and (every i in 0..times.size {
-      if first <= i <= last {
-        shows(@clock, @records[i], times[i]) and @anchors_allow(i, times[i])
-      }
+      if first <= i <= last { @suits(i, times[i]) }
     })
     and (every i in 1..times.size {
       if first < i <= last { @limits_before(i).allows(times[i] - times[i - 1]) }
     })
+}
+
+// Whether a record could be at this instant, if it were the only one.
+pub spec fn Logbook.suits(self, record: Int, instant: Instant) -> Bool {
+  @records.get(record) is some(written)
+    and shows(@clock, written, instant)
+    and @anchors_allow(record, instant)
+}
+
+// Whether a run of records could all be right, and be within a period. An empty run always can.
+internal spec fn Logbook.run_can_fit(self, first: Int, last: Int, period: Span) -> Bool {
+  first > last or any times: List<Instant> { @run_fits_within(first, last, period, times) }
+}
+
+internal spec fn Logbook.run_fits_within(
+  self,
+  first: Int,
+  last: Int,
+  period: Span,
+  times: [Instant],
+) -> Bool {
+  @run_fits(first, last, times) and every i in 0..times.size {
+    if first <= i <= last { period.has(times[i]) }
+  }
 }
 
 // Whether a record can be at this instant, if the records after it are left out.
