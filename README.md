@@ -92,8 +92,9 @@ anchors and gap limits hold, with `gaps_before` in place of `gap` where it has a
 And whenever it fails:
 - It only reports a contradiction if no list fits. The run that it names is within the logbook, and
   can fit without its first record, and without its last.
-- A run that has a year, a month or a day fits at no time at all. That leaves out a run in which
-  some record has a second with no minute, or a fraction with no second.
+- That run fits at no time within a year of what the anchors, written years and gap limits allow.
+- If it has a year, a month or a day, it fits at no time at all. That leaves out a run in which some
+  record has a second with no minute, or a fraction with no second.
 - `:no_such_record(n)` and `:no_such_gap(n)` name an anchor or a gap that really is for a missing
   record, and a logbook that has one is always refused.
 - `:open_start` means that no record has a year or an earliest time with a `max` on every gap before
@@ -106,7 +107,7 @@ The proofs take the calendar and the zone's offsets
 from the `time` and `zone` packages.
 
 These are only tested, by examples and against a plain model:
-- that any other run conflicts, and which run is named if there are several
+- which run is named if there are several, and that a gap of years isn't blamed for a wrong anchor
 - that times read alike just when they're printed the same
 - how readings are printed
 - that a small `max_alternatives` is enough for a long logbook whose anchor is at the end

@@ -18,7 +18,7 @@ pub fn conflicting_run(book: Logbook) -> Run fails Problem {
 
   var run = Search.new(book, 0).short_run(), margin = first_margin(book)
   loop {
-    invariant needs_both_ends(book, run)
+    invariant needs_both_ends(book, run) and margin >= one_year
 
     // The run may only have run out of time, because of a wrong anchor somewhere else. If it fits
     // when there's more room, it isn't to blame. That ends once the period is the whole calendar.
@@ -35,6 +35,10 @@ pub fn conflicting_run(book: Logbook) -> Run fails Problem {
 
 pub spec fn is_to_blame(book: Logbook, run: Run) -> Bool {
   needs_both_ends(book, run)
+    and (any period: Span {
+      bounds.has_margin(book, period, (366 * 24h).micros())
+        and not book.run_can_fit(run.first, run.last, period)
+    })
     and (not is_dated(book, run) or not book.run_can_fit(run.first, run.last, calendar))
 }
 

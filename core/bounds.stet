@@ -68,6 +68,13 @@ pub spec fn fill_period(book: Logbook, period: Span, windows: [Span]) -> Bool {
   }
 }
 
+// Whether a period takes in all that the anchors point to, with a margin at each end.
+pub spec fn has_margin(book: Logbook, period: Span, margin: Int) -> Bool {
+  every instant: Instant {
+    if book.points_to(instant) { surrounds(period, instant, margin) }
+  }
+}
+
 // Whether a run is one record, which no instant suits.
 pub spec fn is_lone_misfit(book: Logbook, run: Run) -> Bool {
   0 <= run.first < book.records.size
@@ -86,6 +93,7 @@ pub fn find(book: Logbook, margin: Margin = 0) -> Bounds fails Problem {
   }
 
   claim if succeeds { fill_period(book, result.period, result.windows) }
+  claim if succeeds { has_margin(book, result.period, margin) }
   claim if succeeds and margin == forever { result.period == calendar }
   claim if fails :contradiction(run) { is_impossible(book) and is_lone_misfit(book, run) }
   claim if fails :no_such_record(record) { book.is_stray_anchor(record) }
@@ -122,7 +130,7 @@ spec fn hold_for(book: Logbook, limits: [Limits]) -> Bool {
     })
     and every i, limit in limits {
       every instant: Instant {
-        if book.suits(i, instant) { limit.allows(instant) }
+        if book.roughly_suits(i, instant) { limit.allows(instant) }
       }
     }
 }
@@ -207,8 +215,8 @@ fn period_of(book: Logbook, limits: [Limits], margin: Margin) -> Span fails Prob
 
   claim if succeeds {
     every times: List<Instant> {
-      if book.fits(times) {
-        every i in 0..times.size { result.has(times[i]) }
+      if book.roughly_fits(times) {
+        every i in 0..times.size { surrounds(result, times[i], margin) }
       }
     }
   }
@@ -247,7 +255,7 @@ fn earliest_start(book: Logbook, limits: [Limits]) -> Int? {
   claim (result is not none) == book.has_start()
   claim if result is some(start) {
     every times: List<Instant> {
-      if book.fits(times) {
+      if book.roughly_fits(times) {
         every i in 0..times.size { start <= times[i] }
       }
     }
@@ -256,7 +264,7 @@ fn earliest_start(book: Logbook, limits: [Limits]) -> Int? {
   var lead: Distance = 0
   for record, limit in limits {
     invariant every times: List<Instant> {
-      if book.fits(times) and record < times.size { times[record] - lead <= times[0] }
+      if book.roughly_fits(times) and record < times.size { times[record] - lead <= times[0] }
     }
 
     invariant every i in 0..record { not book.has_earliest(i) }
@@ -275,7 +283,7 @@ fn latest_end(book: Logbook, limits: [Limits]) -> Int? {
   claim (result is not none) == book.has_end()
   claim if result is some(end) {
     every times: List<Instant> {
-      if book.fits(times) {
+      if book.roughly_fits(times) {
         every i in 0..times.size { times[i] <= end }
       }
     }
@@ -284,7 +292,9 @@ fn latest_end(book: Logbook, limits: [Limits]) -> Int? {
   var trail: Distance = 0
   for record, limit in reverse limits {
     invariant every times: List<Instant> {
-      if book.fits(times) and record > 0 { times[times.size - 1] <= times[record - 1] + trail }
+      if book.roughly_fits(times) and record > 0 {
+        times[times.size - 1] <= times[record - 1] + trail
+      }
     }
 
     invariant every i in record..limits.size {

@@ -114,6 +114,35 @@ internal spec fn Logbook.run_fits_within(
   }
 }
 
+// Whether a record could be at this instant, going by just its anchors and its written year.
+internal spec fn Logbook.roughly_suits(self, record: Int, instant: Instant) -> Bool {
+  @records.get(record) is some(written)
+    and shows(@clock, Partial { year: written.year }, instant)
+    and @anchors_allow(record, instant)
+}
+
+// Like `fits`, but of the written parts it only looks at the years.
+internal spec fn Logbook.roughly_fits(self, times: [Instant]) -> Bool {
+  times.size == @records.size
+    and (every i in 0..times.size { @roughly_suits(i, times[i]) })
+    and (every i in 1..times.size { @limits_before(i).allows(times[i] - times[i - 1]) })
+}
+
+// Whether the anchors, years and gap limits allow some record to be at this instant. They may
+// contradict each other, so what a record's own anchor or year points to counts as well.
+internal spec fn Logbook.points_to(self, instant: Instant) -> Bool {
+  (any times: List<Instant> { @roughly_fits(times) and times.has(instant) })
+    or any record, written in @records {
+      @roughly_suits(record, instant)
+        and (written.year is not none
+          or any anchor in @anchors { anchor.record == record and anchor.ends_at(instant) })
+    }
+}
+
+internal spec fn Anchor.ends_at(self, instant: Instant) -> Bool {
+  @earliest?.micros() == instant or @latest?.micros() == instant
+}
+
 // Whether a record can be at this instant, if the records after it are left out.
 pub spec fn Logbook.can_reach(self, record: Int, instant: Instant) -> Bool {
   any times: List<Instant> {
