@@ -42,6 +42,8 @@ pub type Instant = spans.Instant
 // Returns each record's full time if only one is possible, and otherwise all of its alternatives.
 // The answers are in the order of the records.
 pub fn complete(book: Logbook) -> List<Completion> fails Problem {
+  claim never panics
+
   // Each refusal is for the reason that it gives.
   claim if fails :contradiction(run) { bounds.is_impossible(book) and blame.is_to_blame(book, run) }
   claim if fails :no_such_record(record) { book.is_stray_anchor(record) }
@@ -74,6 +76,15 @@ pub fn complete(book: Logbook) -> List<Completion> fails Problem {
 
   if book.records.is_empty() and book.anchors.is_empty() and book.gaps_before.is_empty() {
     return []
+  }
+
+  // With no records, any anchor or gap is for one that isn't there.
+  prove not book.records.is_empty() or not book.has_no_strays() by {
+    if book.anchors.first() is some(anchor) {
+      prove not book.records.is_empty() or book.is_stray_anchor(anchor.record)
+    } else if book.gaps_before.keys().first() is some(record) {
+      prove not book.records.is_empty() or book.is_stray_gap(record)
+    }
   }
 
   known = bounds.find(book)

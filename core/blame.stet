@@ -12,7 +12,8 @@ const one_year = 366 * one_day
 // Returns a run of records that can't all be right, though they can if either end of the run is
 // left out. The logbook has to have a contradiction.
 pub fn conflicting_run(book: Logbook) -> Run fails Problem {
-  proved require book.is_well_formed()
+  proved require book.is_well_formed() and bounds.is_impossible(book)
+  claim never panics
   claim if fails { fails :contradiction(run) and is_to_blame(book, run) }
   claim if succeeds { is_to_blame(book, result) }
 
@@ -113,12 +114,19 @@ fn Search.rules_out(self, run: Run) -> Bool {
 // Short pieces are tried first, since a short run tells the caller most. It's also quicker, because
 // a piece with no anchor has to be tried on every date before it's known to be wrong.
 fn Search.short_run(self) -> Run {
+  proved require bounds.is_impossible(@book) and @windows.size > 0
+  claim never panics
   claim needs_both_ends(@book, result)
 
   count = @windows.size
   var stride = 1
   while stride <= count {
+    // The last stride's first piece would be the whole logbook, and that doesn't fit.
+    invariant 1 <= stride <= count
+
     for start in 0..count by stride {
+      invariant start == 0 or 2 * stride < count
+
       last = @first_misfit(start, min(start + 2 * stride, count) - 1) else continue
       first = @first_misfit(last, start) else panic("a run conflicts in both directions")
       return Run { first, last }

@@ -116,6 +116,8 @@ spec fn begins_anew(reading: Reading, clock: Zone, set: SpanSet) -> Bool {
 
 pub fn completion_of(clock: WallClock, precision: Precision, set: SpanSet) -> Completion {
   require not set.spans.is_empty()
+  proved require clock.period.holds_all(set.spans)
+  claim never panics
   claim describes(result, clock.zone, precision, set)
 
   readings = readings_of(clock, precision, set)
@@ -123,6 +125,8 @@ pub fn completion_of(clock: WallClock, precision: Precision, set: SpanSet) -> Co
 }
 
 fn readings_of(clock: WallClock, precision: Precision, set: SpanSet) -> List<Reading> {
+  proved require clock.period.holds_all(set.spans)
+  claim never panics
   claim are_from(result, clock.zone, precision, set)
   claim every instant: Instant {
     if set.has(instant) { is_listed(result, clock.zone, precision, instant) }

@@ -15,6 +15,8 @@ pub fn possible_instants(book: Logbook, clock: WallClock, windows: [Span]) -> Li
     fails Problem {
   proved require identical(clock.zone, book.clock)
   proved require lose_nothing(book, windows) and keep_anchors(book, windows)
+  proved require clock.period.holds_all(windows)
+  claim never panics
   claim if fails {
     fails :too_many_alternatives(record) and book.is_over_limit(record)
   }
@@ -85,6 +87,8 @@ spec fn can_precede(after: SpanSet, gap: Gap, instant: Instant) -> Bool {
 fn forward(book: Logbook, clock: WallClock, windows: [Span]) -> List<SpanSet>? fails Problem {
   proved require identical(clock.zone, book.clock)
   proved require lose_nothing(book, windows) and keep_anchors(book, windows)
+  proved require clock.period.holds_all(windows)
+  claim never panics
   claim if fails {
     fails :too_many_alternatives(record) and book.is_over_limit(record)
   }

@@ -86,6 +86,7 @@ const always = Stretch { span: spans.calendar, agrees: true }
 
 // Returns a stretch around a local time, so that a search can step over all of it at once.
 internal fn Partial.stretch_at(self, local: Instant) -> Stretch {
+  claim never panics
   claim result.span.has(local)
   claim every other: Instant {
     if result.span.has(other) { @agrees(other) == result.agrees }
@@ -100,6 +101,8 @@ internal fn Partial.stretch_at(self, local: Instant) -> Stretch {
 
 // Combines the stretches that two parts have around the same time.
 fn Stretch.then(self, next: Stretch) -> Stretch {
+  proved require @span.first <= next.span.last and next.span.first <= @span.last
+
   if not @agrees { return self }
   if not next.agrees { return next }
   span = @span.clip(next.span.first, next.span.last) else panic("both are around the same time")
@@ -220,6 +223,8 @@ fn Partial.date_stretch_at(self, local: Instant) -> Stretch {
 pub fn whole_year(year: time.Year) -> Span { whole_months(year, 1, 12) }
 
 fn whole_months(year: time.Year, first: time.Month, last: time.Month) -> Span {
+  proved require first <= last
+
   whole_dates(
     time.Date { year, month: first, day: 1 },
     time.Date { year, month: last, day: time.days_in_month(year, last) },
@@ -228,10 +233,13 @@ fn whole_months(year: time.Year, first: time.Month, last: time.Month) -> Span {
 
 // Returns some days of the month that a date is in.
 fn whole_days(date: time.Date, first: time.Day, last: time.Day) -> Span {
+  proved require first <= last <= time.days_in_month(date.year, date.month)
+
   whole_dates(time.Date { ..date, day: first }, time.Date { ..date, day: last })
 }
 
 fn whole_dates(first: time.Date, last: time.Date) -> Span {
+  proved require first <= last
   claim every local: Instant { result.has(local) == (first <= date_at(local) <= last) }
 
   Span { first: first.day_number() * one_day, last: (last.day_number() + 1) * one_day - 1 }

@@ -18,6 +18,10 @@ pub const calendar = Span { first: first_instant, last: last_instant }
 
 pub fn Span.has(self, instant: Int) -> Bool { @first <= instant <= @last }
 
+pub spec fn Span.holds_all(self, spans: [Span]) -> Bool {
+  every span in spans { @first <= span.first and span.last <= @last }
+}
+
 // Returns the part of this span that's between two times, if there is any.
 pub fn Span.clip(self, from: Int, to: Int) -> Span? {
   first = max(@first, from)
@@ -101,6 +105,7 @@ proof fn reach_by_spans(set: SpanSet, least: Int, most: Int, to: Instant) {
 }
 
 pub fn SpanSet.intersection(self, other: SpanSet) -> SpanSet {
+  claim never panics
   claim every instant: Instant {
     result.has(instant) == (@has(instant) and other.has(instant))
   }
@@ -113,6 +118,11 @@ pub fn SpanSet.intersection(self, other: SpanSet) -> SpanSet {
       (@has(instant) and other.has(instant))
         == (common.has(instant)
           or covers(@spans[i..], instant) and covers(other.spans[j..], instant))
+    }
+
+    invariant every span in common.spans {
+      (i == @spans.size or span.first <= @spans[i].first)
+        or (j == other.spans.size or span.first <= other.spans[j].first)
     }
 
     ours = @spans[i]

@@ -12,8 +12,10 @@ import ./wall_clock { WallClock, shows }
 pub fn trim(book: Logbook, clock: WallClock, untrimmed: [Span]) -> List<Span>? {
   proved require identical(clock.zone, book.clock)
   proved require lose_nothing(book, untrimmed) and keep_anchors(book, untrimmed)
+  proved require clock.period.holds_all(untrimmed)
+  claim never panics
   claim if result is some(trimmed) {
-    lose_nothing(book, trimmed) and keep_anchors(book, trimmed)
+    lose_nothing(book, trimmed) and keep_anchors(book, trimmed) and clock.period.holds_all(trimmed)
   } else {
     is_impossible(book)
   }
@@ -21,6 +23,7 @@ pub fn trim(book: Logbook, clock: WallClock, untrimmed: [Span]) -> List<Span>? {
   var windows = copy untrimmed
   for i in 0..windows.size {
     invariant lose_nothing(book, windows) and keep_anchors(book, windows)
+    invariant clock.period.holds_all(windows)
 
     allowed = if i == 0 {
       windows[i]
@@ -33,6 +36,7 @@ pub fn trim(book: Logbook, clock: WallClock, untrimmed: [Span]) -> List<Span>? {
 
   for i in reverse 1..windows.size {
     invariant lose_nothing(book, windows) and keep_anchors(book, windows)
+    invariant clock.period.holds_all(windows)
 
     allowed = try book.gap_before(i).before(windows[i], windows[i - 1])
     windows[i - 1] = try trim_to_matches(clock, book.records[i - 1], allowed)
@@ -42,6 +46,7 @@ pub fn trim(book: Logbook, clock: WallClock, untrimmed: [Span]) -> List<Span>? {
 }
 
 fn trim_to_matches(clock: WallClock, record: Partial, window: Span) -> Span? {
+  proved require clock.period.holds_all([window])
   claim if result is some(trimmed) {
     window.first <= trimmed.first and trimmed.last <= window.last
   }

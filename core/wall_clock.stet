@@ -110,6 +110,8 @@ pub fn WallClock.matches(
   windows: SpanSet,
   max_spans: Size? = none,
 ) -> SpanSet fails TooManySpans {
+  proved require @period.holds_all(windows.spans)
+  claim never panics
   claim if fails TooManySpans { found } {
     max_spans is some(limit) and found.spans.size > limit and every instant: Instant {
       if instant <= found.spans[found.spans.size - 1].last {
@@ -128,6 +130,8 @@ pub fn WallClock.matches(
   for at, window in windows.spans {
     var next: Int = window.first
     while next <= window.last {
+      invariant window.first <= next
+        and every span in found.spans { span.first < next and span.first <= window.last }
       invariant every instant: Instant {
         found.has(instant)
           == ((spans.covers(windows.spans[..at], instant) or window.has(instant) and instant < next)
@@ -148,6 +152,8 @@ pub fn WallClock.matches(
 }
 
 pub fn WallClock.first_match(self, record: Partial, window: Span) -> Instant? {
+  proved require @period.holds_all([window])
+  claim never panics
   claim if result is some(first) { window.has(first) and shows(@zone, record, first) }
   claim every instant: Instant {
     if window.has(instant) and shows(@zone, record, instant) {
@@ -166,6 +172,8 @@ pub fn WallClock.first_match(self, record: Partial, window: Span) -> Instant? {
 }
 
 pub fn WallClock.last_match(self, record: Partial, window: Span) -> Instant? {
+  proved require @period.holds_all([window])
+  claim never panics
   claim if result is some(last) { window.has(last) and shows(@zone, record, last) }
   claim every instant: Instant {
     if window.has(instant) and shows(@zone, record, instant) {
