@@ -74,7 +74,8 @@ memory and not time: naming a contradiction may try its records at every time th
 A list of times *fits* if the clock shows each record's written parts at its time, and all the
 anchors and gap limits hold, with `gaps_before` in place of `gap` where it has an entry.
 
-`complete` never panics, though it can run out of memory. Whenever it returns:
+`complete` always ends and never panics, though it can take very long or run out of memory. Whenever
+it returns:
 - The earliest and the latest time of each reading are part of a list that fits. So they agree with
   everything that was written down.
 - Every instant in a range is part of a list that fits, and only a record with no day or time of day
@@ -113,4 +114,3 @@ These are only tested, by examples and against a plain model:
 - that times read alike just when they're printed the same
 - how readings are printed
 - that a small `max_alternatives` is enough for a long logbook whose anchor is at the end
-- that it finishes

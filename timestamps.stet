@@ -43,6 +43,7 @@ pub type Instant = spans.Instant
 // The answers are in the order of the records.
 pub fn complete(book: Logbook) -> List<Completion> fails Problem {
   claim never panics
+  claim terminates
 
   // Each refusal is for the reason that it gives.
   claim if fails :contradiction(run) { bounds.is_impossible(book) and blame.is_to_blame(book, run) }

@@ -20,6 +20,10 @@ pub fn conflicting_run(book: Logbook) -> Run fails Problem {
   var run = Search.new(book, 0).short_run(), margin = first_margin(book)
   loop {
     invariant needs_both_ends(book, run) and margin >= one_year
+    decreases (
+      forever - margin,
+      if book.run_can_fit(run.first, run.last, calendar) { 1 } else { 0 },
+    )
 
     // The run may only have run out of time, because of a wrong anchor somewhere else. If it fits
     // when there's more room, it isn't to blame. That ends once the period is the whole calendar.
@@ -117,6 +121,7 @@ fn Search.short_run(self) -> Run {
   proved require bounds.is_impossible(@book) and @windows.size > 0
   claim never panics
   claim needs_both_ends(@book, result)
+  claim not @book.run_can_fit(result.first, result.last, @clock.period)
 
   count = @windows.size
   var stride = 1
@@ -158,6 +163,14 @@ fn Search.first_misfit(self, from: Int, to: Int) -> Int? {
   spec is_forward = from <= to
   spec var times: List<Instant> = @windows.map(window => window.first)
   while step <= (to - from).abs() {
+    // Each turn takes in a record, moves one on, or steps forward.
+    decreases (
+      @windows.size - positions.size,
+      positions.sum(position => forever - position),
+      @windows.size - step,
+    )
+
+    invariant every position in positions { position <= forever }
     invariant 0 <= step <= positions.size <= (to - from).abs() + 1
 
     // The records before this step fit, at their positions.
