@@ -105,6 +105,7 @@ pub fn find(book: Logbook, margin: Margin = 0) -> Bounds fails Problem {
 
   limits = own_limits(book)
   period = period_of(book, limits, margin)
+  proof period_has_margin(book, limits, period, margin)
 
   var windows = List<Span>()
   for record, limit in limits {
@@ -150,6 +151,12 @@ fn own_limits(book: Logbook) -> List<Limits> fails Problem {
     }
   }
 
+  claim if succeeds {
+    every i, limit in result {
+      every anchor in book.anchors { anchor.record != i or limit.is_within(anchor) }
+    }
+  }
+
   for record, _ in book.gaps_before {
     if not (1 <= record < book.records.size) { fail :no_such_gap(record) }
   }
@@ -165,7 +172,10 @@ fn own_limits(book: Logbook) -> List<Limits> fails Problem {
       }
     }
 
-    invariant every earlier in book.anchors[..at] { 0 <= earlier.record < book.records.size }
+    invariant every earlier in book.anchors[..at] {
+      limits.get(earlier.record) is some(limit) and limit.is_within(earlier)
+    }
+
     invariant every i, limit in limits {
       (limit.earliest is not none)
         == (book.records[i].year is not none or any earlier in book.anchors[..at] {
@@ -267,6 +277,7 @@ fn earliest_start(book: Logbook, limits: [Limits]) -> Int? {
       if book.roughly_fits(times) and record < times.size { times[record] - lead <= times[0] }
     }
 
+    // The records so far have no earliest time, and their gaps all have a `max`.
     invariant every i in 0..record { not book.has_earliest(i) }
     invariant every i in 1..record + 1 { book.limits_before(i).max is not none }
 
@@ -297,6 +308,7 @@ fn latest_end(book: Logbook, limits: [Limits]) -> Int? {
       }
     }
 
+    // The records so far have no latest time, and their gaps all have a `max`.
     invariant every i in record..limits.size {
       not book.has_latest(i) and book.limits_before(i).max is not none
     }
@@ -307,4 +319,25 @@ fn latest_end(book: Logbook, limits: [Limits]) -> Int? {
   }
 
   none
+}
+
+// What a record's own anchor or year points to is at one of its limits, or between the two.
+proof fn period_has_margin(book: Logbook, limits: [Limits], period: Span, margin: Margin) {
+  require hold_for(book, limits) and every limit in limits { limit.is_taken_in(period, margin) }
+  require every i, limit in limits {
+    every anchor in book.anchors { anchor.record != i or limit.is_within(anchor) }
+  }
+
+  require every times: List<Instant> {
+    if book.roughly_fits(times) {
+      every i in 0..times.size { surrounds(period, times[i], margin) }
+    }
+  }
+
+  claim has_margin(book, period, margin)
+}
+
+spec fn Limits.is_within(self, anchor: logbook.Anchor) -> Bool {
+  (anchor.earliest is not some(from) or @earliest is some(earliest) and from.micros() <= earliest)
+    and (anchor.latest is not some(to) or @latest is some(latest) and latest <= to.micros())
 }

@@ -208,7 +208,6 @@ proof fn extends_to_both_ends(
       extends_to_both_ends(book, sets, record, from - 1, [earlier] + times)
     }
   } else if next < sets.size {
-    prove can_precede(sets[next], book.limits_before(next), times[next - 1])
     prove every later: Instant {
       if sets[next].has(later) and book.limits_before(next).allows(later - times[next - 1]) {
         book.can_be_at(record, times[record])

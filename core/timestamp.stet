@@ -116,7 +116,6 @@ pub proof fn steady_times_read_alike(clock: Zone, record: Partial, first: Instan
   unit = precision_of(record).unit
   offset = offset_seconds_at(clock, first) * one_second
   next_tick = ((first + offset).floor_div(unit) + 1) * unit - offset
-  prove next_tick > first by { cases precision_of(record) }
   if next_tick <= last {
     prove shows(clock, record, first) and shows(clock, record, next_tick)
     next_tick_disagrees(record, first + offset, next_tick + offset)

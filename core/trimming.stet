@@ -36,7 +36,6 @@ pub fn trim(book: Logbook, clock: WallClock, untrimmed: [Span]) -> List<Span>? {
 
   for i in reverse 1..windows.size {
     invariant lose_nothing(book, windows) and keep_anchors(book, windows)
-    invariant clock.period.holds_all(windows)
 
     allowed = try book.gap_before(i).before(windows[i], windows[i - 1])
     windows[i - 1] = try trim_to_matches(clock, book.records[i - 1], allowed)
