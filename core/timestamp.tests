@@ -23,6 +23,13 @@ test "a timestamp is written to its precision" {
 expect "{stamp("1880-01-01T12:00:00", -17_762, :second)}" == "1880-01-01T07:03:58-04:56:02"
 expect "{stamp("0001-01-01T00:00:00", 20_700, :minute)}" == "0001-01-01T05:45+05:45"
 
+test "the local date and time are those on the wall" {
+  expect stamp("2024-11-03T03:04:05.006", -4 * 3600, :minute).local() == LocalTime {
+    date: time.Date { year: 2024, month: 11, day: 2 },
+    time: time.TimeOfDay { hour: 23, minute: 4, second: 5, ms: 6 },
+  }
+}
+
 test "the two passes of a repeated hour read differently, but are on one date" {
   precision = each(Precision.all)
   first = stamp("2024-11-03T05:30:00", -4 * 3600, precision)
