@@ -61,56 +61,61 @@ no day or time of day gets ranges, unless it's known to the second.
 
 | It fails with | When |
 |-|-|
-| `:contradiction(run)` | Records `run.first` to `run.last` can't all be right, though they can without either one of those two. Mend or blank a record, or loosen an anchor or a gap, and try again. |
+| `:contradiction(run)` | Records `run.first` to `run.last` can't all be right, though they can without either one of those two. Times of day are judged by the clock changes within a year of the anchors. Mend or blank a record, or loosen an anchor or a gap, and try again. |
 | `:open_start`, `:open_end` | Nothing limits that end of the logbook. |
 | `:no_such_record(n)`, `:no_such_gap(n)` | An anchor or a gap is for a record that isn't there. |
 | `:too_many_alternatives(n)` | Record `n` went over `max_alternatives`. |
 
 The time that it takes grows with the number of records and alternatives. 300,000 records take 0.2
-to 0.7 seconds, and a contradiction that spans them all takes about 4. `max_alternatives` limits
-memory and not time: naming a contradiction may try its records at every time that the anchors allow.
+to 0.7 seconds, and a contradiction among them takes up to about 8. `max_alternatives` limits memory
+and not time: naming a contradiction may try its records at every time that the anchors allow, and
+in every year if they have a date. For a slip in a log's dates and times, that takes about 20 ms.
 
 ## What's proved
 A list of times *fits* if the clock shows each record's written parts at its time, and all the
-anchors and gap limits hold, with `gaps_before` in place of `gap` where it has an entry.
+anchors and gap limits hold, with `gaps_before` in place of `gap` where it has an entry. A time is
+*possible* for a record if some list that fits has it there. Two times *read alike* if the clock
+shows the same up to the record's precision and, unless that's just a date, has the same offset. So
+the two passes of a repeated hour never count as one time of day.
 
-`complete` always ends and never panics, though it can take very long or run out of memory. Whenever
-it returns:
-- The earliest and the latest time of each reading are part of a list that fits. So they agree with
-  everything that was written down.
-- Every instant in a range is part of a list that fits, and only a record with no day or time of day
-  gets a range. Any other reading is one written time: the possible instants in it all read alike,
-  and the next such reading differs. So "11:40 or 23:40" always comes back as two readings.
-- A reading only begins just after an impossible instant, or at a clock change. So a range is never
-  cut in two for no reason.
-- No time that's part of a list that fits is left out of the readings.
-- A record's precision is that of its smallest part, or a second if it has no day or time of day.
-- A record is certain exactly when all its possible times *read alike*: the clock shows the same up
-  to that precision and, unless it's just a date, has the same offset. So the two passes of a
-  repeated hour never count as one time of day.
-- No ambiguous record has more readings than `max_alternatives`.
+`complete` always ends and never panics, though it can take very long or run out of memory.
+
+Whenever it returns:
 - There's one answer for each record, in the same order. Their `earliest()` times fit as a list, so
   they never run backward.
+- A record's precision is that of its smallest part, or a second if it has no day or time of day.
+- A record is certain exactly when all its possible times read alike.
+- No possible time is left out of the readings.
+- The earliest and the latest time of each reading are possible. So they agree with everything that
+  was written down.
+- Every instant in a range is possible, and only a record with no day or time of day gets a range.
+  In any other reading all the possible times read alike, so "11:40 or 23:40" is always two
+  readings. A gap limit or a clock change may still rule out some instants within such a reading.
+- The readings are in order and don't overlap. Each begins just after an impossible instant or at a
+  clock change, and the same written time isn't offered twice in a row.
+- No ambiguous record has more readings than `max_alternatives`.
 
-And whenever it fails:
-- It only reports a contradiction if no list fits. The run that it names is within the logbook, and
-  can fit without its first record, and without its last.
-- That run fits at no time within a year of what the anchors, written years and gap limits allow.
-- If it has a year, a month or a day, it fits at no time at all. That leaves out a run in which some
-  record has a second with no minute, or a fraction with no second.
-- `:no_such_record(n)` and `:no_such_gap(n)` name an anchor or a gap that really is for a missing
-  record, and a logbook that has one is always refused.
-- `:open_start` means that no record has a year or an earliest time with a `max` on every gap before
-  it, and `:open_end` means the same of the other end. Such a logbook is always refused, unless it
-  has no records.
-- `:too_many_alternatives(n)` means that the records up to `n` leave it more separate stretches of
-  time than `max_alternatives`. Later records might still have ruled them out.
+Whenever it fails, the reason is true:
+- `:contradiction(run)`: No list fits. The run is within the logbook, and can fit without its first
+  record, and without its last.
+  - If it has a year, a month or a day, it fits at no time at all. That leaves out a run in which
+    some record has a second with no minute, or a fraction with no second.
+  - Any run fits at no time within a year of what the anchors, written years and gap limits allow.
+    If those contradict each other, that's within a year of the anchors and years themselves. So
+    times of day may be blamed though they'd fit under the clock changes of a distant year.
+- `:no_such_record(n)`, `:no_such_gap(n)`: An anchor or a gap really is for that missing record. A
+  logbook that has one is always refused.
+- `:open_start`: No record has a year or an earliest time, with a `max` on every gap before it.
+  `:open_end` is the same for the other end. Such a logbook is always refused, unless it's empty.
+- `:too_many_alternatives(n)`: Going by the records up to `n`, it has more separate stretches of time
+  than `max_alternatives`. Later records might still have ruled them out.
 
-The proofs take the calendar and the zone's offsets
-from the `time` and `zone` packages.
+The proofs take the calendar and the zone's offsets from the `time` and `zone` packages. The limits
+of a `Gap`, and the range of each written part, are checked when you make one.
 
-These are only tested, by examples and against a plain model:
+These are only tested, by examples and against plain models:
+- how readings and problems are printed, and that times read alike just when they're printed the same
+- `Timestamp.local()` and `Anchor.at`
 - which run is named if there are several, and that a gap of years isn't blamed for a wrong anchor
-- that times read alike just when they're printed the same
-- how readings are printed
-- that a small `max_alternatives` is enough for a long logbook whose anchor is at the end
+- that long logbooks are quick, and need no more than a small `max_alternatives` wherever their
+  anchor is
