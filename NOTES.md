@@ -8,10 +8,11 @@
   written, so "9:15" is certain once it can only be one minute of one day.
 - **What if nothing bounds the first or the last record?** Its alternatives would have no end, so the
   call is refused. It never assumes the present year, or the nearest reading.
-- **Do the records that are blamed have to conflict in every year?** A run that has a date does. One
-  that has only times of day or weekdays is just tried within a year of the period that the anchors
-  allow, since trying all 10,000 years would take from seconds to hours. So "1:50, then 1:10" is
-  blamed in a zone that stopped changing its clocks some years before, though it fits back then.
+- **Do the records that are blamed have to conflict in every year?** A run that has a date does, with
+  the one exception under "Other rules". A run that has only times of day or weekdays is just tried
+  within a year of the period that the anchors allow, since trying all 10,000 years would take from
+  seconds to hours. So "1:50, then 1:10" is blamed in a zone that stopped changing its clocks some
+  years before, though it fits back then.
 
 ## Rules that must always hold
 1. A completed time agrees with every part that I wrote down, and with my anchors.
