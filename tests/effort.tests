@@ -1,9 +1,11 @@
 // Checks that the work of naming a contradiction stays in step with the length of the logbook.
 
+import random
 import tasks
 import time
-import timestamps { Anchor, Gap, Logbook, Partial, Run, complete }
+import timestamps { Anchor, Gap, Logbook, Partial, Run, Weekday, complete }
 import tzdata
+import zone { LocalTime }
 
 const size = 1000
 
@@ -31,4 +33,73 @@ test "a log over the repeated hour is soon blamed with an anchor in the wrong ye
   anchors = [Anchor.at(size - 1, at("2024-11-07T22:30:00Z"))]
   book = Logbook { records, clock, anchors, gap: Gap { max: 300 * 24h } }
   expect blamed(book) == Run { first: 611, last: size - 1 }
+}
+
+// How a logbook is written. Its records don't show a shift of one cycle, and a gap of at most
+// `longest` leaves no doubt about which cycle the next one is in.
+table Style   | cycle: Duration | longest: Duration {
+  no_year     | 366 * 24h       | 300 * 24h
+  weekday     | 7 * 24h         | 6 * 24h
+  no_date     | 24h             | 20h
+  twelve_hour | 12h             | 10h
+}
+
+fn Style.write(self, local: LocalTime) -> Partial {
+  time.TimeOfDay { hour, minute, .. } = local.time
+  match self {
+    :no_year => Partial { month: local.date.month, day: local.date.day, hour, minute }
+    :weekday => Partial { weekday: Weekday.all[local.date.weekday() - 1], hour, minute }
+    :no_date => Partial { hour, minute }
+    :twelve_hour => Partial { hour12: (hour + 11) % 12 + 1, minute }
+  }
+}
+
+table Place | zone_name: Str        | clocks_go_back: Str {
+  new_york  | "America/New_York"    | "2023-11-05T06:00:00Z"
+  berlin    | "Europe/Berlin"       | "2023-10-29T01:00:00Z"
+  lord_howe | "Australia/Lord_Howe" | "2023-04-01T15:00:00Z"
+}
+
+type Mistake = wrong_anchor | slip_of_the_pen | gap_too_short
+
+fn around(record: Int, moment: Moment) -> Anchor {
+  Anchor { record, earliest: moment - 2h, latest: moment + 2h }
+}
+
+// Its records come at a steady pace, and the clocks go back somewhere among them.
+fn mistaken_logbook(edit rng: random.Rng, style: Style, mistake: Mistake) -> Logbook {
+  place = Place.all[rng.below(Place.all.size)]
+  clock = tzdata.load(place.zone_name) else panic("no such zone")
+  pace = 1m * rng.between(1, 20)
+  start = at(place.clocks_go_back) - pace * rng.between(1, size - 2)
+  times = List.filled_by(size, i => start + pace * i)
+  records = times.map(moment => style.write(clock.to_local(moment)))
+  var book = Logbook { records, clock, gap: Gap { max: style.longest } }
+
+  end = if rng.chance(0.5) { 0 } else { size - 1 }
+  match mistake {
+    :wrong_anchor => book.anchors = [around(end, times[end] + style.cycle)]
+    :slip_of_the_pen => {
+      record = rng.between(1, size - 2)
+      book.records[record] = style.write(book.clock.to_local(times[record] - 3h))
+      book.anchors = [around(end, times[end])]
+    }
+    // The limit loses a minute over hundreds of records. A run that long is only quick to blame
+    // if it has an anchor, as README.md says, and this one begins at the first record.
+    :gap_too_short => {
+      book.gap = Gap { max: pace - 1m / rng.between(size / 2, size - 2) }
+      book.anchors = [around(0, times[0])]
+    }
+  }
+
+  book
+}
+
+test "every kind of mistake is blamed within the budget, however the logbook is written" {
+  set_time_limit(120s)
+  style = each(Style.all)
+  mistake = each(Mistake.all)
+  var rng = random.new(1)
+  runs = List.filled_by(5, _ => blamed(mistaken_logbook(edit rng, style, mistake)))
+  expect runs.any(run => run is not none)
 }
