@@ -66,10 +66,11 @@ no day or time of day gets ranges, unless it's known to the second.
 | `:no_such_record(n)`, `:no_such_gap(n)` | An anchor or a gap is for a record that isn't there. |
 | `:too_many_alternatives(n)` | Record `n` went over `max_alternatives`. |
 
-The time that it takes grows with the number of records and alternatives. 300,000 records take 0.2
-to 0.7 seconds, and a contradiction among them takes up to about 8. `max_alternatives` limits memory
-and not time: naming a contradiction may try its records at every time that the anchors allow, and
-in every year if they have a date. For a slip in a log's dates and times, that takes about 20 ms.
+The time that it takes grows with the number of records and alternatives. 300,000 records take up to
+a second, and so does finding a slip among them. Finding a wrong anchor takes 5 to 20 seconds.
+`max_alternatives` limits memory and not time. A blamed run that has no anchor is tried at every time
+that the anchors allow, and in every year if it has a date. That's about 20 ms for two lines of a
+log, but 20 seconds if there are 10,000 blank records between them.
 
 ## What's proved
 A list of times *fits* if the clock shows each record's written parts at its time, and all the

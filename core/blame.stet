@@ -108,20 +108,13 @@ fn Search.new(book: Logbook, margin: bounds.Margin) -> Search fails Problem {
   Search { book, clock: WallClock.new(book.clock, known.period), windows: known.windows }
 }
 
-fn Search.rules_out(self, run: Run) -> Bool {
-  proved require 0 <= run.first <= run.last < @windows.size
-  claim result == not @book.run_can_fit(run.first, run.last, @clock.period)
-
-  @first_misfit(run.first, run.last) is not none
-}
-
 // Short pieces are tried first, since a short run tells the caller most. It's also quicker, because
 // a piece with no anchor has to be tried on every date before it's known to be wrong.
 fn Search.short_run(self) -> Run {
   proved require bounds.is_impossible(@book) and @windows.size > 0
   claim never panics
   claim needs_both_ends(@book, result)
-  claim not @book.run_can_fit(result.first, result.last, @clock.period)
+  claim not @can_fit(result.first, result.last)
 
   count = @windows.size
   var stride = 1
@@ -132,9 +125,8 @@ fn Search.short_run(self) -> Run {
     for start in 0..count by stride {
       invariant start == 0 or 2 * stride < count
 
-      last = @first_misfit(start, min(start + 2 * stride, count) - 1) else continue
-      first = @first_misfit(last, start) else panic("a run conflicts in both directions")
-      return Run { first, last }
+      piece = Run { first: start, last: min(start + 2 * stride, count) - 1 }
+      if @rules_out(piece) { return @without_spare_ends(piece) }
     }
 
     stride *= 2
@@ -143,112 +135,114 @@ fn Search.short_run(self) -> Run {
   panic("the logbook has a contradiction")
 }
 
-// Going forward or back from one record to another, returns the first that can't join those before.
-//
-// Each record is put at the soonest instant that it can be, in the direction of the walk. If that's
-// too far from the one before, that one is moved on, and so on back. To use the same code in both
-// directions, a position is an instant that's negated when the walk goes back.
-fn Search.first_misfit(self, from: Int, to: Int) -> Int? {
-  proved require 0 <= from < @windows.size and 0 <= to < @windows.size
-  claim if result is some(misfit) {
-    min(from, to) <= misfit <= max(from, to)
-      and not @can_walk(from, from <= to, (misfit - from).abs() + 1)
-      and @can_walk(from, from <= to, (misfit - from).abs())
-  } else {
-    @can_walk(from, from <= to, (to - from).abs() + 1)
+// Drops as many records from the end of a piece as its conflict can do without, and then as many
+// from its start. Each is a binary search, since records that don't fit can't fit with more added.
+fn Search.without_spare_ends(self, piece: Run) -> Run {
+  proved require 0 <= piece.first <= piece.last < @windows.size
+  proved require not @can_fit(piece.first, piece.last)
+  claim needs_both_ends(@book, result)
+  claim not @can_fit(result.first, result.last)
+
+  var last = piece.last, too_soon = piece.first - 1
+  while last - too_soon > 1 {
+    invariant piece.first - 1 <= too_soon < last <= piece.last
+    invariant @can_fit(piece.first, too_soon) and not @can_fit(piece.first, last)
+
+    middle = too_soon + (last - too_soon) / 2
+    if @rules_out(Run { first: piece.first, last: middle }) {
+      last = middle
+    } else {
+      too_soon = middle
+    }
   }
 
-  direction = if from <= to { 1 } else { -1 }
-  var positions = List<Int>(), step = 0
-  spec is_forward = from <= to
-  spec var times: List<Instant> = @windows.map(window => window.first)
-  while step <= (to - from).abs() {
-    // Each turn takes in a record, moves one on, or steps forward.
-    decreases (
-      @windows.size - positions.size,
-      positions.sum(position => forever - position),
-      @windows.size - step,
-    )
+  var first = piece.first, too_late = last + 1
+  while too_late - first > 1 {
+    invariant piece.first <= first < too_late <= last + 1
+    invariant @can_fit(too_late, last) and not @can_fit(first, last)
 
-    invariant every position in positions { position <= forever }
-    invariant 0 <= step <= positions.size <= (to - from).abs() + 1
+    middle = first + (too_late - first) / 2
+    if @rules_out(Run { first: middle, last }) { first = middle } else { too_late = middle }
+  }
 
-    // The records before this step fit, at their positions.
-    invariant @is_walk(from, is_forward, step, times)
-    invariant every k in 0..step { positions[k] == position_in(times, from, is_forward, k) }
-    invariant @can_walk(from, is_forward, positions.size - 1)
+  Run { first, last }
+}
+
+spec fn Search.can_fit(self, first: Int, last: Int) -> Bool {
+  @book.run_can_fit(first, last, @clock.period)
+}
+
+// Each record is put as early as it can be, and is only moved on when a neighbor makes it.
+//
+// The records from `first` to `last` fit together, and take in one more on each side of `center` by
+// turns. If the next is too far from the edge, the one at the edge is moved on and is the new
+// center. So two records that only agree on one night of the year search for it by themselves, and
+// the rest of a long run is only moved once they've found it.
+fn Search.rules_out(self, run: Run) -> Bool {
+  proved require 0 <= run.first <= run.last < @windows.size
+  claim result == not @can_fit(run.first, run.last)
+
+  var soonest = List<Instant>.filled(run.last - run.first + 1, calendar.first)
+  soonest[0] = @soonest_match(run.first, calendar.first) else return true
+  spec var times: List<Instant> =
+    @windows.map(_ => calendar.first).with_item_at(run.first, soonest[0])
+  var center = run.first, first = run.first, last = run.first
+  while run.first < first or last < run.last {
+    // Each turn moves a record on, or takes one in.
+    decreases (soonest.sum(instant => calendar.last - instant), @windows.size - (last - first))
+
+    invariant run.first <= first <= center <= last <= run.last
+    invariant every k in 0..soonest.size { soonest[k] == times[run.first + k] }
+    invariant @book.run_fits_within(first, last, @clock.period, times)
 
     // No record is ever moved past a time at which they could all be.
     invariant every other: List<Instant> {
-      if @is_walk(from, is_forward, positions.size, other) {
-        every k in 0..positions.size { positions[k] <= position_in(other, from, is_forward, k) }
+      if @book.run_fits_within(run.first, run.last, @clock.period, other) {
+        every i in run.first..run.last + 1 { times[i] <= other[i] }
       }
     }
 
-    if step == positions.size { positions.push(-forever) }
-    record = from + direction * step
-    gap = @book.gap_before(max(record, record - direction))
-    if step > 0 {
-      positions[step] = max(positions[step], positions[step - 1] + gap.least())
-    }
-
-    positions[step] = @soonest_match(record, direction, positions[step])
-      else return from + direction * (positions.size - 1)
-
-    if step > 0 and positions[step] - positions[step - 1] > gap.most() {
-      positions[step - 1] = positions[step] - gap.most()
-      step -= 1
+    goes_forward = last < run.last and (first == run.first or last - center <= center - first)
+    (edge, next) = if goes_forward { (last, last + 1) } else { (first, first - 1) }
+    gap = @book.gap_before(max(edge, next))
+    (least, most) = if goes_forward {
+      (gap.least(), gap.most())
     } else {
-      spec times = times.with_item_at(record, direction * positions[step])
-      step += 1
+      (-gap.most(), -gap.least())
+    }
+
+    at_edge = soonest[edge - run.first]
+    at_next = @soonest_match(next, max(soonest[next - run.first], at_edge + least)) else return true
+    soonest[next - run.first] = at_next
+    spec times = times.with_item_at(next, at_next)
+    if at_next - at_edge <= most {
+      first = min(first, next)
+      last = max(last, next)
+    } else {
+      soonest[edge - run.first] = @soonest_match(edge, at_next - most) else return true
+      spec times = times.with_item_at(edge, soonest[edge - run.first])
+      center = edge
+      first = edge
+      last = edge
     }
   }
 
-  none
+  false
 }
 
-// Whether this many records fit, counting forward or back from one of them.
-spec fn Search.can_walk(self, from: Int, is_forward: Bool, count: Int) -> Bool {
-  if is_forward {
-    @book.run_can_fit(from, from + count - 1, @clock.period)
-  } else {
-    @book.run_can_fit(from - count + 1, from, @clock.period)
-  }
-}
-
-spec fn Search.is_walk(self, from: Int, is_forward: Bool, count: Int, times: [Instant]) -> Bool {
-  if is_forward {
-    @book.run_fits_within(from, from + count - 1, @clock.period, times)
-  } else {
-    @book.run_fits_within(from - count + 1, from, @clock.period, times)
-  }
-}
-
-spec fn position_in(times: [Instant], from: Int, is_forward: Bool, step: Int) -> Int {
-  if is_forward { times.get(from + step) else 0 } else { -(times.get(from - step) else 0) }
-}
-
-// Returns the first position, from this one on, that suits a record.
-fn Search.soonest_match(self, record: Int, direction: Int, position: Int) -> Int? {
-  proved require 0 <= record < @windows.size and (direction == 1 or direction == -1)
+// Returns the first instant in the period that suits a record, from this time on.
+fn Search.soonest_match(self, record: Int, from: Int) -> Instant? {
+  proved require 0 <= record < @windows.size
   claim if result is some(found) {
-    instant = if direction > 0 { found } else { -found }
-    position <= found and @clock.period.has(instant) and @book.suits(record, instant)
+    from <= found and @clock.period.has(found) and @book.suits(record, found)
   }
 
   claim every instant: Instant {
-    ahead = if direction > 0 { instant } else { -instant }
-    if position <= ahead and @clock.period.has(instant) and @book.suits(record, instant) {
-      result is some(found) and found <= ahead
+    if from <= instant and @clock.period.has(instant) and @book.suits(record, instant) {
+      result is some(found) and found <= instant
     }
   }
 
   window = @windows[record]
-  written = @book.records[record]
-  if direction > 0 {
-    return @clock.first_match(written, try window.clip(position, window.last))
-  }
-
-  latest = try @clock.last_match(written, try window.clip(window.first, -position))
-  -latest
+  @clock.first_match(@book.records[record], try window.clip(from, window.last))
 }
