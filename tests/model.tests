@@ -230,6 +230,30 @@ test "the records that are blamed conflict, and both ends are needed" (seed: u32
   }
 }
 
+// A new stretch begins after a cell that's left out, and at a clock change.
+fn World.count_stretches(self, cells: [Int]) -> Int {
+  cells.count(cell => {
+    not cells.has(cell - 1)
+      or @clock.offset_at(@start_of(cell)) != @clock.offset_at(@end_of(cell - 1))
+  })
+}
+
+// The claim on this refusal is loose, since it counts each instant that later records rule out as
+// a stretch of its own.
+test "a record is only refused for stretches of time that it has" (seed: u32) {
+  world = World.new(each(Place.all))
+  var rng = random.new(seed)
+  var book = world.random_logbook(edit rng)
+  limit = rng.between(1, 3)
+  book.max_alternatives = limit
+  _ = complete(book) catch problem {
+    :too_many_alternatives(record) = problem else return
+    so_far = world.possible_cells(book, 0, record)[record]
+    in_the_end = world.possible_cells(book, 0, book.records.size - 1)[record]
+    expect max(world.count_stretches(so_far), world.count_stretches(in_the_end)) > limit
+  }
+}
+
 test "the random logbooks have certain times, alternatives and contradictions" {
   world = World.new(each(Place.all))
   var rng = random.new(1), certain = 0, ambiguous = 0, contradictions = 0
