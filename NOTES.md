@@ -12,7 +12,16 @@
   the one exception under "Other rules". A run that has only times of day or weekdays is just tried
   within a year of the period that the anchors allow, since trying all 10,000 years would take from
   seconds to hours. So "1:50, then 1:10" is blamed in a zone that stopped changing its clocks some
-  years before, though it fits back then.
+  years before, though it fits back then. The same goes for a table whose one change is in November
+  2024, if the anchor says 2021 by mistake: the two sound records are named, and the anchor isn't.
+  Trying every year would find that anchor. But where the clocks once changed at that hour, a real
+  slip would then be blamed on every record back to a sound anchor.
+- **Is it worth the wait to try a long run in every year?** It costs about 2 ms for each record of a
+  dated run that has no anchor, so minutes if a slip has 100,000 blank records within it. The
+  alternative is to judge a long run within a year of the anchors, and risk blaming sound records.
+- **Should `max_alternatives` refuse a logbook whose times are all certain?** It can, since it's
+  there to limit the search. "2024, 1:50" and then "1:10" within two hours can only be one night in
+  New York, but the first has 365 alternatives until the second is read.
 
 ## Rules that must always hold
 1. A completed time agrees with every part that I wrote down, and with my anchors.
@@ -28,7 +37,8 @@
 - A gap limit is on the true times, so "9:00" and "9:02" can be just over a minute apart.
 - Two records can be at the same instant, unless the gap has a `min`.
 - A time that the clocks skipped, or a date such as 30 February, is a contradiction.
-- Dates are Gregorian, in the years 0 to 9999, and there are no leap seconds.
+- Dates are Gregorian, and there are no leap seconds. A time has to be in the years 0 to 9999 both
+  on the clock and in UTC, so the last evening of 9999 in New York is a contradiction.
 - If there are several contradictions, one is reported, and short runs are looked for first.
 - A run that's blamed fits at no time within a year of the period that the anchors allow. If it has
   a year, a month or a day, it fits in no year at all, unless one of its records has a second with no

@@ -56,8 +56,9 @@ written year is enough if every gap has a `max`. Otherwise, anchor both ends.
 `complete` returns a `Completion` for each record: `:certain(reading)`, or `:ambiguous(readings)` in
 order of time. A reading is as precise as its record, so "1:50" is certain once it can only be one
 minute of one day. Its `earliest` and `latest` say where the record can be within that minute. Each
-is a `Timestamp`, with a `moment`, an `offset_seconds` and a `local()` date and time. A record with
-no day or time of day gets ranges, unless it's known to the second.
+is a `Timestamp`, with a `moment`, an `offset_seconds` and a `local()` date and time, which stops at
+the millisecond. A record with no day or time of day gets ranges, unless it's known to the second.
+`half_day` narrows the times, but isn't a time of day by itself, so "3 June, pm" prints as a date.
 
 | It fails with | When |
 |-|-|
@@ -67,10 +68,10 @@ no day or time of day gets ranges, unless it's known to the second.
 | `:too_many_alternatives(n)` | Record `n` went over `max_alternatives`. |
 
 The time that it takes grows with the number of records and alternatives. 300,000 records take up to
-a second, and so does finding a slip among them. Finding a wrong anchor takes 5 to 20 seconds.
-`max_alternatives` limits memory and not time. A blamed run that has no anchor is tried at every time
-that the anchors allow, and in every year if it has a date. That's about 20 ms for two lines of a
-log, but 20 seconds if there are 10,000 blank records between them.
+a second, and so does finding a slip among them. Finding a wrong anchor takes up to 20 seconds.
+`max_alternatives` limits memory and not time. A blamed run that has no anchor is tried at every
+time that the anchors allow, and in every year if it has a date. That's about 20 ms for two lines of
+a log. It's a few seconds if the run has minutes with no hour, and 20 if it has 10,000 records.
 
 ## What's proved
 A list of times *fits* if the clock shows each record's written parts at its time, and all the
@@ -84,7 +85,8 @@ the two passes of a repeated hour never count as one time of day.
 Whenever it returns:
 - There's one answer for each record, in the same order. Their `earliest()` times fit as a list, so
   they never run backward.
-- A record's precision is that of its smallest part, or a second if it has no day or time of day.
+- A record's precision is that of its smallest part other than `half_day`, or a second if it has no
+  day or time of day.
 - A record is certain exactly when all its possible times read alike.
 - No possible time is left out of the readings.
 - The earliest and the latest time of each reading are possible. So they agree with everything that
@@ -108,8 +110,8 @@ Whenever it fails, the reason is true:
   logbook that has one is always refused.
 - `:open_start`: No record has a year or an earliest time, with a `max` on every gap before it.
   `:open_end` is the same for the other end. Such a logbook is always refused, unless it's empty.
-- `:too_many_alternatives(n)`: Going by the records up to `n`, it has more separate stretches of time
-  than `max_alternatives`. Later records might still have ruled them out.
+- `:too_many_alternatives(n)`: You did set `max_alternatives`. It's only tested that record `n`
+  really goes over it.
 
 The proofs take the calendar and the zone's offsets from the `time` and `zone` packages. The limits
 of a `Gap`, and the range of each written part, are checked when you make one.
@@ -118,5 +120,7 @@ These are only tested, by examples and against plain models:
 - how readings and problems are printed, and that times read alike just when they're printed the same
 - `Timestamp.local()` and `Anchor.at`
 - which run is named if there are several, and that a gap of years isn't blamed for a wrong anchor
-- that long logbooks are quick, and need no more than a small `max_alternatives` wherever their
-  anchor is
+- that a record is only refused if it has more separate stretches of time than `max_alternatives`,
+  going by the records up to it or by all of them
+- that long logbooks are quick to complete or to blame, and need no more than a small
+  `max_alternatives` wherever their anchor is
