@@ -146,6 +146,8 @@ fn Search.without_spare_ends(self, piece: Run) -> Run {
   var last = piece.last, too_soon = piece.first - 1
   while last - too_soon > 1 {
     invariant piece.first - 1 <= too_soon < last <= piece.last
+
+    // The run's end is after `too_soon`, and no later than `last`.
     invariant @can_fit(piece.first, too_soon) and not @can_fit(piece.first, last)
 
     middle = too_soon + (last - too_soon) / 2
@@ -159,6 +161,8 @@ fn Search.without_spare_ends(self, piece: Run) -> Run {
   var first = piece.first, too_late = last + 1
   while too_late - first > 1 {
     invariant piece.first <= first < too_late <= last + 1
+
+    // The run's start is from `first` on, and before `too_late`.
     invariant @can_fit(too_late, last) and not @can_fit(first, last)
 
     middle = first + (too_late - first) / 2
