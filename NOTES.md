@@ -1,36 +1,27 @@
 # Notes
 
 ## Open questions
-- **Should a contradiction stop the whole call?** The spec lists it among the things that are
-  returned. It's a failure here, with no timestamps beside it, since any of the records around it
-  could be the wrong one, and so nothing that depends on them is certain. One is reported at a time.
-- **How exact must a certain time be?** The spec doesn't say. Here it's as exact as the record was
-  written, so "9:15" is certain once it can only be one minute of one day.
-- **What if nothing bounds the first or the last record?** Its alternatives would have no end, so the
-  call is refused. It never assumes the present year, or the nearest reading.
-- **Do the records that are blamed have to conflict in every year?** A run that has a date does, with
-  the one exception under "Other rules". A run that has only times of day or weekdays is just tried
-  within a year of the period that the anchors allow, since trying all 10,000 years would take from
-  seconds to hours. So "1:50, then 1:10" is blamed in a zone that stopped changing its clocks some
-  years before, though it fits back then. The same goes for a table whose one change is in November
-  2024, if the anchor says 2021 by mistake: the two sound records are named, and the anchor isn't.
-  Trying every year would find that anchor. But where the clocks once changed at that hour, a real
-  slip would then be blamed on every record back to a sound anchor.
-- **Is it worth the wait to try a long run in every year?** It costs about 2 ms for each record of a
-  dated run that has no anchor, so minutes if a slip has 100,000 blank records within it. The
-  alternative is to judge a long run within a year of the anchors, and risk blaming sound records.
-- **Should `max_alternatives` refuse a logbook whose times are all certain?** It can, since it's
-  there to limit the search. "2024, 1:50" and then "1:10" within two hours can only be one night in
-  New York, but the first has 365 alternatives until the second is read.
+None.
 
 ## Rules that must always hold
-1. A completed time agrees with every part that I wrote down, and with my anchors.
-2. A time is called certain only if no other reading fits the order and the gap limits.
-3. The true time is never missing from a record's alternatives.
+1. A completed time agrees with every part that I wrote down, and with my anchors. So does each
+   reading of a suspect.
+2. A time is called certain only if no other reading fits the order and the gap limits. When I allow
+   slips, every explanation has to agree on it, and a suspect is never certain.
+3. The true time is never missing from a record's alternatives. When I allow slips, no time that an
+   explanation allows is left out.
 4. Every alternative that I'm offered is really possible, so a time that can only be one thing is
-   called certain.
-5. My records are never reordered: each answer is in its record's place, and time never runs back.
-6. I'm told of a contradiction only if there is one, and the records that it names do conflict.
+   called certain. When I allow slips, it's possible under some explanation.
+5. My records are never reordered or dropped: each answer is in its record's place, and time never
+   runs back. Only suspects' readings may be out of order.
+6. I'm told of a contradiction only if there is one, and the records that it names do conflict. When
+   I allow slips, it's only if no explanation is within my allowance.
+7. A contradiction's place is a part of its run that fits nowhere in the period that my anchors,
+   written years and gap limits allow, though it does without either end. If those contradict each
+   other, it's the whole run.
+8. The number of slips is the fewest that will do, and a record is a suspect exactly when some
+   explanation has it. An explanation is a smallest set of records which, left blank, let the logbook
+   fit. A slip keeps its place, its anchors and its gap limits.
 
 ## Other rules
 - A written part is cut off and not rounded: "9:15" is any time from 9:15:00 until 9:16.
@@ -43,7 +34,18 @@
 - A run that's blamed fits at no time within a year of the period that the anchors allow. If it has
   a year, a month or a day, it fits in no year at all, unless one of its records has a second with no
   minute, or a fraction with no second. Those come round too often to try in every year.
+- So "1:50, then 1:10" is blamed, and the anchor isn't, if the anchor is years from any night on which
+  the clocks went back. A dated run is tried in every year however long that takes.
 - `max_alternatives` counts a record's separate stretches of time, and a clock change starts a new
-  one in a range. The search may go over it though later records would have left fewer.
+  one in a range. The search may go over it though later records would have left fewer, even if
+  every time would have turned out certain.
 - A `Gap` with a negative `min`, or a `max` below its `min`, can't be made.
 - A logbook with no records has no answers, and isn't an error.
+- The period that a place is judged in runs from the earliest time that the anchors, written years
+  and gap limits allow the first record, to the latest that they allow the last. If several parts of
+  a run could be its place, one is given.
+- Allowing no slips is the same as not asking, so a written year can then still limit an end.
+- A logbook is first tried as it's written, and any refusal but a contradiction stands. So if nothing
+  limits its end, that's an open end, even if only a written year limits its start.
+- In the search for slips, `max_alternatives` counts the stretches in which a record could be right.
+  It also limits a suspect's readings. The times at which a record would be wrong aren't counted.
