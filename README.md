@@ -62,10 +62,16 @@ the millisecond. A record with no day or time of day gets ranges, unless it's kn
 
 | It fails with | When |
 |-|-|
-| `:contradiction(run)` | Records `run.first` to `run.last` can't all be right, though they can without either one of those two. Times of day are judged by the clock changes within a year of the anchors. Mend or blank a record, or loosen an anchor or a gap, and try again. |
+| `:contradiction(run)` | Records `run.first` to `run.last` can't all be right, though they can without either one of those two. Times of day are judged by the clock changes within a year of the anchors. Check `run.place()` first. Mend or blank a record, or loosen an anchor or a gap, and try again. |
 | `:open_start`, `:open_end` | Nothing limits that end of the logbook. |
 | `:no_such_record(n)`, `:no_such_gap(n)` | An anchor or a gap is for a record that isn't there. |
 | `:too_many_alternatives(n)` | Record `n` went over `max_alternatives`. |
+
+A run can be long. With two-digit years and no longest gap, two rows that are out of order would fit
+a century apart, so the run reaches the anchors at both ends. Its *place* is the part of it that fits
+nowhere in the period that the anchors, written years and gap limits allow, which is those two rows.
+So a place assumes that the anchors are right. If those limits contradict each other, it's the whole
+run. Runs are compared without their places, and a pattern needs `..`, as in `Run { first, last, .. }`.
 
 The time that it takes grows with the number of records and alternatives. 300,000 records take up to
 a second, and so does finding a slip among them. Finding a wrong anchor takes up to 20 seconds.

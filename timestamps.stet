@@ -12,7 +12,6 @@ import ./core/partial
 import ./core/problem
 import ./core/spans
 import ./core/timestamp { precision_of, timestamp_at }
-import ./core/wall_clock { WallClock }
 
 // What goes in.
 pub type Logbook = logbook.Logbook
@@ -35,6 +34,7 @@ pub type Timestamp = timestamp.Timestamp
 pub type Precision = timestamp.Precision
 pub type Problem = problem.Problem
 pub type Run = problem.Run
+pub type Hint = problem.Hint
 
 // How the claims count time.
 pub type Instant = spans.Instant
@@ -88,10 +88,8 @@ pub fn complete(book: Logbook) -> List<Completion> fails Problem {
     }
   }
 
-  known = bounds.find(book)
-  clock = WallClock.new(book.clock, known.period)
-  sets = narrowing.possible_instants(book, clock, known.windows)
-    else fail :contradiction(blame.conflicting_run(book))
+  narrowing.Narrowed { clock, sets } =
+    narrowing.narrow(book) else fail :contradiction(blame.run_with_place(book))
 
   var answers = List<Completion>()
   for record, set in sets {

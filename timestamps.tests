@@ -125,6 +125,7 @@ test "records that are out of order aren't sorted" {
   expect complete(fall_night([clock_time(4, 0), clock_time(3, 0)])) fails :contradiction(Run {
     first: 0,
     last: 1,
+    ..,
   })
 }
 
@@ -203,24 +204,24 @@ fn on_working_day(record: Int) -> Anchor {
 test "a slip of the pen is found wherever the anchor is" {
   var book = working_day([on_working_day(each(0, 3, 7))])
   book.records[5].hour = 4
-  expect complete(book) fails :contradiction(Run { first: 4, last: 5 })
+  expect complete(book) fails :contradiction(Run { first: 4, last: 5, .. })
 }
 
 test "a record that no clock shows is blamed alone" {
   var book = working_day([on_working_day(0)])
   book.records[2] = each(Partial { month: 2, day: 30 }, Partial { hour: 11, half_day: :pm })
-  expect complete(book) fails :contradiction(Run { first: 2, last: 2 })
+  expect complete(book) fails :contradiction(Run { first: 2, last: 2, .. })
 }
 
 test "a record that disagrees with its anchor is blamed alone" {
   book = working_day([on_working_day(0), Anchor.at(6, at("2024-06-03T15:01:00-04:00"))])
-  expect complete(book) fails :contradiction(Run { first: 6, last: 6 })
+  expect complete(book) fails :contradiction(Run { first: 6, last: 6, .. })
 }
 
 test "two anchors that disagree are blamed with the records between them" {
   wrong_year = each("2023", "2042")
   book = working_day([on_working_day(1), Anchor.at(5, at("{wrong_year}-06-03T14:00:00-04:00"))])
-  expect complete(book) fails :contradiction(Run { first: 1, last: 5 })
+  expect complete(book) fails :contradiction(Run { first: 1, last: 5, .. })
 }
 
 test "records that only run out of time aren't blamed without the anchor that's wrong" {
@@ -230,20 +231,20 @@ test "records that only run out of time aren't blamed without the anchor that's 
     anchors: [Anchor.at(0, at("2000-01-15T00:00:00Z")), Anchor.at(29, at("2001-07-15T00:00:00Z"))],
   }
 
-  expect complete(book) fails :contradiction(Run { first: 0, last: 29 })
+  expect complete(book) fails :contradiction(Run { first: 0, last: 29, .. })
 }
 
 test "a step back on a night when the clocks didn't change is blamed with the anchor" {
   var book = fall_night([clock_time(0, 30), clock_time(1, 50), clock_time(1, 10), clock_time(2, 0)])
   book.anchors = [Anchor.at(0, at("2024-11-02T00:30:00-04:00"))]
-  expect complete(book) fails :contradiction(Run { first: 0, last: 2 })
+  expect complete(book) fails :contradiction(Run { first: 0, last: 2, .. })
 }
 
 test "a wrong year doesn't put the blame on sound records" {
   var book = working_day([])
   for edit record in book.records { record.year = 2024 }
   book.records[0].year = 2042
-  expect complete(book) fails :contradiction(Run { first: 0, last: 1 })
+  expect complete(book) fails :contradiction(Run { first: 0, last: 1, .. })
 }
 
 test "a leap day isn't blamed without the anchor that's in the wrong year" {
@@ -254,7 +255,7 @@ test "a leap day isn't blamed without the anchor that's in the wrong year" {
     gap: Gap { max: 48h },
   }
 
-  expect complete(book) fails :contradiction(Run { first: 0, last: 2 })
+  expect complete(book) fails :contradiction(Run { first: 0, last: 2, .. })
 }
 
 test "dates with weekdays aren't blamed for an anchor that's years out" {
@@ -268,32 +269,118 @@ test "dates with weekdays aren't blamed for an anchor that's years out" {
     gap: Gap { max: 48h },
   }
 
-  expect complete(book) fails :contradiction(Run { first: 1, last: 1 })
+  expect complete(book) fails :contradiction(Run { first: 1, last: 1, .. })
 }
 
 test "a short year isn't blamed without the anchor that it disagrees with" {
   var book = working_day([on_working_day(0)])
   book.records[2].year_of_century = 87
-  expect complete(book) fails :contradiction(Run { first: 0, last: 2 })
+  expect complete(book) fails :contradiction(Run { first: 0, last: 2, .. })
 }
 
 test "a date with only a fraction isn't tried at every second of the calendar" {
   var book =
     fall_night([9, 5].map(ms => Partial { month: 11, day: 3, fraction: :milliseconds(ms) }))
   book.gap = Gap { max: 100ms }
-  expect complete(book) fails :contradiction(Run { first: 0, last: 1 })
+  expect complete(book) fails :contradiction(Run { first: 0, last: 1, .. })
 }
 
 test "a gap of years isn't blamed without the anchors that leave it no room" {
   var book = working_day([on_working_day(0), on_working_day(7)])
   book.gaps_before[3] = Gap { min: 2000 * 24h }
-  expect complete(book) fails :contradiction(Run { first: 0, last: 7 })
+  expect complete(book) fails :contradiction(Run { first: 0, last: 7, .. })
+}
+
+fn blamed(book: Logbook) -> Run {
+  _ = complete(book) catch :contradiction(run) { return run }
+  panic("the logbook fits")
+}
+
+fn short_date(date: time.Date) -> Partial {
+  Partial { year_of_century: date.year % 100, month: date.month, day: date.day }
+}
+
+// Four rows of early 2024, of which the middle two are out of order.
+fn short_ledger() -> Logbook {
+  Logbook {
+    records: [(1, 5), (1, 20), (1, 12), (2, 1)].map(((month, day)) => Partial {
+      year_of_century: 24,
+      month,
+      day,
+    }),
+    clock: new_york(),
+    anchors: [
+      Anchor { record: 0, earliest: at("2024-01-01T00:00:00-05:00") },
+      Anchor { record: 3, latest: at("2024-12-31T00:00:00-05:00") },
+    ],
+  }
+}
+
+test "rows that would fit a century apart are the place in a longer run" {
+  run = blamed(short_ledger())
+  expect run == Run { first: 0, last: 3 }
+  expect run.place() == Run { first: 1, last: 2 }
+  expect "{Problem.contradiction(run)}"
+    == "records 0 to 3 contradict each other; "
+      + "assuming that the anchors are right, the place to check is records 1 to 2"
+}
+
+test "a long ledger's place is at its slip" {
+  start = at("2010-01-01T12:00:00Z")
+  var book = Logbook {
+    records: List.filled_by(5000, row => short_date(time.date(start + row * 24h))),
+    clock: new_york(),
+    anchors: [Anchor.at(0, start), Anchor.at(4999, start + 4999 * 24h)],
+  }
+
+  book.records[2500] = short_date(time.date(start + 2495 * 24h))
+  run = blamed(book)
+  expect run == Run { first: 0, last: 4999 }
+  expect run.place() == Run { first: 2499, last: 2500 }
+}
+
+test "a leap day is the place if the anchor's year has none" {
+  run = blamed(Logbook {
+    records: [(2, 28), (2, 29), (3, 1)].map(((month, day)) => Partial { month, day }),
+    clock: new_york(),
+    anchors: [Anchor.at(0, at("2023-02-28T12:00:00-05:00"))],
+    gap: Gap { max: 3 * 24h },
+  })
+
+  expect run == Run { first: 0, last: 1 }
+  expect run.place() == Run { first: 1, last: 1 }
+}
+
+test "a written year ends the period at midnight on the clock" {
+  run = blamed(Logbook {
+    records: [
+      Partial { year: 2023 },
+      Partial { weekday: :monday, month: 1, day: 1 },
+      Partial { year: 2023 },
+    ],
+    clock: new_york(),
+  })
+
+  expect run == Run { first: 0, last: 2 }
+  expect run.place() == Run { first: 1, last: 1 }
+}
+
+test "the place is the whole run if the anchors and gap limits contradict each other" {
+  var book = short_ledger()
+  book.gaps_before[1] = Gap { min: 400 * 24h }
+  run = blamed(book)
+  expect run == Run { first: 0, last: 3 }
+  expect run.place() == run
 }
 
 expect "{Problem.contradiction(Run { first: 4, last: 5 })}"
-  == "records 4 to 5 contradict each other"
+  == "records 4 to 5 contradict each other; "
+    + "assuming that the anchors are right, the place to check is records 4 to 5"
 
-expect "{Problem.contradiction(Run { first: 2, last: 2 })}" == "no time fits record 2"
+expect "{Problem.contradiction(Run { first: 2, last: 2 })}"
+  == "no time fits record 2; assuming that the anchors are right, the place to check is record 2"
+
+expect "{Run { first: 4, last: 5 }}" == "Run \{ first: 4, last: 5 }"
 
 test "each refusal says what to mend" {
   expect "{Problem.open_start}"

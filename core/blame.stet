@@ -2,6 +2,7 @@
 
 import ./bounds
 import ./logbook { Logbook, forever }
+import ./narrowing
 import ./partial { Partial, one_day }
 import ./problem { Problem, Run }
 import ./spans { Instant, Span, calendar }
@@ -9,9 +10,25 @@ import ./wall_clock { WallClock }
 
 const one_year = 366 * one_day
 
+// Returns the run to blame, with its place. The logbook has to have a contradiction.
+pub fn run_with_place(book: Logbook) -> Run fails Problem {
+  run = conflicting_run(book)
+  if run.first == run.last { return run }
+  period = allowed_period(book) else return run
+  run.with_place(Search.within(book, period).place_in(run))
+}
+
+// Returns the period that the anchors, written years and gap limits allow, or none if they
+// contradict each other. The one in `Bounds` has room to spare, which would hide a place.
+fn allowed_period(book: Logbook) -> Span? fails Problem {
+  sets = (try narrowing.narrow(book.with_only_years())).sets
+  ending = sets[sets.size - 1].spans
+  Span { first: sets[0].spans[0].first, last: ending[ending.size - 1].last }
+}
+
 // Returns a run of records that can't all be right, though they can if either end of the run is
-// left out. The logbook has to have a contradiction.
-pub fn conflicting_run(book: Logbook) -> Run fails Problem {
+// left out.
+fn conflicting_run(book: Logbook) -> Run fails Problem {
   proved require book.is_well_formed() and bounds.is_impossible(book)
   claim never panics
   claim if fails { fails :contradiction(run) and is_to_blame(book, run) }
@@ -106,6 +123,17 @@ type Search { book: read Logbook, clock: WallClock, windows: List<Span> }
 fn Search.new(book: Logbook, margin: bounds.Margin) -> Search fails Problem {
   known = bounds.find(book, margin)
   Search { book, clock: WallClock.new(book.clock, known.period), windows: known.windows }
+}
+
+fn Search.within(book: Logbook, period: Span) -> Search fails Problem {
+  Search { book, clock: WallClock.new(book.clock, period), windows: bounds.find(book).windows }
+}
+
+// Most runs are their own place, and it's much quicker to check that than to search a long one.
+fn Search.place_in(self, run: Run) -> Run {
+  has_spare_end = @rules_out(Run { first: run.first + 1, last: run.last })
+    or @rules_out(Run { first: run.first, last: run.last - 1 })
+  if has_spare_end { @without_spare_ends(run) } else { run }
 }
 
 // Short pieces are tried first, since a short run tells the caller most. It's also quicker, because
@@ -247,6 +275,6 @@ fn Search.soonest_match(self, record: Int, from: Int) -> Instant? {
     }
   }
 
-  window = @windows[record]
+  window = try @windows[record].clip(@clock.period.first, @clock.period.last)
   @clock.first_match(@book.records[record], try window.clip(from, window.last))
 }

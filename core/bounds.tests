@@ -21,7 +21,7 @@ test "a record is held to all of its anchors" {
   found = find(four_blanks([wide, Anchor { record: 0, earliest: hour(3) }], Gap { max: 2h }))
   expect found.windows[0] == hours(3, 5)
   expect find(four_blanks([wide, Anchor.at(0, hour(6))], Gap { max: 2h })) fails :contradiction(
-    Run { first: 0, last: 0 }
+    Run { first: 0, last: 0, .. }
   )
 }
 

@@ -53,6 +53,12 @@ pub fn Logbook.gap_before(self, record: Int) -> Gap {
   @gaps_before.get(record) else @gap
 }
 
+// Returns the logbook with all its written parts left blank but the years, and no limit to search.
+internal fn Logbook.with_only_years(self) -> Logbook {
+  records = @records.map(record => Partial { year: record.year })
+  Logbook { ..self, records, max_alternatives: none }
+}
+
 pub fn is_too_many(book: Logbook, alternatives: Size) -> Bool {
   book.max_alternatives is some(limit) and alternatives > limit
 }

@@ -10,8 +10,19 @@ import ./spans { Instant, Span, SpanSet, calendar }
 import ./trimming
 import ./wall_clock { WallClock, shows }
 
+// A set for each record, and a clock whose period has them all.
+pub data Narrowed { clock: WallClock, sets: List<SpanSet> }
+
+// Returns none if there's a contradiction.
+pub fn narrow(book: Logbook) -> Narrowed? fails Problem {
+  known = bounds.find(book) catch :contradiction(_) { return none }
+  clock = WallClock.new(book.clock, known.period)
+  sets = try possible_instants(book, clock, known.windows)
+  Narrowed { clock, sets }
+}
+
 // Returns a set for each record, or none if there's a contradiction.
-pub fn possible_instants(book: Logbook, clock: WallClock, windows: [Span]) -> List<SpanSet>?
+fn possible_instants(book: Logbook, clock: WallClock, windows: [Span]) -> List<SpanSet>?
     fails Problem {
   proved require identical(clock.zone, book.clock)
   proved require lose_nothing(book, windows) and keep_anchors(book, windows)

@@ -1,7 +1,30 @@
 // The reasons why a logbook can't be completed.
 
-// The records from `first` to `last`, with both included.
-pub data Run { first: Int, last: Int }
+// The records from `first` to `last`, with both included. Read `hint` by calling `place()`.
+pub data Run { first: Int, last: Int, hint: Hint = Hint {} }
+
+// The ends of a run's place, if that's been looked for.
+pub type Hint { ends: (Int, Int)? = none }
+
+// Runs of the same records are equal, so callers can compare one without knowing its place.
+Hint is Equal {
+  fn equals(self, _other: Self) -> Bool { true }
+}
+
+// Returns the part of a contradiction's run to check first. It assumes that the anchors are right.
+pub fn Run.place(self) -> Run {
+  (first, last) = @hint.ends else (@first, @last)
+  Run { first, last }
+}
+
+internal fn Run.with_place(self, place: Run) -> Run {
+  Run { ..self, hint: Hint { ends: (place.first, place.last) } }
+}
+
+// The hint is left to Problem's text, which says what it assumes.
+pub Run is Shown {
+  fn text(self) -> Text { "Run \{ first: {@first}, last: {@last} }" }
+}
 
 pub type Problem =
   // These records, their anchors and the gaps between them can't all be right. With only times of
@@ -16,8 +39,7 @@ pub type Problem =
 Problem is Shown {
   fn text(self) -> Text {
     match self {
-      :contradiction(run) if run.first == run.last => "no time fits record {run.first}"
-      :contradiction(run) => "records {run.first} to {run.last} contradict each other"
+      :contradiction(run) => "{conflict_text(run)}; {place_text(run.place())}"
       :open_start =>
         "the first record could be any time ago: give it an earliest time, or limit the gaps"
       :open_end =>
@@ -28,4 +50,19 @@ Problem is Shown {
       :no_such_gap(record) => "there's no gap before record {record} to limit"
     }
   }
+}
+
+fn conflict_text(run: Run) -> Text {
+  if run.first == run.last { return "no time fits record {run.first}" }
+  "records {run.first} to {run.last} contradict each other"
+}
+
+fn place_text(place: Run) -> Text {
+  records = if place.first == place.last {
+    "record {place.first}"
+  } else {
+    "records {place.first} to {place.last}"
+  }
+
+  "assuming that the anchors are right, the place to check is {records}"
 }

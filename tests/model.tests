@@ -330,21 +330,59 @@ fn WideWorld.random_logbook(self, edit rng: random.Rng) -> Logbook {
 
 // Whether a run of records fits anywhere in the world. It follows every way through them at once.
 fn WideWorld.is_possible(self, book: Logbook, first: Int, last: Int) -> Bool {
-  var reached = List.filled_by(@span.cells, cell => cell)
+  @is_possible_in(List.filled_by(@span.cells, cell => cell), book, first, last)
+}
+
+fn WideWorld.is_possible_in(self, period: [Int], book: Logbook, first: Int, last: Int) -> Bool {
+  var reached = copy period
   for record in first..last + 1 {
     if record > first {
       reached = @cells_after(reached, book.gaps_before.get(record) else book.gap)
     }
 
-    reached.retain(cell => agrees(book, record, @world.start_of(cell), @parts[cell]))
+    reached.retain(cell => {
+      period[0] <= cell <= period[period.size - 1]
+        and agrees(book, record, @world.start_of(cell), @parts[cell])
+    })
   }
 
   not reached.is_empty()
 }
 
+// The cells that the anchors, years and gap limits allow. Each record's own cells are a range, so
+// it's enough to move their ends in until none moves.
+fn WideWorld.allowed_period(self, book: Logbook) -> List<Int>? {
+  rough = Logbook { ..book, records: book.records.map(record => Partial { year: record.year }) }
+  var firsts = List<Int>(), lasts = List<Int>()
+  for record in 0..book.records.size {
+    cells = List
+      .filled_by(@span.cells, cell => cell)
+      .filter(cell => agrees(rough, record, @world.start_of(cell), @parts[cell]))
+    firsts.push(try cells.first())
+    lasts.push(try cells.last())
+  }
+
+  for _ in book.records {
+    for i in 1..book.records.size {
+      (least, most) = @cells_in(book.gaps_before.get(i) else book.gap)
+      firsts[i] = max(firsts[i], firsts[i - 1] + least)
+      lasts[i] = min(lasts[i], lasts[i - 1] + most)
+      firsts[i - 1] = max(firsts[i - 1], firsts[i] - most)
+      lasts[i - 1] = min(lasts[i - 1], lasts[i] - least)
+      if firsts[i] > lasts[i] or firsts[i - 1] > lasts[i - 1] { return none }
+    }
+  }
+
+  List.filled_by(lasts[lasts.size - 1] - firsts[0] + 1, i => firsts[0] + i)
+}
+
+fn WideWorld.cells_in(self, gap: Gap) -> (Int, Int) {
+  longest = gap.max else panic("every gap has a max")
+  (gap.min.micros() / @span.cell.micros(), longest.micros() / @span.cell.micros())
+}
+
 fn WideWorld.cells_after(self, cells: [Int], gap: Gap) -> List<Int> {
-  least = gap.min.micros() / @span.cell.micros()
-  most = (gap.max else panic("every gap has a max")).micros() / @span.cell.micros()
+  (least, most) = @cells_in(gap)
   var later = List<Int>()
   for cell in cells {
     unseen = (later.last() else -1) + 1
@@ -372,4 +410,29 @@ test "with few anchors, the records that are blamed conflict, and both ends are 
   }
 
   expect anchored > 20 and unanchored > 10
+}
+
+test "a place fits nowhere in the period, and both its ends are needed" {
+  set_time_limit(120s)
+  wide = WideWorld.new(each(Span.all))
+  var rng = random.new(2), narrowed = 0, without_period = 0
+  for _ in 0..300 {
+    book = wide.random_logbook(edit rng)
+    _ = complete(book) catch :contradiction(run) {
+      place = run.place()
+      period = wide.allowed_period(book) else {
+        expect place == run
+        without_period += 1
+        continue
+      }
+
+      expect run.first <= place.first <= place.last <= run.last
+      expect not wide.is_possible_in(period, book, place.first, place.last)
+      expect wide.is_possible_in(period, book, place.first + 1, place.last)
+      expect wide.is_possible_in(period, book, place.first, place.last - 1)
+      if place != run { narrowed += 1 }
+    }
+  }
+
+  expect narrowed > 3 and without_period > 3
 }
