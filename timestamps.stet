@@ -1,15 +1,18 @@
 // Recovers missing years, dates, morning or afternoon, and repeated clock hours from the order of
-// records and a few known moments. Fill in a Logbook, and pass it to `complete`.
+// records and a few known moments. Fill in a Logbook, and pass it to `complete`, or to
+// `complete_with_slips` if some of its records may be wrong.
 
 pub module
 
 import ./core/blame
 import ./core/bounds
 import ./core/completion
+import ./core/findings
 import ./core/logbook
 import ./core/narrowing
 import ./core/partial
 import ./core/problem
+import ./core/slips
 import ./core/spans
 import ./core/timestamp { precision_of, timestamp_at }
 
@@ -25,6 +28,7 @@ pub type HalfDay = partial.HalfDay
 pub type Weekday = partial.Weekday
 pub type Anchor = logbook.Anchor
 pub type Gap = logbook.Gap
+pub type Allowance = Int where it >= 0
 
 // What comes out.
 pub type Completion = completion.Completion
@@ -32,6 +36,10 @@ pub type Alternatives = completion.Alternatives
 pub type Reading = completion.Reading
 pub type Timestamp = timestamp.Timestamp
 pub type Precision = timestamp.Precision
+pub type Findings = findings.Findings
+pub type Finding = findings.Finding
+pub type Suspect = findings.Suspect
+pub type Extent = findings.Extent
 pub type Problem = problem.Problem
 pub type Run = problem.Run
 pub type Hint = problem.Hint
@@ -75,6 +83,34 @@ pub fn complete(book: Logbook) -> List<Completion> fails Problem {
   // Taking each record's earliest time keeps the order, and every other limit too.
   claim if succeeds { book.fits(earliest_times(result)) }
 
+  complete_as_written(book) else fail :contradiction(blame.run_with_place(book))
+}
+
+// Like `complete`, but carries on past up to `max_slips` records whose written parts are wrong. It
+// takes as few to be wrong as it can, so the answers are wrong if there were really more.
+pub fn complete_with_slips(book: Logbook, max_slips: Allowance) -> Findings fails Problem {
+  if complete_as_written(book) is some(answers) {
+    return Findings { slips: 0, answers: answers.map(answer => findings.without_doubt(answer)) }
+  }
+
+  found = if max_slips > 0 { slips.explain(book, min(max_slips, book.records.size)) } else { none }
+  explained = found else fail :contradiction(blame.run_with_place(book))
+
+  var answers = List<Finding>()
+  for record, times in explained.times {
+    answer = findings.finding_of(explained.clock, precision_of(book.records[record]), times)
+    if answer is not :certain(_) and logbook.is_too_many(book, answer.readings().size) {
+      fail :too_many_alternatives(record)
+    }
+
+    answers.push(answer)
+  }
+
+  Findings { slips: explained.slips, answers }
+}
+
+// Returns none if there's a contradiction, since it can take far longer to say where that is.
+fn complete_as_written(book: Logbook) -> List<Completion>? fails Problem {
   if book.records.is_empty() and book.anchors.is_empty() and book.gaps_before.is_empty() {
     return []
   }
@@ -88,8 +124,7 @@ pub fn complete(book: Logbook) -> List<Completion> fails Problem {
     }
   }
 
-  narrowing.Narrowed { clock, sets } =
-    narrowing.narrow(book) else fail :contradiction(blame.run_with_place(book))
+  narrowing.Narrowed { clock, sets } = try narrowing.narrow(book)
 
   var answers = List<Completion>()
   for record, set in sets {

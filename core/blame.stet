@@ -22,8 +22,7 @@ pub fn run_with_place(book: Logbook) -> Run fails Problem {
 // contradict each other. The one in `Bounds` has room to spare, which would hide a place.
 fn allowed_period(book: Logbook) -> Span? fails Problem {
   sets = (try narrowing.narrow(book.with_only_years())).sets
-  ending = sets[sets.size - 1].spans
-  Span { first: sets[0].spans[0].first, last: ending[ending.size - 1].last }
+  Span { first: (try sets[0].hull()).first, last: (try sets[sets.size - 1].hull()).last }
 }
 
 // Returns a run of records that can't all be right, though they can if either end of the run is

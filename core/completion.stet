@@ -124,7 +124,7 @@ pub fn completion_of(clock: WallClock, precision: Precision, set: SpanSet) -> Co
   if readings is [only] and not only.is_range() { :certain(only) } else { :ambiguous(readings) }
 }
 
-fn readings_of(clock: WallClock, precision: Precision, set: SpanSet) -> List<Reading> {
+pub fn readings_of(clock: WallClock, precision: Precision, set: SpanSet) -> List<Reading> {
   proved require clock.period.holds_all(set.spans)
   claim never panics
   claim are_from(result, clock.zone, precision, set)

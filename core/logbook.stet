@@ -59,6 +59,11 @@ internal fn Logbook.with_only_years(self) -> Logbook {
   Logbook { ..self, records, max_alternatives: none }
 }
 
+// Returns the logbook with nothing written in any record, and no limit to search.
+internal fn Logbook.left_blank(self) -> Logbook {
+  Logbook { ..self, records: @records.map(_ => Partial {}), max_alternatives: none }
+}
+
 pub fn is_too_many(book: Logbook, alternatives: Size) -> Bool {
   book.max_alternatives is some(limit) and alternatives > limit
 }

@@ -56,6 +56,11 @@ pub fn SpanSet.of(span: Span) -> SpanSet {
   SpanSet { spans: [span] }
 }
 
+// Returns the span from the set's first instant to its last.
+pub fn SpanSet.hull(self) -> Span? {
+  Span { first: (try @spans.first()).first, last: (try @spans.last()).last }
+}
+
 // Spans have to be added in the order of their starts.
 pub fn SpanSet.add(edit self, span: Span) {
   require @spans.is_empty() or @spans[@spans.size - 1].first <= span.first

@@ -1,0 +1,60 @@
+// What's said of each record when slips are allowed.
+
+import ./completion { Alternatives, Completion, Reading, completion_of }
+import ./slips { Times }
+import ./spans { Instant }
+import ./timestamp { Precision, Timestamp }
+import ./wall_clock { WallClock }
+
+// `slips` is the fewest records that have to be wrong. The answers are in the order of the records.
+pub data Findings { slips: Size, answers: List<Finding> }
+
+pub type Finding = certain(Reading) | ambiguous(Alternatives) | suspect(Suspect)
+
+// A record that some explanation takes for a slip. It has no readings if they all do.
+pub data Suspect { if_right: List<Reading>, if_wrong: Extent }
+
+// Both ends are possible, and exact to the microsecond. What's between them may not all be.
+pub data Extent { earliest: Timestamp, latest: Timestamp }
+
+// Returns the ways to read the record if it's right, in order of time.
+pub fn Finding.readings(self) -> List<Reading> {
+  match self {
+    :certain(reading) => [reading]
+    :ambiguous(alternatives) => alternatives
+    :suspect(suspect) => suspect.if_right
+  }
+}
+
+pub Finding is Shown {
+  fn text(self) -> Text {
+    if_right = @readings().map(reading => "{reading}").join(" or ")
+    :suspect(suspect) = self else return if_right
+    if suspect.if_right.is_empty() { return "wrong, and {suspect.if_wrong}" }
+    "{if_right} if right, and {suspect.if_wrong} if wrong"
+  }
+}
+
+pub Extent is Shown {
+  fn text(self) -> Text { "from {@earliest} to {@latest}" }
+}
+
+pub fn without_doubt(answer: Completion) -> Finding {
+  match answer {
+    :certain(reading) => :certain(reading)
+    :ambiguous(alternatives) => :ambiguous(alternatives)
+  }
+}
+
+pub fn finding_of(clock: WallClock, precision: Precision, times: Times) -> Finding {
+  wrong = times.wrong.hull() else return without_doubt(completion_of(clock, precision, times.right))
+  :suspect(Suspect {
+    if_right: completion.readings_of(clock, precision, times.right),
+    if_wrong: Extent { earliest: exactly(clock, wrong.first), latest: exactly(clock, wrong.last) },
+  })
+}
+
+fn exactly(clock: WallClock, instant: Instant) -> Timestamp {
+  offset_seconds = clock.era_at(instant).offset_seconds
+  Timestamp { moment: wall_clock.moment(instant), offset_seconds, precision: :microsecond }
+}
