@@ -6,7 +6,7 @@
 
 import random
 import time
-import timestamps { Anchor, Gap, Logbook, Partial, Weekday, complete }
+import timestamps { Anchor, Gap, Logbook, Partial, Reading, Weekday, complete, complete_with_slips }
 import tzdata
 import zone { Zone }
 
@@ -90,11 +90,11 @@ fn World.random_gap(self, edit rng: random.Rng, around: Int) -> Gap {
 }
 
 // Writes down part of a true history, with now and then a mistake.
-fn World.random_logbook(self, edit rng: random.Rng) -> Logbook {
+fn World.random_logbook(self, edit rng: random.Rng, mistakes: F64 = 0.15) -> Logbook {
   truth = List.filled_by(1 + rng.below(6), _ => rng.below(@cells)).sorted()
   var book = Logbook { records: [], clock: @clock, gap: Gap { max: @cell * (@cells / 2) } }
   for record, cell in truth {
-    written = if rng.chance(0.15) { rng.below(@cells) } else { cell }
+    written = if rng.chance(mistakes) { rng.below(@cells) } else { cell }
     book.records.push(some_parts(edit rng, @parts_of(written)))
     book.anchors.push(@anchor(record, 0, @cells - 1))
     if rng.chance(0.2) {
@@ -175,6 +175,46 @@ fn full_pattern(record: Partial) -> Str? {
   none
 }
 
+// `is_certain` is none for a suspect.
+fn World.expect_readings(
+  self,
+  written: Partial,
+  readings: [Reading],
+  cells: [Int],
+  is_certain: Bool?,
+) {
+  pattern = full_pattern(written) else {
+    // A reading that's all in one second is a single time and not a range, so it may have holes.
+    listed = List.filled_by(@cells, cell => cell).filter(cell => {
+      readings.any(reading => {
+        (earliest, latest) = (reading.earliest.moment, reading.latest.moment)
+        is_hole = not reading.is_range()
+          and earliest < @start_of(cell)
+          and @end_of(cell) < latest
+          and not cells.has(cell)
+        earliest <= @start_of(cell) <= latest and not is_hole
+      })
+    })
+
+    expect listed == cells
+    return
+  }
+
+  var expected = List<(Text, Moment, Moment)>()
+  for cell in cells {
+    text = @clock.format(pattern, @start_of(cell))
+    if edit expected.last() is some(previous) and previous.0 == text {
+      previous.2 = @end_of(cell)
+    } else {
+      expected.push((text, @start_of(cell), @end_of(cell)))
+    }
+  }
+
+  expect readings.map(reading => ("{reading}", reading.earliest.moment, reading.latest.moment))
+    == expected
+  expect is_certain is none or is_certain == (expected.size == 1)
+}
+
 test "the answers are the model's" (seed: u32) {
   world = World.new(each(Place.all))
   var rng = random.new(seed)
@@ -189,31 +229,8 @@ test "the answers are the model's" (seed: u32) {
   expect answers.size == book.records.size
   for record, cells in world.possible_cells(book, 0, last) {
     expect answers[record].earliest().moment == world.start_of(cells[0])
-    readings = answers[record].readings()
-    pattern = full_pattern(book.records[record]) else {
-      listed = List.filled_by(world.cells, cell => cell).filter(cell => {
-        readings.any(
-          reading => reading.earliest.moment <= world.start_of(cell) <= reading.latest.moment
-        )
-      })
-
-      expect listed == cells
-      continue
-    }
-
-    var expected = List<(Text, Moment, Moment)>()
-    for cell in cells {
-      text = world.clock.format(pattern, world.start_of(cell))
-      if edit expected.last() is some(previous) and previous.0 == text {
-        previous.2 = world.end_of(cell)
-      } else {
-        expected.push((text, world.start_of(cell), world.end_of(cell)))
-      }
-    }
-
-    expect readings.map(reading => ("{reading}", reading.earliest.moment, reading.latest.moment))
-      == expected
-    expect (answers[record] is :certain(_)) == (expected.size == 1)
+    is_certain = answers[record] is :certain(_)
+    world.expect_readings(book.records[record], answers[record].readings(), cells, is_certain)
   }
 }
 
@@ -271,6 +288,89 @@ test "the random logbooks have certain times, alternatives and contradictions" {
 
   // Nothing repeats within a second.
   if world.cell >= 1s { expect ambiguous > 20 }
+}
+
+// The records that are left blank, and the cells that each record can then be in.
+data Explanation { blanks: List<Int>, cells: List<List<Int>> }
+
+// Tries every set of records, smallest first. There are none if no set lets the logbook fit.
+fn World.explanations(self, book: Logbook) -> List<Explanation> {
+  records = List.filled_by(book.records.size, record => record)
+  sets = List.filled_by(1 << records.size, bits => records.filter(i => (bits >> i) % 2 == 1))
+  for size in 0..=records.size {
+    found = sets.filter(blanks => blanks.size == size).filter_map(blanks => {
+      var blanked = copy book
+      for record in blanks { blanked.records[record] = Partial {} }
+      cells = @possible_cells(blanked, 0, records.size - 1)
+      if cells.any(possible => possible.is_empty()) { none } else { Explanation { blanks, cells } }
+    })
+
+    if not found.is_empty() { return found }
+  }
+
+  []
+}
+
+fn cells_under(explanations: [Explanation], record: Int, is_blank: Bool) -> List<Int> {
+  var cells = explanations
+    .filter(explanation => explanation.blanks.has(record) == is_blank)
+    .flat_map(explanation => explanation.cells[record])
+    .sorted()
+  cells.dedup()
+  cells
+}
+
+fn refusal(book: Logbook, max_slips: Int) -> Text? {
+  _ = complete_with_slips(book, max_slips) catch problem { return "{problem}" }
+  none
+}
+
+test "the slips, the suspects and their times are the model's" (seed: u32) {
+  set_time_limit(120s)
+  world = World.new(each(Place.all))
+  var rng = random.new(seed)
+  book = world.random_logbook(edit rng, mistakes: 0.6)
+  explanations = world.explanations(book)
+  slips = (explanations.first() else panic("the true times keep the limits")).blanks.size
+  if slips > 0 {
+    expect complete(book) fails :contradiction(_)
+    _ = complete(book) catch problem { expect refusal(book, slips - 1) == "{problem}" }
+  }
+
+  found = complete_with_slips(book, slips + rng.below(3))
+  expect found.slips == slips and found.answers.size == book.records.size
+  for record, answer in found.answers {
+    right = cells_under(explanations, record, is_blank: false)
+    wrong = cells_under(explanations, record, is_blank: true)
+    :suspect(suspect) = answer else {
+      expect wrong.is_empty()
+      world.expect_readings(book.records[record], answer.readings(), right, answer is :certain(_))
+      continue
+    }
+
+    world.expect_readings(book.records[record], suspect.if_right, right, none)
+    expect suspect.if_wrong.earliest.moment == world.start_of(wrong[0])
+    expect suspect.if_wrong.latest.moment == world.end_of(wrong[wrong.size - 1])
+  }
+
+  if slips == 0 {
+    expect found.answers.map(answer => "{answer.name} {answer}")
+      == complete(book).map(answer => "{answer.name} {answer}")
+  }
+}
+
+test "the random logbooks have several slips, and several explanations" {
+  world = World.new(each(Place.all))
+  var rng = random.new(1), several_slips = 0, several_explanations = 0
+  for _ in 0..500 {
+    found = complete_with_slips(world.random_logbook(edit rng, mistakes: 0.6), 6)
+    if found.slips > 1 { several_slips += 1 }
+    if found.answers.count(answer => answer is :suspect(_)) > found.slips {
+      several_explanations += 1
+    }
+  }
+
+  expect several_slips > 10 and several_explanations > 10
 }
 
 // A record with no anchor could be at any time, so it takes a wider world to judge the blame. Each
