@@ -8,6 +8,7 @@ import ./costs { Costs }
 import ./logbook { Logbook }
 import ./narrowing
 import ./problem { Problem }
+import ./slip_trimming
 import ./spans { Span, SpanSet, calendar }
 import ./wall_clock { WallClock }
 
@@ -27,7 +28,8 @@ pub fn explain(book: Logbook, max_slips: Size) -> Explained? fails Problem {
   var tried: Size = 0
   while tried < max_slips {
     tried = min(max(2 * tried, 1), max_slips)
-    if search.forward(windows, tried) is some(so_far) { return search.backward(so_far) }
+    trimmed = slip_trimming.trim(book, blank.clock, windows, tried) else continue
+    if search.forward(trimmed, tried) is some(so_far) { return search.backward(so_far) }
   }
 
   none

@@ -44,7 +44,7 @@ pub fn trim(book: Logbook, clock: WallClock, untrimmed: [Span]) -> List<Span>? {
   windows
 }
 
-fn trim_to_matches(clock: WallClock, record: Partial, window: Span) -> Span? {
+pub fn trim_to_matches(clock: WallClock, record: Partial, window: Span) -> Span? {
   proved require clock.period.holds_all([window])
   claim if result is some(trimmed) {
     window.first <= trimmed.first and trimmed.last <= window.last

@@ -219,3 +219,18 @@ test "a slip's time is on the calendar, on the clock as well as in UTC" {
   expect texts(book, 1)
     == ["wrong, and from 9999-12-31T23:00:00.000000+01:00 to 9999-12-31T23:59:59.999999+01:00"]
 }
+
+test "the search needs few alternatives, wherever the anchor is" {
+  start = at("2024-06-03T00:00:00-04:00")
+  anchored = each(0, 200, 399)
+  var book = Logbook {
+    records: List.filled_by(400, i => clock_time(i / 6 % 24, i % 6 * 10)),
+    clock: new_york(),
+    anchors: [Anchor.at(anchored, start + anchored * 10m)],
+    gap: Gap { max: 1h },
+    max_alternatives: 1,
+  }
+
+  for slip in [100, 300] { book.records[slip] = book.records[slip - 30] }
+  expect complete_with_slips(book, 1000).slips == 2
+}
