@@ -2,13 +2,10 @@
 
 import zone
 import ./logbook { Logbook, forever }
-import ./partial { Partial, one_day, whole_year }
+import ./partial { Partial, whole_year }
 import ./problem { Problem, Run }
 import ./spans { Distance, Instant, Span, calendar }
-import ./wall_clock
-
-// No `zone.OffsetSeconds` is this large, so a year begins on any clock within this long of UTC.
-const widest_offset = 8 * one_day
+import ./wall_clock { widest_offset }
 
 pub type Margin = Int where 0 <= it <= forever
 

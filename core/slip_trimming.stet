@@ -2,6 +2,7 @@
 // changes no answer, but spares the search all the years that it would take too many slips to get
 // to.
 
+import ./floors { Floors }
 import ./logbook { Logbook }
 import ./partial { Partial }
 import ./spans { Distance, Span }
@@ -11,28 +12,36 @@ import ./wall_clock { WallClock }
 // Returns none if that leaves a record with no time.
 //
 // Each pass carries a ladder of spans from one record to the next. Rung `k` has every instant at
-// which the record can be with `k` slips of the budget still to spare.
-pub fn trim(book: Logbook, clock: WallClock, untrimmed: [Span], budget: Size) -> List<Span>? {
+// which the record can be with `k` slips to spare, beyond the floor for the records still to come.
+pub fn trim(
+  book: Logbook,
+  clock: WallClock,
+  untrimmed: [Span],
+  floors: Floors,
+  budget: Size,
+) -> List<Span>? {
   var windows = copy untrimmed
-  var ladder = List.filled(budget + 1, windows[0])
+  var ladder = List.filled(try Size.of(budget - floors.from[0] + 1), windows[0])
   for i in 0..windows.size {
-    if i > 0 {
-      gap = book.gap_before(i)
-      ladder = moved(ladder, gap.least(), gap.most(), try gap.after(windows[i - 1], windows[i]))
-    }
-
-    ladder = charged(ladder, clock, book.records[i])
+    gap = book.gap_before(i)
+    if i > 0 { ladder = moved(ladder, gap.least(), gap.most(), windows[i]) }
+    freed = floors.from[i] - floors.from[i + 1]
+    most_spare = budget - floors.before[i + 1] - floors.from[i + 1]
+    ladder = charged(ladder, clock, book.records[i], freed, most_spare)
     windows[i] = try ladder.first()
   }
 
-  ladder = List.filled(budget + 1, windows[windows.size - 1])
+  last = windows.size - 1
+  ladder = List.filled(try Size.of(budget - floors.before[last + 1] + 1), windows[last])
   for i in reverse 0..windows.size {
-    if i + 1 < windows.size {
-      gap = book.gap_before(i + 1)
-      ladder = moved(ladder, -gap.most(), -gap.least(), try gap.before(windows[i + 1], windows[i]))
+    gap = book.gap_before(i + 1)
+    if i < last {
+      ladder = moved(ladder, -gap.most(), -gap.least(), windows[i])
     }
 
-    ladder = charged(ladder, clock, book.records[i])
+    freed = floors.before[i + 1] - floors.before[i]
+    most_spare = budget - floors.before[i] - floors.from[i]
+    ladder = charged(ladder, clock, book.records[i], freed, most_spare)
     windows[i] = try ladder.first()
   }
 
@@ -42,7 +51,6 @@ pub fn trim(book: Logbook, clock: WallClock, untrimmed: [Span], budget: Size) ->
 // Takes each rung across a gap. If one is left with no time, so are all those above it.
 fn moved(ladder: [Span], least: Distance, most: Distance, window: Span) -> List<Span> {
   var rungs = List<Span>()
-  rungs.reserve(ladder.size)
   for rung in ladder {
     rungs.push(window.clip(rung.first + least, rung.last + most) else break)
   }
@@ -50,19 +58,21 @@ fn moved(ladder: [Span], least: Distance, most: Distance, window: Span) -> List<
   rungs
 }
 
-// A record is either right, and stays on its rung, or is a slip and comes down from the next one.
-fn charged(ladder: [Span], clock: WallClock, record: Partial) -> List<Span> {
+// Every instant goes up by the slips that the floor has freed. Then the record is either right, or
+// is a slip and comes down a rung.
+fn charged(
+  ladder: [Span],
+  clock: WallClock,
+  record: Partial,
+  freed: Int,
+  most_spare: Int,
+) -> List<Span> {
   var rungs = List<Span>()
-  rungs.reserve(ladder.size)
-  var right = if ladder.first() is some(widest) {
-    trim_to_matches(clock, record, widest)
-  } else {
-    none
-  }
-
-  for spare, rung in ladder {
+  var right = trim_to_matches(clock, record, ladder.first() else return rungs)
+  for spare in 0..most_spare + 1 {
+    rung = ladder.get(max(spare - freed, 0)) else break
     if right is some(wider) { right = matches_on(rung, wider, clock, record) }
-    rungs.push(either(right, ladder.get(spare + 1)) else break)
+    rungs.push(either(right, ladder.get(max(spare + 1 - freed, 0))) else break)
   }
 
   rungs

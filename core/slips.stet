@@ -5,6 +5,7 @@
 // in narrowing, two passes are enough: one counts the slips up to a record, and one those after it.
 
 import ./costs { Costs }
+import ./floors { Floors }
 import ./logbook { Logbook }
 import ./narrowing
 import ./problem { Problem }
@@ -24,22 +25,49 @@ pub fn explain(book: Logbook, max_slips: Size) -> Explained? fails Problem {
   search = Search { book, clock: blank.clock, allowed: blank.sets }
   windows = blank.sets.map(set => set.hull() else panic("the blank logbook fits"))
 
-  // The work grows with the budget, so that starts small whatever the allowance is.
-  var tried: Size = 0
-  while tried < max_slips {
-    tried = min(max(2 * tried, 1), max_slips)
-    trimmed = slip_trimming.trim(book, blank.clock, windows, tried) else continue
-    if search.forward(trimmed, tried) is some(so_far) { return search.backward(so_far) }
+  // The work grows with the part of a budget that's over the floor, so that part starts small
+  // whatever the allowance is.
+  known = floors.find(book, blank.clock, windows)
+  var least: Size = max(known.from[0], 1), most: Size = least
+  while least <= max_slips {
+    if slip_trimming.trim(book, blank.clock, windows, known, most) is some(near)
+        and search.between(near, least, most) is some(so_far) {
+      return search.backward(so_far)
+    }
+
+    least = most + 1
+    most = min(next_budget(most, known), max_slips)
   }
 
   none
 }
 
+fn next_budget(budget: Size, known: Floors) -> Size { 2 * budget - known.from[0] + 1 }
+
 // `allowed` has the instants that the anchors and gap limits leave each record.
 type Search { book: read Logbook, clock: read WallClock, allowed: [SpanSet] }
 
+// Goes forward with budgets from `least` to `most`, until one is enough. Neighbors that would fit a
+// year apart may clash in trimmed windows, so the floor is found again. It's then often exact.
+fn Search.between(self, windows: [Span], least: Size, most: Size) -> List<Costs>? fails Problem {
+  known = floors.find(@book, @clock, windows)
+  if known.from[0] > most { return none }
+
+  var budget: Size = max(least, known.from[0])
+  loop {
+    if slip_trimming.trim(@book, @clock, windows, known, budget) is some(trimmed)
+        and @forward(trimmed, known, budget) is some(so_far) {
+      return so_far
+    }
+
+    if budget == most { return none }
+    budget = min(next_budget(budget, known), most)
+  }
+}
+
 // Returns the slips that it takes up to and including each record, or none if they go over budget.
-fn Search.forward(self, windows: [Span], budget: Size) -> List<Costs>? fails Problem {
+fn Search.forward(self, windows: [Span], known: Floors, budget: Size) -> List<Costs>?
+    fails Problem {
   var so_far = List<Costs>()
   for record, window in windows {
     gap = @book.gap_before(record)
@@ -49,8 +77,9 @@ fn Search.forward(self, windows: [Span], budget: Size) -> List<Costs>? fails Pro
       so_far[record - 1].reach(gap.least(), gap.most(), window)
     }
 
-    before = reached.plus(Costs.of(@allowed[record]), budget)
-    costs = before.plus(Costs.one_outside(@matches(record, before.instants())), budget)
+    to_spend = try Size.of(budget - known.from[record + 1])
+    before = reached.plus(Costs.of(@allowed[record]), to_spend)
+    costs = before.plus(Costs.one_outside(@matches(record, before.instants())), to_spend)
     if costs.steps.is_empty() { return none }
     so_far.push(costs)
   }

@@ -2,8 +2,17 @@
 // repeat is found twice, and one that they skip isn't found.
 
 import zone { Zone }
-import ./partial { Partial, Stretch, one_second }
+import ./partial { Partial, Stretch, one_day, one_second }
 import ./spans { Instant, Span, SpanSet }
+
+// No `zone.OffsetSeconds` is this large, so a year begins on any clock within this long of UTC.
+pub const widest_offset = 8 * one_day
+
+// Every clock shows a time that's on the calendar throughout this.
+const inner_calendar = Span {
+  first: spans.first_instant + widest_offset,
+  last: spans.last_instant - widest_offset,
+}
 
 // A span in which the clocks weren't changed.
 pub data Era { span: Span, offset_seconds: zone.OffsetSeconds }
@@ -81,6 +90,11 @@ fn WallClock.stretch_at(self, record: Partial, instant: Instant) -> Stretch {
   claim result.span.has(instant)
   claim every other: Instant {
     if result.span.has(other) { shows(@zone, record, other) == result.agrees }
+  }
+
+  // A blank record can have thousands of years to itself, and none of their clock changes matter.
+  if record == Partial {} and inner_calendar.has(instant) {
+    return Stretch { span: inner_calendar, agrees: true }
   }
 
   era = @era_at(instant)

@@ -1,9 +1,10 @@
-// Checks that the work of naming a contradiction stays in step with the length of the logbook.
+// Checks that the work of naming a contradiction, or of finding slips, stays in step with the
+// length of the logbook.
 
 import random
 import tasks
 import time
-import timestamps { Anchor, Gap, Logbook, Partial, Run, Weekday, complete }
+import timestamps { Anchor, Gap, Logbook, Partial, Run, Weekday, complete, complete_with_slips }
 import tzdata
 import zone { LocalTime }
 
@@ -102,4 +103,32 @@ test "every kind of mistake is blamed within the budget, however the logbook is 
   var rng = random.new(1)
   runs = List.filled_by(5, _ => blamed(mistaken_logbook(edit rng, style, mistake)))
   expect runs.any(run => run is not none)
+}
+
+// One line every five minutes, of which every twentieth is written seven minutes early.
+fn log_with_slips(style: Style, longest: Duration, anchored: Int) -> Logbook {
+  clock = tzdata.load("America/New_York") else panic("no such zone")
+  start = at("2022-06-01T00:00:00-04:00")
+  records = List.filled_by(size, i => {
+    style.write(clock.to_local(start + i * 5m - (if i % 20 == 10 { 7m } else { 0m })))
+  })
+
+  anchors = [Anchor.at(anchored, start + anchored * 5m)]
+  Logbook { records, clock, anchors, gap: Gap { max: longest } }
+}
+
+test "a place is soon found, though the gap limit allows centuries of clock changes" {
+  book = log_with_slips(:no_year, 300 * 24h, anchored: 0)
+  expect blamed(book)?.place() == Run { first: 9, last: 10 }
+}
+
+test "slips are found within the budget, however many more are allowed" {
+  style = each(Style.all)
+  book = log_with_slips(style, style.longest / 10, anchored: each(0, size / 2, size - 1))
+  allowance = each(size / 20, 1_000_000_000)
+  found = tasks.isolated(limits: tasks.Limits { cpu: :total(budget) }, () => {
+    complete_with_slips(book, allowance)
+  })
+
+  expect found.slips == size / 20
 }
