@@ -55,6 +55,7 @@ pub fn complete(book: Logbook) -> List<Completion> fails Problem {
 
   // Each refusal is for the reason that it gives.
   claim if fails :contradiction(run) { bounds.is_impossible(book) and blame.is_to_blame(book, run) }
+  claim if fails :contradiction(run) { blame.has_its_place(book, run) }
   claim if fails :no_such_record(record) { book.is_stray_anchor(record) }
   claim if fails :no_such_gap(record) { book.is_stray_gap(record) }
   claim if fails :open_start { not book.records.is_empty() and not book.has_start() }
@@ -111,6 +112,29 @@ pub fn complete_with_slips(book: Logbook, max_slips: Allowance) -> Findings fail
 
 // Returns none if there's a contradiction, since it can take far longer to say where that is.
 fn complete_as_written(book: Logbook) -> List<Completion>? fails Problem {
+  claim never panics
+  claim never fails :contradiction(_)
+  claim if fails :no_such_record(record) { book.is_stray_anchor(record) }
+  claim if fails :no_such_gap(record) { book.is_stray_gap(record) }
+  claim if fails :open_start { not book.records.is_empty() and not book.has_start() }
+  claim if fails :open_end {
+    not book.records.is_empty() and book.has_start() and not book.has_end()
+  }
+
+  claim if fails :too_many_alternatives(record) { book.is_over_limit(record) }
+  claim if succeeds {
+    book.has_no_strays() and (book.records.is_empty() or book.has_start() and book.has_end())
+  }
+
+  claim if succeeds and result is none { book.is_well_formed() and bounds.is_impossible(book) }
+  claim if succeeds and result is some(answers) {
+    answers.size == book.records.size
+      and book.fits(earliest_times(answers))
+      and (every record, answer in answers { is_right(book, record, answer) })
+      and (every record, answer in answers { has_no_needless_range(book, record, answer) })
+      and every answer in answers { is_within_limit(book, answer) }
+  }
+
   if book.records.is_empty() and book.anchors.is_empty() and book.gaps_before.is_empty() {
     return []
   }

@@ -12,15 +12,52 @@ const one_year = 366 * one_day
 
 // Returns the run to blame, with its place. The logbook has to have a contradiction.
 pub fn run_with_place(book: Logbook) -> Run fails Problem {
+  proved require book.is_well_formed() and bounds.is_impossible(book)
+  claim never panics
+  claim if fails {
+    fails :contradiction(run) and is_to_blame(book, run) and has_its_place(book, run)
+  }
+
+  claim if succeeds { is_to_blame(book, result) and has_its_place(book, result) }
+
+  proof runs_miss_the_period(book)
   run = conflicting_run(book)
   if run.first == run.last { return run }
   period = allowed_period(book) else return run
+  prove every other: Span {
+    if book.has_period(other) { other == period }
+  }
+
   run.with_place(Search.within(book, period).place_in(run))
+}
+
+// The place is the part of the run that doesn't fit in the period, and needs both its ends for
+// that.
+pub spec fn has_its_place(book: Logbook, run: Run) -> Bool {
+  Run { first, last, .. } = run.place()
+
+  run.first <= first <= last <= run.last
+    and if book.can_roughly_fit() {
+      every period: Span {
+        if book.has_period(period) {
+          not book.run_can_fit(first, last, period)
+            and book.run_can_fit(first + 1, last, period)
+            and book.run_can_fit(first, last - 1, period)
+        }
+      }
+    } else {
+      first == run.first and last == run.last
+    }
 }
 
 // Returns the period that the anchors, written years and gap limits allow, or none if they
 // contradict each other. The one in `Bounds` has room to spare, which would hide a place.
 fn allowed_period(book: Logbook) -> Span? fails Problem {
+  proved require book.is_well_formed()
+  claim succeeds
+    and if result is some(period) { book.has_period(period) } else { not book.can_roughly_fit() }
+
+  proof logbook.rough_times_are_in_order(book)
   sets = (try narrowing.narrow(book.with_only_years())).sets
   Span { first: (try sets[0].hull()).first, last: (try sets[sets.size - 1].hull()).last }
 }
@@ -30,12 +67,18 @@ fn allowed_period(book: Logbook) -> Span? fails Problem {
 fn conflicting_run(book: Logbook) -> Run fails Problem {
   proved require book.is_well_formed() and bounds.is_impossible(book)
   claim never panics
-  claim if fails { fails :contradiction(run) and is_to_blame(book, run) }
-  claim if succeeds { is_to_blame(book, result) }
+  claim if fails {
+    fails :contradiction(run)
+      and is_to_blame(book, run)
+      and run.first == run.last
+      and run.is_own_place()
+  }
+
+  claim if succeeds { is_to_blame(book, result) and result.is_own_place() }
 
   var run = Search.new(book, 0).short_run(), margin = first_margin(book)
   loop {
-    invariant needs_both_ends(book, run) and margin >= one_year
+    invariant needs_both_ends(book, run) and run.is_own_place() and margin >= one_year
     decreases (
       forever - margin,
       if book.run_can_fit(run.first, run.last, calendar) { 1 } else { 0 },
@@ -117,7 +160,16 @@ fn repeats_within_hour(record: Partial) -> Bool {
 
 type Search { book: read Logbook, clock: WallClock, windows: List<Span> }
   claim identical(@clock.zone, @book.clock) and @windows.size == @book.records.size
-  claim bounds.keep_anchors(@book, @windows) and bounds.fill_period(@book, @clock.period, @windows)
+  claim bounds.keep_anchors(@book, @windows) and keep_period(@book, @clock.period, @windows)
+
+// Whether each window has all of the period that suits its record.
+spec fn keep_period(book: Logbook, period: Span, windows: [Span]) -> Bool {
+  every i, window in windows {
+    every instant: Instant {
+      if period.has(instant) and book.suits(i, instant) { window.has(instant) }
+    }
+  }
+}
 
 fn Search.new(book: Logbook, margin: bounds.Margin) -> Search fails Problem {
   known = bounds.find(book, margin)
@@ -125,11 +177,16 @@ fn Search.new(book: Logbook, margin: bounds.Margin) -> Search fails Problem {
 }
 
 fn Search.within(book: Logbook, period: Span) -> Search fails Problem {
+  proved require book.has_period(period)
+
   Search { book, clock: WallClock.new(book.clock, period), windows: bounds.find(book).windows }
 }
 
 // Most runs are their own place, and it's much quicker to check that than to search a long one.
 fn Search.place_in(self, run: Run) -> Run {
+  proved require 0 <= run.first < run.last < @windows.size and not @can_fit(run.first, run.last)
+  claim run.first <= result.first <= result.last <= run.last and @is_least_conflict(result)
+
   has_spare_end = @rules_out(Run { first: run.first + 1, last: run.last })
     or @rules_out(Run { first: run.first, last: run.last - 1 })
   if has_spare_end { @without_spare_ends(run) } else { run }
@@ -140,7 +197,7 @@ fn Search.place_in(self, run: Run) -> Run {
 fn Search.short_run(self) -> Run {
   proved require bounds.is_impossible(@book) and @windows.size > 0
   claim never panics
-  claim needs_both_ends(@book, result)
+  claim needs_both_ends(@book, result) and result.is_own_place()
   claim not @can_fit(result.first, result.last)
 
   count = @windows.size
@@ -167,8 +224,8 @@ fn Search.short_run(self) -> Run {
 fn Search.without_spare_ends(self, piece: Run) -> Run {
   proved require 0 <= piece.first <= piece.last < @windows.size
   proved require not @can_fit(piece.first, piece.last)
-  claim needs_both_ends(@book, result)
-  claim not @can_fit(result.first, result.last)
+  claim needs_both_ends(@book, result) and result.is_own_place()
+  claim piece.first <= result.first <= result.last <= piece.last and @is_least_conflict(result)
 
   var last = piece.last, too_soon = piece.first - 1
   while last - too_soon > 1 {
@@ -197,6 +254,12 @@ fn Search.without_spare_ends(self, piece: Run) -> Run {
   }
 
   Run { first, last }
+}
+
+spec fn Search.is_least_conflict(self, run: Run) -> Bool {
+  not @can_fit(run.first, run.last)
+    and @can_fit(run.first + 1, run.last)
+    and @can_fit(run.first, run.last - 1)
 }
 
 spec fn Search.can_fit(self, first: Int, last: Int) -> Bool {
@@ -276,4 +339,17 @@ fn Search.soonest_match(self, record: Int, from: Int) -> Instant? {
 
   window = try @windows[record].clip(@clock.period.first, @clock.period.last)
   @clock.first_match(@book.records[record], try window.clip(from, window.last))
+}
+
+// A run is judged in a period that takes in the one that its place is judged in.
+proof fn runs_miss_the_period(book: Logbook) {
+  claim every run: Run {
+    every period: Span {
+      if is_to_blame(book, run) and book.has_period(period) {
+        not book.run_can_fit(run.first, run.last, period)
+      }
+    }
+  } by {
+    prove book.points_to(period.first) and book.points_to(period.last)
+  }
 }

@@ -76,6 +76,7 @@ pub spec fn has_margin(book: Logbook, period: Span, margin: Int) -> Bool {
 pub spec fn is_lone_misfit(book: Logbook, run: Run) -> Bool {
   0 <= run.first < book.records.size
     and run.last == run.first
+    and run.is_own_place()
     and every instant: Instant { not book.suits(run.first, instant) }
 }
 
@@ -96,7 +97,10 @@ pub fn find(book: Logbook, margin: Margin = 0) -> Bounds fails Problem {
   claim if fails :no_such_record(record) { book.is_stray_anchor(record) }
   claim if fails :no_such_gap(record) { book.is_stray_gap(record) }
   claim if fails :open_start { book.has_no_strays() and not book.has_start() }
-  claim if fails :open_end { book.has_no_strays() and not book.has_end() }
+  claim if fails :open_end {
+    book.has_no_strays() and book.has_start() and not book.has_end()
+  }
+
   claim never fails :too_many_alternatives(_)
   claim if succeeds or fails :contradiction(_) { book.is_well_formed() }
 
@@ -217,7 +221,8 @@ fn period_of(book: Logbook, limits: [Limits], margin: Margin) -> Span fails Prob
   proved require hold_for(book, limits)
   claim succeeds == (book.has_start() and book.has_end())
   claim if fails {
-    fails :open_start and not book.has_start() or fails :open_end and not book.has_end()
+    fails :open_start and not book.has_start()
+      or fails :open_end and book.has_start() and not book.has_end()
   }
 
   claim if succeeds {

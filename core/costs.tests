@@ -14,7 +14,7 @@ fn from_row(row: Row) -> Costs {
   costs
 }
 
-fn Costs.at(self, instant: Int) -> Int? {
+fn Costs.cost_of(self, instant: Int) -> Int? {
   expect @steps.count(step => step.span.has(instant)) <= 1
   @steps.first_where(step => step.span.has(instant))?.slips
 }
@@ -22,7 +22,7 @@ fn Costs.at(self, instant: Int) -> Int? {
 test "a sum has the instants that both have, within the budget" (a: Row, b: Row, budget: Small) {
   sum = from_row(a).plus(from_row(b), budget)
   for instant in 0..12 {
-    expect sum.at(instant)
+    expect sum.cost_of(instant)
       == if a[instant] is some(x) and b[instant] is some(y) and x + y <= budget {
         x + y
       } else {
@@ -39,14 +39,14 @@ test "an instant is reached from the cheapest that can lead to it" (row: Row, ga
   for to in -4..20 {
     sources = List.filled_by(12, from => from).filter(from => least <= to - from <= most)
     cheapest = sources.filter_map(from => row[from]).min()
-    expect reached.at(to) == if window.has(to) { cheapest } else { none }
+    expect reached.cost_of(to) == if window.has(to) { cheapest } else { none }
   }
 }
 
 test "instants outside a set cost one slip" {
   set = SpanSet.of(Span { first: 3, last: 5 })
   costs = Costs.one_outside(set)
-  expect [calendar.first, 2, 3, 5, 6, calendar.last].map(instant => costs.at(instant) else -1)
+  expect [calendar.first, 2, 3, 5, 6, calendar.last].map(instant => costs.cost_of(instant) else -1)
     == [1, 1, 0, 0, 1, 1]
   expect costs.fewest() == 0
   expect costs.instants().spans == [calendar]

@@ -2,25 +2,86 @@
 // that much of its budget for the records that it hasn't come to, and so doesn't try spending it
 // sooner.
 
+import ./history { Entry, blanks_before }
 import ./logbook { Logbook }
 import ./spans { Instant, Span, calendar }
-import ./wall_clock { WallClock }
+import ./wall_clock { WallClock, shows }
 
 // There are at least `before[i]` slips before record `i`, and `from[i]` among it and the rest. Each
 // has an entry for the logbook's end too.
 pub data Floors { before: List<Size>, from: List<Size> }
 
+// Whether no history that's within the budget has fewer slips than they say.
+pub spec fn Floors.hold(self, book: Logbook, budget: Int) -> Bool {
+  @before.size == book.records.size + 1
+    and @from.size == book.records.size + 1
+    and every entries: List<Entry> {
+      if history.fits(book, budget, entries) { @are_under(entries) }
+    }
+}
+
+pub spec fn Floors.are_under(self, entries: [Entry]) -> Bool {
+  (every i, floor in @before { floor <= blanks_before(entries, i) }) and every i, floor in @from {
+    floor <= blanks_before(entries, entries.size) - blanks_before(entries, i)
+  }
+}
+
+// Whether a record can be right at `later`, with the one before it right at `earlier`.
+spec fn pair_fits(
+  book: Logbook,
+  windows: [Span],
+  record: Int,
+  earlier: Instant,
+  later: Instant,
+) -> Bool {
+  1 <= record < min(windows.size, book.records.size)
+    and windows[record - 1].has(earlier)
+    and windows[record].has(later)
+    and shows(book.clock, book.records[record - 1], earlier)
+    and shows(book.clock, book.records[record], later)
+    and book.limits_before(record).allows(later - earlier)
+}
+
+// Whether one of a record and the one before it is a slip in every history that's in the windows.
+spec fn is_clash(book: Logbook, windows: [Span], record: Int) -> Bool {
+  every earlier: Instant {
+    every later: Instant { not pair_fits(book, windows, record, earlier, later) }
+  }
+}
+
 // One slip can explain both the clashes that it's in, so only those that share no record add up.
 pub fn find(book: Logbook, clock: WallClock, windows: [Span]) -> Floors {
+  proved require identical(clock.zone, book.clock) and clock.period.holds_all(windows)
+  proved require windows.size == book.records.size
+  claim never panics
+  claim result.before.size == windows.size + 1 and result.from.size == windows.size + 1
+  claim every budget: Int {
+    if history.lose_nothing(book, budget, windows) { result.hold(book, budget) }
+  } by {
+    clashes_add_up(book, budget, windows, result)
+  }
+
   count = windows.size
   clashes = find_clashes(book, clock, windows)
 
   var before = List<Size>.filled(count + 1, 0), from = List<Size>.filled(count + 1, 0)
   for i in 1..count {
+    invariant before.size == count + 1 and every k in 0..count + 1 { before[k] <= k }
+    invariant before[0] == 0 and (count == 0 or before[1] == 0)
+    invariant every k in 1..i {
+      counts_on(book, windows, k, before[k - 1], before[k], before[k + 1])
+    }
+
     before[i + 1] = if clashes[i] { before[i - 1] + 1 } else { before[i] }
   }
 
   for i in reverse 1..count {
+    invariant from.size == count + 1 and every k in 0..count + 1 { from[k] <= count - k }
+    invariant count == 0 or from[count - 1] == 0
+    invariant every k in max(i, 1)..count {
+      counts_on(book, windows, k, from[k + 1], from[k], from[k - 1])
+    }
+
     from[i - 1] = if clashes[i] { from[i + 1] + 1 } else { from[i] }
   }
 
@@ -29,8 +90,19 @@ pub fn find(book: Logbook, clock: WallClock, windows: [Span]) -> Floors {
 
 // Says of each record whether it can't be right together with the one before it.
 fn find_clashes(book: Logbook, clock: WallClock, windows: [Span]) -> List<Bool> {
+  proved require identical(clock.zone, book.clock) and clock.period.holds_all(windows)
+  proved require windows.size == book.records.size
+  claim result.size == windows.size
+  claim every i, clashes in result {
+    if clashes { is_clash(book, windows, i) }
+  }
+
   var clashes = List.filled(windows.size, false), latest = calendar.first
   for i in 1..windows.size {
+    invariant clashes.size == windows.size and every k, clash in clashes {
+      if clash { is_clash(book, windows, k) }
+    }
+
     // A window can be centuries wide, and a pair nearly always fits just where the last one did.
     found = soonest_after_previous(book, clock, windows, i, latest)
       else soonest_after_previous(book, clock, windows, i, calendar.first)
@@ -49,13 +121,125 @@ fn soonest_after_previous(
   record: Int,
   start: Instant,
 ) -> Instant? {
+  proved require identical(clock.zone, book.clock) and clock.period.holds_all(windows)
+  proved require windows.size == book.records.size
+  proved require 1 <= record < windows.size
+  claim result is not none or every earlier: Instant {
+    every later: Instant {
+      earlier < start or not pair_fits(book, windows, record, earlier, later)
+    }
+  }
+
   gap = book.gap_before(record)
   var window = try windows[record - 1].clip(start, calendar.last)
   loop {
+    decreases window.last - window.first
+    invariant clock.period.holds_all([window])
+    invariant every first: Instant {
+      every second: Instant {
+        if start <= first and pair_fits(book, windows, record, first, second) { window.has(first) }
+      }
+    }
+
     earlier = try clock.first_match(book.records[record - 1], window)
     rest = try windows[record].clip(earlier + gap.least(), calendar.last)
     later = try clock.first_match(book.records[record], rest)
     if later - earlier <= gap.most() { return later }
     window = try window.clip(later - gap.most(), calendar.last)
+  }
+}
+
+// Whether a floor follows from the two that came before it, as a pass takes in a record's pair.
+spec fn counts_on(
+  book: Logbook,
+  windows: [Span],
+  record: Int,
+  older: Int,
+  newer: Int,
+  floor: Int,
+) -> Bool {
+  floor == newer or floor == older + 1 and is_clash(book, windows, record)
+}
+
+proof fn clashes_add_up(book: Logbook, budget: Int, windows: [Span], floors: Floors) {
+  spec count = book.records.size
+
+  require history.lose_nothing(book, budget, windows)
+  require floors.before.size == count + 1 and floors.from.size == count + 1
+  require floors.before[0] == 0 and floors.from[count] == 0
+  require count == 0 or floors.before[1] == 0 and floors.from[count - 1] == 0
+  require every k in 1..count {
+    counts_on(book, windows, k, floors.before[k - 1], floors.before[k], floors.before[k + 1])
+      and counts_on(book, windows, k, floors.from[k + 1], floors.from[k], floors.from[k - 1])
+  }
+
+  claim floors.hold(book, budget)
+
+  prove every entries: List<Entry> {
+    if history.fits(book, budget, entries) { floors.are_under(entries) }
+  } by {
+    prove every k in 1..count {
+      entries[k - 1].is_blank
+        or entries[k].is_blank
+        or pair_fits(book, windows, k, entries[k - 1].instant, entries[k].instant)
+    }
+
+    prove every k in 1..count {
+      floors.before[k + 1] == floors.before[k]
+        or floors.before[k + 1] == floors.before[k - 1] + 1
+          and (entries[k - 1].is_blank or entries[k].is_blank)
+    }
+
+    prove every k in 1..count {
+      floors.from[k - 1] == floors.from[k]
+        or floors.from[k - 1] == floors.from[k + 1] + 1
+          and (entries[k - 1].is_blank or entries[k].is_blank)
+    }
+
+    prove every i in 0..count + 1 { floors.before[i] <= blanks_before(entries, i) } by {
+      floor_before(floors.before, entries, i)
+    }
+
+    prove every i in 0..count + 1 {
+      floors.from[i] <= blanks_before(entries, count) - blanks_before(entries, i)
+    } by {
+      floor_from(floors.from, entries, i)
+    }
+  }
+}
+
+proof fn floor_before(before: [Size], entries: [Entry], record: Int) {
+  require before.size == entries.size + 1 and 0 <= record <= entries.size
+  require before[0] == 0 and (entries.size == 0 or before[1] == 0)
+  require every k in 1..entries.size {
+    before[k + 1] == before[k]
+      or before[k + 1] == before[k - 1] + 1 and (entries[k - 1].is_blank or entries[k].is_blank)
+  }
+
+  claim before[record] <= blanks_before(entries, record)
+  decreases record
+
+  if record >= 2 {
+    floor_before(before, entries, record - 1)
+    floor_before(before, entries, record - 2)
+    prove entries.get(record - 1) == entries[record - 1]
+  }
+}
+
+proof fn floor_from(from: [Size], entries: [Entry], record: Int) {
+  require from.size == entries.size + 1 and 0 <= record <= entries.size
+  require from[entries.size] == 0 and (entries.size == 0 or from[entries.size - 1] == 0)
+  require every k in 1..entries.size {
+    from[k - 1] == from[k]
+      or from[k - 1] == from[k + 1] + 1 and (entries[k - 1].is_blank or entries[k].is_blank)
+  }
+
+  claim from[record] <= blanks_before(entries, entries.size) - blanks_before(entries, record)
+  decreases entries.size - record
+
+  if record + 2 <= entries.size {
+    floor_from(from, entries, record + 1)
+    floor_from(from, entries, record + 2)
+    prove entries.get(record + 1) == entries[record + 1]
   }
 }

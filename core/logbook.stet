@@ -55,6 +55,10 @@ pub fn Logbook.gap_before(self, record: Int) -> Gap {
 
 // Returns the logbook with all its written parts left blank but the years, and no limit to search.
 internal fn Logbook.with_only_years(self) -> Logbook {
+  claim every times: List<Instant> { result.fits(times) == @roughly_fits(times) }
+  claim if @is_well_formed() { result.is_well_formed() }
+  claim result.records.size == @records.size and result.max_alternatives is none
+
   records = @records.map(record => Partial { year: record.year })
   Logbook { ..self, records, max_alternatives: none }
 }
@@ -137,6 +141,22 @@ internal spec fn Logbook.roughly_fits(self, times: [Instant]) -> Bool {
   times.size == @records.size
     and (every i in 0..times.size { @roughly_suits(i, times[i]) })
     and (every i in 1..times.size { @limits_before(i).allows(times[i] - times[i - 1]) })
+}
+
+// Whether the anchors, written years and gap limits agree with each other.
+internal spec fn Logbook.can_roughly_fit(self) -> Bool {
+  any times: List<Instant> { @roughly_fits(times) }
+}
+
+// Whether this is just the period that the anchors, written years and gap limits allow.
+internal spec fn Logbook.has_period(self, period: Span) -> Bool {
+  (any times: List<Instant> { @roughly_fits(times) and times.first() == period.first })
+    and (any times: List<Instant> { @roughly_fits(times) and times.last() == period.last })
+    and every times: List<Instant> {
+      if @roughly_fits(times) {
+        every instant in times { period.has(instant) }
+      }
+    }
 }
 
 // Whether the anchors, years and gap limits allow some record to be at this instant. They may
@@ -255,4 +275,25 @@ pub proof fn earliest_instants_fit(book: Logbook, earliest: [Instant]) {
       every i in 0..times.size { book.can_be_at(i, times[i]) }
     }
   }
+}
+
+internal proof fn rough_times_are_in_order(book: Logbook) {
+  claim every times: List<Instant> {
+    if book.roughly_fits(times) {
+      every i in 0..times.size { times[0] <= times[i] <= times[times.size - 1] }
+    }
+  } by {
+    prove every i in 0..times.size { times[0] <= times[i] <= times[times.size - 1] } by {
+      is_in_order(book, times, 0, i)
+      is_in_order(book, times, i, times.size - 1)
+    }
+  }
+}
+
+proof fn is_in_order(book: Logbook, times: [Instant], earlier: Int, later: Int) {
+  require book.roughly_fits(times) and 0 <= earlier <= later < times.size
+  claim times[earlier] <= times[later]
+  decreases later
+
+  if earlier < later { is_in_order(book, times, earlier, later - 1) }
 }

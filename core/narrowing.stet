@@ -15,6 +15,29 @@ pub data Narrowed { clock: WallClock, sets: List<SpanSet> }
 
 // Returns none if there's a contradiction.
 pub fn narrow(book: Logbook) -> Narrowed? fails Problem {
+  claim never panics
+  claim never fails :contradiction(_)
+  claim if fails :no_such_record(record) { book.is_stray_anchor(record) }
+  claim if fails :no_such_gap(record) { book.is_stray_gap(record) }
+  claim if fails :open_start { book.has_no_strays() and not book.has_start() }
+  claim if fails :open_end {
+    book.has_no_strays() and book.has_start() and not book.has_end()
+  }
+
+  claim if fails :too_many_alternatives(record) { book.is_over_limit(record) }
+  claim if succeeds { book.is_well_formed() }
+  claim if succeeds {
+    if result is some(Narrowed { clock, sets }) {
+      identical(clock.zone, book.clock)
+        and sets.size == book.records.size
+        and keep_every_fit(book, sets)
+        and are_all_possible(book, sets)
+        and every set in sets { clock.period.holds_all(set.spans) }
+    } else {
+      is_impossible(book)
+    }
+  }
+
   known = bounds.find(book) catch :contradiction(_) { return none }
   clock = WallClock.new(book.clock, known.period)
   sets = try possible_instants(book, clock, known.windows)

@@ -17,6 +17,10 @@ pub fn Run.place(self) -> Run {
   Run { first, last }
 }
 
+internal spec fn Run.is_own_place(self) -> Bool {
+  @place().first == @first and @place().last == @last
+}
+
 internal fn Run.with_place(self, place: Run) -> Run {
   Run { ..self, hint: Hint { ends: (place.first, place.last) } }
 }

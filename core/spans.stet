@@ -58,6 +58,13 @@ pub fn SpanSet.of(span: Span) -> SpanSet {
 
 // Returns the span from the set's first instant to its last.
 pub fn SpanSet.hull(self) -> Span? {
+  claim (result is none) == @spans.is_empty()
+  claim if result is some(hull) {
+    @has(hull.first) and @has(hull.last) and every instant: Instant {
+      if @has(instant) { hull.has(instant) }
+    }
+  }
+
   Span { first: (try @spans.first()).first, last: (try @spans.last()).last }
 }
 
