@@ -8,6 +8,7 @@ import ./core/blame
 import ./core/bounds
 import ./core/completion
 import ./core/findings
+import ./core/history
 import ./core/logbook
 import ./core/narrowing
 import ./core/partial
@@ -90,6 +91,11 @@ pub fn complete(book: Logbook) -> List<Completion> fails Problem {
 // Like `complete`, but carries on past up to `max_slips` records whose written parts are wrong. It
 // takes as few to be wrong as it can, so the answers are wrong if there were really more.
 pub fn complete_with_slips(book: Logbook, max_slips: Allowance) -> Findings fails Problem {
+  claim if succeeds {
+    result.slips <= max_slips and history.is_fewest(book, result.slips)
+  }
+
+  proof history.fits_as_written(book)
   if complete_as_written(book) is some(answers) {
     return Findings { slips: 0, answers: answers.map(answer => findings.without_doubt(answer)) }
   }

@@ -47,6 +47,11 @@ pub fn without_doubt(answer: Completion) -> Finding {
 }
 
 pub fn finding_of(clock: WallClock, precision: Precision, times: Times) -> Finding {
+  proved require times.right.spans.size > 0 or times.wrong.spans.size > 0
+  proved require clock.period.holds_all(times.right.spans)
+    and clock.period.holds_all(times.wrong.spans)
+  claim never panics
+
   wrong = times.wrong.hull() else return without_doubt(completion_of(clock, precision, times.right))
   :suspect(Suspect {
     if_right: completion.readings_of(clock, precision, times.right),

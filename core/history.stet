@@ -234,3 +234,16 @@ proof fn none_blank(history: [Entry], until: Int) {
 
   if until > 0 { none_blank(history, until - 1) }
 }
+
+// A history's times would fit if every record were left blank.
+pub proof fn keeps_limits(book: Logbook) {
+  claim every history: List<Entry> {
+    if run_fits(book, 0, history.size, history) {
+      any times: List<Instant> {
+        book.keeps_limits(times) and every i in 0..history.size { times[i] == history[i].instant }
+      }
+    }
+  } by {
+    prove book.keeps_limits(history.map(entry => entry.instant))
+  }
+}

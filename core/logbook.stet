@@ -65,6 +65,12 @@ internal fn Logbook.with_only_years(self) -> Logbook {
 
 // Returns the logbook with nothing written in any record, and no limit to search.
 internal fn Logbook.left_blank(self) -> Logbook {
+  claim every times: List<Instant> { result.fits(times) == @keeps_limits(times) }
+  claim result.has_no_strays() == @has_no_strays()
+  claim result.has_start() == @anchors_limit_start() and result.has_end() == @anchors_limit_end()
+  claim result.records.size == @records.size and result.max_alternatives is none
+  claim identical(result.clock, @clock)
+
   Logbook { ..self, records: @records.map(_ => Partial {}), max_alternatives: none }
 }
 
@@ -140,6 +146,15 @@ internal spec fn Logbook.roughly_suits(self, record: Int, instant: Instant) -> B
 internal spec fn Logbook.roughly_fits(self, times: [Instant]) -> Bool {
   times.size == @records.size
     and (every i in 0..times.size { @roughly_suits(i, times[i]) })
+    and (every i in 1..times.size { @limits_before(i).allows(times[i] - times[i - 1]) })
+}
+
+// Like `fits`, but with every record left blank.
+internal spec fn Logbook.keeps_limits(self, times: [Instant]) -> Bool {
+  times.size == @records.size
+    and (every i in 0..times.size {
+      shows(@clock, Partial {}, times[i]) and @anchors_allow(i, times[i])
+    })
     and (every i in 1..times.size { @limits_before(i).allows(times[i] - times[i - 1]) })
 }
 
@@ -239,6 +254,24 @@ pub spec fn Logbook.has_end(self) -> Bool {
   any record in 0..@records.size {
     @has_latest(record)
       and every i in record + 1..@records.size { @limits_before(i).max is not none }
+  }
+}
+
+// Like `has_start`, but a written year doesn't count.
+pub spec fn Logbook.anchors_limit_start(self) -> Bool {
+  any anchor in @anchors {
+    0 <= anchor.record < @records.size
+      and anchor.earliest is not none
+      and every i in 1..anchor.record + 1 { @limits_before(i).max is not none }
+  }
+}
+
+// Like `has_end`, but a written year doesn't count.
+pub spec fn Logbook.anchors_limit_end(self) -> Bool {
+  any anchor in @anchors {
+    0 <= anchor.record < @records.size
+      and anchor.latest is not none
+      and every i in anchor.record + 1..@records.size { @limits_before(i).max is not none }
   }
 }
 

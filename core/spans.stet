@@ -145,3 +145,13 @@ pub fn SpanSet.intersection(self, other: SpanSet) -> SpanSet {
 
   common
 }
+
+pub proof fn is_within(set: SpanSet, period: Span) {
+  require every instant: Instant {
+    if set.has(instant) { period.has(instant) }
+  }
+
+  claim period.holds_all(set.spans)
+
+  prove every span in set.spans { set.has(span.first) and set.has(span.last) }
+}
