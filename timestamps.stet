@@ -8,7 +8,7 @@ import ./core/blame
 import ./core/bounds
 import ./core/completion
 import ./core/findings
-import ./core/history
+import ./core/history { can_be_right_at, can_be_wrong_at }
 import ./core/logbook
 import ./core/narrowing
 import ./core/partial
@@ -91,8 +91,58 @@ pub fn complete(book: Logbook) -> List<Completion> fails Problem {
 // Like `complete`, but carries on past up to `max_slips` records whose written parts are wrong. It
 // takes as few to be wrong as it can, so the answers are wrong if there were really more.
 pub fn complete_with_slips(book: Logbook, max_slips: Allowance) -> Findings fails Problem {
+  claim never panics
+  claim terminates
+
+  // Each refusal is for the reason that it gives.
+  claim if fails :contradiction(run) {
+    history.needs_more_than(book, max_slips)
+      and blame.is_to_blame(book, run)
+      and blame.has_its_place(book, run)
+  }
+
+  claim if fails :no_such_record(record) { book.is_stray_anchor(record) }
+  claim if fails :no_such_gap(record) { book.is_stray_gap(record) }
+  claim if fails :too_many_alternatives(_) { book.max_alternatives is not none }
+  claim if fails :open_start {
+    not book.records.is_empty() and not book.has_start()
+      or needs_search(book, max_slips) and not book.anchors_limit_start()
+  }
+
+  claim if fails :open_end {
+    not book.records.is_empty() and not book.has_end()
+      or needs_search(book, max_slips)
+        and book.anchors_limit_start()
+        and not book.anchors_limit_end()
+  }
+
+  // No anchor or gap is ignored, and no end rests on a year that may be a slip.
+  claim if succeeds or fails :contradiction(_) {
+    book.has_no_strays()
+      and (not needs_search(book, max_slips)
+        or book.anchors_limit_start() and book.anchors_limit_end())
+  }
+
   claim if succeeds {
     result.slips <= max_slips and history.is_fewest(book, result.slips)
+  }
+
+  claim if succeeds { result.answers.size == book.records.size }
+
+  // A logbook that fits gets the answers that `complete` gives it.
+  claim if succeeds and result.slips == 0 {
+    complete(book) returns answers
+      and every record, answer in result.answers { is_same(answer, answers[record]) }
+  }
+
+  claim if succeeds and result.slips > 0 {
+    every record, answer in result.answers {
+      is_right_with_slips(book, result.slips, record, answer)
+    }
+  }
+
+  claim if succeeds and result.slips > 0 {
+    every answer in result.answers { is_finding_within_limit(book, answer) }
   }
 
   proof history.fits_as_written(book)
@@ -105,7 +155,12 @@ pub fn complete_with_slips(book: Logbook, max_slips: Allowance) -> Findings fail
 
   var answers = List<Finding>()
   for record, times in explained.times {
+    invariant answers.size == record
+    invariant every i, answer in answers { is_right_with_slips(book, explained.slips, i, answer) }
+    invariant every answer in answers { is_finding_within_limit(book, answer) }
+
     answer = findings.finding_of(explained.clock, precision_of(book.records[record]), times)
+    proof finding_is_right(book, explained.slips, record, answer, times, explained.clock.period)
     if answer is not :certain(_) and logbook.is_too_many(book, answer.readings().size) {
       fail :too_many_alternatives(record)
     }
@@ -255,6 +310,86 @@ spec fn written_at(book: Logbook, record: Int, instant: Instant) -> Timestamp {
   timestamp_at(book.clock, precision_of(book.records.get(record) else Partial {}), instant)
 }
 
+spec fn needs_search(book: Logbook, max_slips: Int) -> Bool {
+  max_slips > 0 and bounds.is_impossible(book)
+}
+
+spec fn is_same(finding: Finding, answer: Completion) -> Bool {
+  match finding {
+    :certain(reading) => answer == :certain(reading)
+    :ambiguous(readings) => answer == :ambiguous(readings)
+    :suspect(_) => false
+  }
+}
+
+// Like `is_right`, but over all the explanations, which have `count` records each.
+spec fn is_right_with_slips(book: Logbook, count: Int, record: Int, answer: Finding) -> Bool {
+  readings = answer.readings()
+
+  // It's a suspect exactly when some explanation has it.
+  (answer is :suspect(_))
+      == (any instant: Instant { can_be_wrong_at(book, count, record, instant) })
+    and (answer is not :suspect(suspect) or is_extent(book, count, record, suspect.if_wrong))
+    // Each reading is possible under an explanation that leaves the record as it's written.
+    and (every reading in readings { is_explained(book, count, record, reading) })
+    // They're in order, and don't overlap.
+    and (every j in 0..readings.size {
+      every i in 0..j { readings[i].latest.moment < readings[j].earliest.moment }
+    })
+    // No time that an explanation allows is left out.
+    and (every instant: Instant {
+      if can_be_right_at(book, count, record, instant) {
+        any reading in readings { reading.has(instant) }
+      }
+    })
+    // Any other record is certain exactly when all those times are written the same way.
+    and (answer is :suspect(_)
+      or (answer is :certain(_)) == every instant: Instant {
+        if can_be_right_at(book, count, record, instant) {
+          readings[0].earliest.is_written_like(written_at(book, record, instant))
+        }
+      })
+}
+
+// Both ends are possible. So is all of a range, and any other reading is only one written time.
+spec fn is_explained(book: Logbook, count: Int, record: Int, reading: Reading) -> Bool {
+  (first, last) = (instant_of(reading.earliest), instant_of(reading.latest))
+
+  first <= last
+    and can_be_right_at(book, count, record, first)
+    and can_be_right_at(book, count, record, last)
+    and reading.earliest == written_at(book, record, first)
+    and reading.latest == written_at(book, record, last)
+    and every instant: Instant {
+      if reading.has(instant) {
+        if can_be_right_at(book, count, record, instant) {
+          is_range(reading) or reading.earliest.is_written_like(written_at(book, record, instant))
+        } else {
+          not is_range(reading)
+        }
+      }
+    }
+}
+
+// Whether these are the earliest and the latest moment under the explanations that have the record.
+spec fn is_extent(book: Logbook, count: Int, record: Int, extent: Extent) -> Bool {
+  (first, last) = (instant_of(extent.earliest), instant_of(extent.latest))
+
+  can_be_wrong_at(book, count, record, first)
+    and can_be_wrong_at(book, count, record, last)
+    and extent.earliest == timestamp_at(book.clock, :microsecond, first)
+    and extent.latest == timestamp_at(book.clock, :microsecond, last)
+    and every instant: Instant {
+      if can_be_wrong_at(book, count, record, instant) { first <= instant <= last }
+    }
+}
+
+spec fn is_finding_within_limit(book: Logbook, answer: Finding) -> Bool {
+  book.max_alternatives is not some(limit)
+    or answer is :certain(_)
+    or answer.readings().size <= limit
+}
+
 spec fn earliest_times(answers: [Completion]) -> [Instant] {
   answers.map(answer => instant_of(answer.earliest()))
 }
@@ -303,4 +438,19 @@ proof fn readings_are_over_limit(book: Logbook, record: Int, answer: Completion)
   }
 
   prove book.are_starts(record, starts)
+}
+
+proof fn finding_is_right(
+  book: Logbook,
+  count: Int,
+  record: Int,
+  answer: Finding,
+  times: slips.Times,
+  period: spans.Span,
+) {
+  require 0 <= record < book.records.size and times.are_exact(book, count, record, period)
+  require findings.describes(answer, book.clock, precision_of(book.records[record]), times)
+  claim is_right_with_slips(book, count, record, answer)
+
+  prove every reading in answer.readings() { is_explained(book, count, record, reading) }
 }

@@ -53,14 +53,19 @@ pub spec fn Reading.has(self, instant: Instant) -> Bool {
 }
 
 // Whether a timestamp is what the clock shows at one of the set's instants.
-spec fn is_from(stamp: Timestamp, clock: Zone, precision: Precision, set: SpanSet) -> Bool {
+pub spec fn is_from(stamp: Timestamp, clock: Zone, precision: Precision, set: SpanSet) -> Bool {
   instant = stamp.moment.micros()
   spans.calendar.has(instant)
     and set.has(instant)
     and stamp == timestamp_at(clock, precision, instant)
 }
 
-spec fn all_read_like(stamp: Timestamp, clock: Zone, precision: Precision, set: SpanSet) -> Bool {
+pub spec fn all_read_like(
+  stamp: Timestamp,
+  clock: Zone,
+  precision: Precision,
+  set: SpanSet,
+) -> Bool {
   every instant: Instant {
     if set.has(instant) { stamp.reads_like(timestamp_at(clock, precision, instant)) }
   }
@@ -70,6 +75,11 @@ spec fn all_read_like(stamp: Timestamp, clock: Zone, precision: Precision, set: 
 pub spec fn describes(answer: Completion, clock: Zone, precision: Precision, set: SpanSet) -> Bool {
   readings = answer.readings()
 
+  lists(readings, clock, precision, set)
+    and (answer is :certain(_)) == all_read_like(readings[0].earliest, clock, precision, set)
+}
+
+pub spec fn lists(readings: [Reading], clock: Zone, precision: Precision, set: SpanSet) -> Bool {
   are_from(readings, clock, precision, set)
     and (every reading in readings { is_whole(reading, clock, precision, set) })
     and (every reading in readings { begins_anew(reading, clock, set) })
@@ -79,7 +89,6 @@ pub spec fn describes(answer: Completion, clock: Zone, precision: Precision, set
         any reading in readings { reading.has(instant) }
       }
     })
-    and (answer is :certain(_)) == all_read_like(readings[0].earliest, clock, precision, set)
 }
 
 spec fn are_from(readings: [Reading], clock: Zone, precision: Precision, set: SpanSet) -> Bool {

@@ -1,9 +1,10 @@
 // What's said of each record when slips are allowed.
 
+import zone { Zone }
 import ./completion { Alternatives, Completion, Reading, completion_of }
 import ./slips { Times }
 import ./spans { Instant }
-import ./timestamp { Precision, Timestamp }
+import ./timestamp { Precision, Timestamp, timestamp_at }
 import ./wall_clock { WallClock }
 
 // `slips` is the fewest records that have to be wrong. The answers are in the order of the records.
@@ -19,6 +20,10 @@ pub data Extent { earliest: Timestamp, latest: Timestamp }
 
 // Returns the ways to read the record if it's right, in order of time.
 pub fn Finding.readings(self) -> List<Reading> {
+  claim if self is :certain(reading) { result == [reading] }
+  claim if self is :ambiguous(alternatives) { result == alternatives }
+  claim if self is :suspect(suspect) { result == suspect.if_right }
+
   match self {
     :certain(reading) => [reading]
     :ambiguous(alternatives) => alternatives
@@ -46,11 +51,34 @@ pub fn without_doubt(answer: Completion) -> Finding {
   }
 }
 
+// Whether a finding says all that a record's times do, and no more.
+pub spec fn describes(answer: Finding, clock: Zone, precision: Precision, times: Times) -> Bool {
+  readings = answer.readings()
+
+  completion.lists(readings, clock, precision, times.right)
+    and if answer is :suspect(Suspect { if_wrong, .. }) {
+      completion.is_from(if_wrong.earliest, clock, :microsecond, times.wrong)
+        and completion.is_from(if_wrong.latest, clock, :microsecond, times.wrong)
+        and every instant: Instant {
+          if times.wrong.has(instant) { if_wrong.has(instant) }
+        }
+    } else {
+      times.wrong.spans.size == 0
+        and (answer is :certain(_))
+          == completion.all_read_like(readings[0].earliest, clock, precision, times.right)
+    }
+}
+
+spec fn Extent.has(self, instant: Instant) -> Bool {
+  @earliest.moment.micros() <= instant <= @latest.moment.micros()
+}
+
 pub fn finding_of(clock: WallClock, precision: Precision, times: Times) -> Finding {
   proved require times.right.spans.size > 0 or times.wrong.spans.size > 0
   proved require clock.period.holds_all(times.right.spans)
     and clock.period.holds_all(times.wrong.spans)
   claim never panics
+  claim describes(result, clock.zone, precision, times)
 
   wrong = times.wrong.hull() else return without_doubt(completion_of(clock, precision, times.right))
   :suspect(Suspect {
@@ -60,6 +88,9 @@ pub fn finding_of(clock: WallClock, precision: Precision, times: Times) -> Findi
 }
 
 fn exactly(clock: WallClock, instant: Instant) -> Timestamp {
+  proved require clock.period.has(instant)
+  claim result == timestamp_at(clock.zone, :microsecond, instant)
+
   offset_seconds = clock.era_at(instant).offset_seconds
   Timestamp { moment: wall_clock.moment(instant), offset_seconds, precision: :microsecond }
 }
