@@ -49,3 +49,5 @@ None.
   limits its end, that's an open end, even if only a written year limits its start.
 - In the search for slips, `max_alternatives` counts the stretches in which a record could be right.
   It also limits a suspect's readings. The times at which a record would be wrong aren't counted.
+  The search may try more slips than there are, within the allowance, so a larger allowance can go
+  over the limit where a smaller one doesn't.

@@ -36,7 +36,7 @@ fn main() {
 one of [2024-11-03T01:55-04:00, 2024-11-03T01:55-05:00]
 2024-11-03T03:15-05:00
 ```
-demo/main.stet does the same for lines of text, and shows a contradiction. Build it with
+demo/main.stet does the same for lines of text, and shows a slip. Build it with
 `stet build demo/main.stet -o tmp/demo`.
 
 ## What goes in
@@ -47,7 +47,7 @@ demo/main.stet does the same for lines of text, and shows a contradiction. Build
 | `anchors` | What you know of single records, which count from 0. `Anchor.at(record, moment)` is exact to the microsecond. `Anchor { record, earliest, latest }` is a range, and either end can be left out. |
 | `gap` | The `min` and `max` time that really passed from one record to the next. By default it's anything from zero up. |
 | `gaps_before` | Other limits for the gap just before some records, such as a weekend in a day's sheets. |
-| `max_alternatives` | Gives up if a record has more than this at any point in the search. There's no limit by default. Loose anchors or gaps can leave enough to fill memory, so set it for input that you don't control. |
+| `max_alternatives` | Gives up if a record has more than this at any point in the search, or a suspect has more readings. There's no limit by default. Loose anchors or gaps can leave enough to fill memory, so set it for input that you don't control. |
 
 Something has to limit how early the first record is, and how late the last is. One exact anchor or
 written year is enough if every gap has a `max`. Otherwise, anchor both ends.
@@ -68,16 +68,78 @@ the millisecond. A record with no day or time of day gets ranges, unless it's kn
 | `:too_many_alternatives(n)` | Record `n` went over `max_alternatives`. |
 
 A run can be long. With two-digit years and no longest gap, two rows that are out of order would fit
-a century apart, so the run reaches the anchors at both ends. Its *place* is the part of it that fits
-nowhere in the period that the anchors, written years and gap limits allow, which is those two rows.
-So a place assumes that the anchors are right. If those limits contradict each other, it's the whole
-run. Runs are compared without their places, and a pattern needs `..`, as in `Run { first, last, .. }`.
+a century apart, so the run reaches the anchors at both ends. Its *place* is the part of it that
+fits nowhere in the period that the anchors, written years and gap limits allow, which is those two
+rows. So a place assumes that the anchors are right. If those limits contradict each other, it's the
+whole run. Runs are compared without their places. A run can't be a Map's key, and a pattern for one
+needs `..`, as in `Run { first, last, .. }`.
 
 The time that it takes grows with the number of records and alternatives. 300,000 records take up to
 a second, and so does finding a slip among them. Finding a wrong anchor takes up to 20 seconds.
 `max_alternatives` limits memory and not time. A blamed run that has no anchor is tried at every
 time that the anchors allow, and in every year if it has a date. That's about 20 ms for two lines of
 a log. It's a few seconds if the run has minutes with no hour, and 20 if it has 10,000 records.
+
+## Carrying on past slips
+A *slip* is a record whose written parts are wrong. `complete_with_slips(book, max_slips)` allows up
+to that many, and points to the records to check.
+
+```stet
+book = Logbook {
+  records: [
+    Partial { hour: 10, minute: 0, second: 0 },
+    Partial { hour: 10, minute: 0, second: 5 },
+    Partial { hour: 10, minute: 0, second: 3 },
+    Partial { hour: 10, minute: 0, second: 9 },
+  ],
+  clock: tzdata.load("America/New_York") else panic("no such zone"),
+  anchors: [Anchor.at(0, time.parse("2024-06-03T10:00:00-04:00") else panic("a bad time"))],
+  gap: Gap { max: 1h },
+}
+
+found = timestamps.complete_with_slips(book, max_slips: 3)
+Console.print("slips: {found.slips}")
+for record, answer in found.answers {
+  match answer {
+    :certain(reading) => Console.print("{reading}")
+    :ambiguous(readings) => Console.print("one of {readings}")
+    :suspect(suspect) => {
+      Console.print("check record {record}: {suspect.if_right} if it's right")
+      Console.print("  or else {suspect.if_wrong}")
+    }
+  }
+}
+```
+```text
+slips: 1
+2024-06-03T10:00:00-04:00
+check record 1: [2024-06-03T10:00:05-04:00] if it's right
+  or else from 2024-06-03T10:00:00.000000-04:00 to 2024-06-03T10:00:03.999999-04:00
+check record 2: [2024-06-03T10:00:03-04:00] if it's right
+  or else from 2024-06-03T10:00:05.000000-04:00 to 2024-06-03T10:00:09.999999-04:00
+2024-06-03T10:00:09-04:00
+```
+
+**The answers are wrong if there were really more slips than the fewest, or if an anchor is wrong.**
+That goes for the certain ones too. Anchors and gap limits are never doubted, so sound records take
+the blame for them. A mistake that causes no contradiction isn't found at all.
+
+An *explanation* is a smallest set of records which, left blank, let the logbook fit. `slips` is its
+size, and there may be many of that size.
+- A record that's in any explanation is a `:suspect`. `if_right` has its readings under those that
+  leave it out, and is empty if none does. `if_wrong` has its `earliest` and `latest` moment under
+  those that have it. Suspects' readings needn't be in order with each other.
+- Every other record is `:certain` or `:ambiguous`, over all the times that any explanation leaves it.
+- A logbook that fits has no slips, and gets the answers that `complete` gives.
+- It fails as `complete` does, but only with a contradiction if no explanation is within `max_slips`.
+- A written year may be the slip. So if slips are allowed and the logbook doesn't fit, anchors and gap
+  limits alone have to limit both ends, or it's an `:open_start` or an `:open_end`.
+
+The work follows the slips that there are, and not `max_slips`. 200,000 lines with 100 scattered
+slips usually take 1 to 5 seconds and 100 MB. It's slower where neighbors' clashes don't reveal the
+slips one by one, and memory then grows with the records times the slips, which `max_alternatives`
+doesn't limit. If those 100 come in bursts of three, or the records are hours apart with no dates
+and no longest gap, it takes up to 25 seconds and 3 GB.
 
 ## What's proved
 A list of times *fits* if the clock shows each record's written parts at its time, and all the
@@ -86,9 +148,10 @@ anchors and gap limits hold, with `gaps_before` in place of `gap` where it has a
 shows the same up to the record's precision and, unless that's just a date, has the same offset. So
 the two passes of a repeated hour never count as one time of day.
 
-`complete` always ends and never panics, though it can take very long or run out of memory.
+`complete` and `complete_with_slips` always end and never panic, though they can take very long or run
+out of memory.
 
-Whenever it returns:
+Whenever `complete` returns:
 - There's one answer for each record, in the same order. Their `earliest()` times fit as a list, so
   they never run backward.
 - A record's precision is that of its smallest part other than `half_day`, or a second if it has no
@@ -112,6 +175,9 @@ Whenever it fails, the reason is true:
   - Any run fits at no time within a year of what the anchors, written years and gap limits allow.
     If those contradict each other, that's within a year of the anchors and years themselves. So
     times of day may be blamed though they'd fit under the clock changes of a distant year.
+  - Its place is a part of it that fits nowhere in the period that the anchors, written years and gap
+    limits allow, and fits there without its first record, and without its last. If those limits
+    contradict each other, it's the whole run.
 - `:no_such_record(n)`, `:no_such_gap(n)`: An anchor or a gap really is for that missing record. A
   logbook that has one is always refused.
 - `:open_start`: No record has a year or an earliest time, with a `max` on every gap before it.
@@ -119,14 +185,35 @@ Whenever it fails, the reason is true:
 - `:too_many_alternatives(n)`: You did set `max_alternatives`. It's only tested that record `n`
   really goes over it.
 
+Whenever `complete_with_slips` returns:
+- `slips` is the fewest records that can be left blank for the logbook to fit, and is within
+  `max_slips`. There's one answer for each record, in the same order.
+- With no slips, the answers are those of `complete`. The rest of this list is for one or more.
+- A record is a suspect exactly when some explanation has it. `if_wrong` is exactly its earliest and
+  latest moment under those.
+- A record's readings have every time that it can have under an explanation that leaves it out. Both
+  ends of each reading are such times, so they agree with all that the record has written. So is every
+  instant in a range, and in any other reading all such times read alike.
+- A record that's no suspect is certain exactly when all those times read alike.
+- The readings are in order and don't overlap. No suspect or ambiguous record has more than
+  `max_alternatives`.
+
+Whenever it fails, the reason is true in the same way. For a contradiction, there's also no
+explanation within `max_slips`. An end is also open if slips are allowed, the logbook doesn't fit, and
+no anchor limits that end. Such a logbook never gets answers or a contradiction.
+
 The proofs take the calendar and the zone's offsets from the `time` and `zone` packages. The limits
 of a `Gap`, and the range of each written part, are checked when you make one.
 
 These are only tested, by examples and against plain models:
-- how readings and problems are printed, and that times read alike just when they're printed the same
+- how readings, suspects and problems are printed, and that times read alike just when they're
+  printed the same
 - `Timestamp.local()` and `Anchor.at`
 - which run is named if there are several, and that a gap of years isn't blamed for a wrong anchor
 - that a record is only refused if it has more separate stretches of time than `max_alternatives`,
   going by the records up to it or by all of them
-- that long logbooks are quick to complete or to blame, and need no more than a small
-  `max_alternatives` wherever their anchor is
+- that with slips, a record that has a day or a time of day gets no range and no time twice, and that
+  a contradiction has the run and the place that `complete` gives
+- that the search for slips keeps to `max_alternatives`, by examples alone
+- that long logbooks are quick to complete, to blame or to find slips in, and need no more than a
+  small `max_alternatives` wherever their anchor is

@@ -30,6 +30,7 @@ fn print_completed(title: Str, written: [Str], book: Logbook) {
   Console.print(title)
   answers = timestamps.complete(book) catch :contradiction(run) {
     Console.print("  These can't all be right: {written[run.first..=run.last].join(", ")}")
+    print_suspects(written, book)
     return
   }
 
@@ -40,6 +41,16 @@ fn print_completed(title: Str, written: [Str], book: Logbook) {
     }
 
     Console.print("  {written[record].pad_start(15)} {verdict}")
+  }
+}
+
+fn print_suspects(written: [Str], book: Logbook) {
+  found = timestamps.complete_with_slips(book, max_slips: 3)
+  Console.print("  With {found.slips.with_noun("slip", "slips")}, these are the ones to check:")
+  for record, answer in found.answers {
+    if answer is :suspect(_) {
+      Console.print("  {written[record].pad_start(15)} is {answer}")
+    }
   }
 }
 

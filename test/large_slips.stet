@@ -58,6 +58,9 @@ fn main() {
 
   check("no years, anchored at the end", log, truth)
 
+  // The two passes of a repeated hour are all that the search needs.
+  check("the same, with a limit on alternatives", Logbook { ..log, max_alternatives: 2 }, truth)
+
   log.anchors.push(Anchor.at(0, start))
   log.gap = Gap {}
   check("no years or gap limits, anchored at both ends", log, truth)
