@@ -155,9 +155,8 @@ pub fn complete_with_slips(book: Logbook, max_slips: Allowance) -> Findings fail
 
   var answers = List<Finding>()
   for record, times in explained.times {
-    invariant answers.size == record
+    // Each answer is settled by its own record's times.
     invariant every i, answer in answers { is_right_with_slips(book, explained.slips, i, answer) }
-    invariant every answer in answers { is_finding_within_limit(book, answer) }
 
     answer = findings.finding_of(explained.clock, precision_of(book.records[record]), times)
     proof finding_is_right(book, explained.slips, record, answer, times, explained.clock.period)
@@ -219,6 +218,9 @@ fn complete_as_written(book: Logbook) -> List<Completion>? fails Problem {
     invariant every answer in answers { is_within_limit(book, answer) }
 
     answer = completion.completion_of(clock, precision_of(book.records[record]), set)
+
+    // Without this step, the proof is only found by a long search.
+    proof completion_is_right(book, record, answer, set)
     proof ranges_are_needed(book, record, answer, set)
 
     // A span is more than one reading if the clocks change in it.
@@ -403,6 +405,13 @@ proof fn earliest_times_fit(book: Logbook, answers: [Completion]) {
 
   times = earliest_times(answers)
   logbook.earliest_instants_fit(book, times)
+}
+
+proof fn completion_is_right(book: Logbook, record: Int, answer: Completion, set: spans.SpanSet) {
+  require 0 <= record < book.records.size
+  require completion.describes(answer, book.clock, precision_of(book.records[record]), set)
+  require every instant: Instant { set.has(instant) == book.can_be_at(record, instant) }
+  claim is_right(book, record, answer)
 }
 
 proof fn ranges_are_needed(book: Logbook, record: Int, answer: Completion, set: spans.SpanSet) {

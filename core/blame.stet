@@ -24,9 +24,6 @@ pub fn run_with_place(book: Logbook) -> Run fails Problem {
   run = conflicting_run(book)
   if run.first == run.last { return run }
   period = allowed_period(book) else return run
-  prove every other: Span {
-    if book.has_period(other) { other == period }
-  }
 
   run.with_place(Search.within(book, period).place_in(run))
 }
@@ -349,7 +346,5 @@ proof fn runs_miss_the_period(book: Logbook) {
         not book.run_can_fit(run.first, run.last, period)
       }
     }
-  } by {
-    prove book.points_to(period.first) and book.points_to(period.last)
   }
 }

@@ -47,7 +47,6 @@ pub fn Costs.one_outside(set: SpanSet) -> Costs {
   var costs = Costs {}, next: Int = calendar.first
   for at, span in set.spans {
     invariant next == if at == 0 { calendar.first } else { set.spans[at - 1].last + 1 }
-    invariant costs.ends_before(next)
     invariant every instant: Instant {
       if instant < next {
         costs.at(instant) == if set.has(instant) { 0 } else { 1 }
@@ -90,13 +89,7 @@ pub fn Costs.instants(self, at_least: Size = 0) -> SpanSet {
   }
 
   var set = SpanSet.new()
-  for at, step in @steps {
-    invariant at == @steps.size or every span in set.spans { span.first <= @steps[at].span.first }
-    invariant every instant: Instant {
-      set.has(instant)
-        == any done in @steps[..at] { done.span.has(instant) and done.slips >= at_least }
-    }
-
+  for step in @steps {
     if step.slips >= at_least { set.add(step.span) }
   }
 
@@ -111,7 +104,6 @@ pub fn Costs.fewest(self) -> Size? {
   claim result is none or any instant: Instant { @at(instant) == result }
 
   cheapest = try @steps.min_by(step => step.slips)
-  prove @at(cheapest.span.first) == cheapest.slips
   cheapest.slips
 }
 
@@ -137,9 +129,6 @@ pub fn Costs.plus(self, other: Costs, budget: Size) -> Costs {
     invariant i <= @steps.size and j <= other.steps.size and sum.ends_before(next)
     invariant (every k in 0..i { @steps[k].span.last < next })
       and every k in 0..j { other.steps[k].span.last < next }
-    invariant i == @steps.size
-      or j == other.steps.size
-      or next <= max(@steps[i].span.first, other.steps[j].span.first)
     invariant (i == @steps.size or next <= @steps[i].span.last + 1)
       and (j == other.steps.size or next <= other.steps[j].span.last + 1)
     invariant every instant: Instant {

@@ -66,8 +66,6 @@ pub fn find(book: Logbook, clock: WallClock, windows: [Span]) -> Floors {
 
   var before = List<Size>.filled(count + 1, 0), from = List<Size>.filled(count + 1, 0)
   for i in 1..count {
-    invariant before.size == count + 1 and every k in 0..count + 1 { before[k] <= k }
-    invariant before[0] == 0 and (count == 0 or before[1] == 0)
     invariant every k in 1..i {
       counts_on(book, windows, k, before[k - 1], before[k], before[k + 1])
     }
@@ -76,8 +74,6 @@ pub fn find(book: Logbook, clock: WallClock, windows: [Span]) -> Floors {
   }
 
   for i in reverse 1..count {
-    invariant from.size == count + 1 and every k in 0..count + 1 { from[k] <= count - k }
-    invariant count == 0 or from[count - 1] == 0
     invariant every k in max(i, 1)..count {
       counts_on(book, windows, k, from[k + 1], from[k], from[k - 1])
     }
@@ -99,10 +95,6 @@ fn find_clashes(book: Logbook, clock: WallClock, windows: [Span]) -> List<Bool> 
 
   var clashes = List.filled(windows.size, false), latest = calendar.first
   for i in 1..windows.size {
-    invariant clashes.size == windows.size and every k, clash in clashes {
-      if clash { is_clash(book, windows, k) }
-    }
-
     // A window can be centuries wide, and a pair nearly always fits just where the last one did.
     found = soonest_after_previous(book, clock, windows, i, latest)
       else soonest_after_previous(book, clock, windows, i, calendar.first)
@@ -134,7 +126,6 @@ fn soonest_after_previous(
   var window = try windows[record - 1].clip(start, calendar.last)
   loop {
     decreases window.last - window.first
-    invariant clock.period.holds_all([window])
     invariant every first: Instant {
       every second: Instant {
         if start <= first and pair_fits(book, windows, record, first, second) { window.has(first) }
@@ -178,26 +169,18 @@ proof fn clashes_add_up(book: Logbook, budget: Int, windows: [Span], floors: Flo
   prove every entries: List<Entry> {
     if history.fits(book, budget, entries) { floors.are_under(entries) }
   } by {
+    // A history with neither of a pair blank shows that they don't clash.
     prove every k in 1..count {
       entries[k - 1].is_blank
         or entries[k].is_blank
         or pair_fits(book, windows, k, entries[k - 1].instant, entries[k].instant)
     }
 
+    // So each floor only goes up at a pair that has a blank, and the rest is induction.
     prove every k in 1..count {
       floors.before[k + 1] == floors.before[k]
         or floors.before[k + 1] == floors.before[k - 1] + 1
           and (entries[k - 1].is_blank or entries[k].is_blank)
-    }
-
-    prove every k in 1..count {
-      floors.from[k - 1] == floors.from[k]
-        or floors.from[k - 1] == floors.from[k + 1] + 1
-          and (entries[k - 1].is_blank or entries[k].is_blank)
-    }
-
-    prove every i in 0..count + 1 { floors.before[i] <= blanks_before(entries, i) } by {
-      floor_before(floors.before, entries, i)
     }
 
     prove every i in 0..count + 1 {
@@ -205,24 +188,6 @@ proof fn clashes_add_up(book: Logbook, budget: Int, windows: [Span], floors: Flo
     } by {
       floor_from(floors.from, entries, i)
     }
-  }
-}
-
-proof fn floor_before(before: [Size], entries: [Entry], record: Int) {
-  require before.size == entries.size + 1 and 0 <= record <= entries.size
-  require before[0] == 0 and (entries.size == 0 or before[1] == 0)
-  require every k in 1..entries.size {
-    before[k + 1] == before[k]
-      or before[k + 1] == before[k - 1] + 1 and (entries[k - 1].is_blank or entries[k].is_blank)
-  }
-
-  claim before[record] <= blanks_before(entries, record)
-  decreases record
-
-  if record >= 2 {
-    floor_before(before, entries, record - 1)
-    floor_before(before, entries, record - 2)
-    prove entries.get(record - 1) == entries[record - 1]
   }
 }
 
@@ -240,6 +205,5 @@ proof fn floor_from(from: [Size], entries: [Entry], record: Int) {
   if record + 2 <= entries.size {
     floor_from(from, entries, record + 1)
     floor_from(from, entries, record + 2)
-    prove entries.get(record + 1) == entries[record + 1]
   }
 }

@@ -119,8 +119,6 @@ pub proof fn counts_record(book: Logbook, slips: Int, history: [Entry], record: 
   require fits(book, slips, history) and 0 <= record < history.size
   claim blanks_before(history, record) + slips_at(book, record, history[record].instant)
     <= blanks_before(history, record + 1)
-
-  prove suits(book, record, history[record])
 }
 
 pub proof fn one_record_fits(book: Logbook, record: Int, instant: Instant) {
@@ -172,11 +170,7 @@ pub proof fn parts_join(
     }
   } by {
     joined = start[..cut] + end[cut..]
-    same_blanks(joined, start, whole.from, cut)
     same_blanks(joined, end, cut, whole.until)
-    prove run_fits(book, whole.from, whole.until, joined)
-    prove part_has(book, whole, slips, cut - 1, earlier, joined)
-    prove part_has(book, whole, slips, cut, later, joined)
   }
 }
 
@@ -201,7 +195,6 @@ pub proof fn no_blank_is_spare(book: Logbook, slips: Int, history: [Entry], reco
     kept = history.with_item_at(record, Entry { instant: history[record].instant, is_blank: false })
     same_blanks(history, kept, 0, record)
     same_blanks(history, kept, record + 1, history.size)
-    prove fits(book, slips - 1, kept)
   }
 }
 

@@ -318,7 +318,6 @@ internal proof fn rough_times_are_in_order(book: Logbook) {
   } by {
     prove every i in 0..times.size { times[0] <= times[i] <= times[times.size - 1] } by {
       is_in_order(book, times, 0, i)
-      is_in_order(book, times, i, times.size - 1)
     }
   }
 }

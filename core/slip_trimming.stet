@@ -55,7 +55,6 @@ fn forward(
   var ladder = List.filled(try Size.of(budget - floors.from[0] + 1), windows[0])
   for i in 0..windows.size {
     invariant lose_nothing(book, budget, windows) and clock.period.holds_all(windows)
-    invariant clock.period.holds_all(ladder)
     invariant every entries: List<Entry> {
       if history.fits(book, budget, entries) {
         spare = budget - blanks_before(entries, i) - floors.from[i]
@@ -65,11 +64,6 @@ fn forward(
 
     gap = book.gap_before(i)
     if i > 0 { ladder = moved(ladder, gap.least(), gap.most(), windows[i]) }
-    prove every entries: List<Entry> {
-      if history.fits(book, budget, entries) {
-        holds(ladder, budget - blanks_before(entries, i) - floors.from[i], entries[i].instant)
-      }
-    }
 
     freed = floors.from[i] - floors.from[i + 1]
     most_spare = budget - floors.before[i + 1] - floors.from[i + 1]
@@ -82,8 +76,6 @@ fn forward(
           entries[i].instant,
         )
       }
-    } by {
-      history.counts_record(book, budget, entries, i)
     }
 
     windows[i] = try ladder.first()
@@ -114,7 +106,6 @@ fn backward(
   var ladder = List.filled(try Size.of(budget - floors.before[last + 1] + 1), windows[last])
   for i in reverse 0..windows.size {
     invariant lose_nothing(book, budget, windows) and clock.period.holds_all(windows)
-    invariant clock.period.holds_all(ladder)
     invariant every entries: List<Entry> {
       if history.fits(book, budget, entries) {
         spare = budget - blanks_from(entries, i) - floors.before[i]
@@ -173,12 +164,7 @@ fn moved(ladder: [Span], least: Distance, most: Distance, window: Span) -> List<
   }
 
   var rungs = List<Span>()
-  for at, rung in ladder {
-    invariant rungs.size == at
-    invariant every k in 0..at {
-      rungs[k] == window.clip(ladder[k].first + least, ladder[k].last + most)
-    }
-
+  for rung in ladder {
     rungs.push(window.clip(rung.first + least, rung.last + most) else break)
   }
 

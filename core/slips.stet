@@ -67,7 +67,6 @@ pub fn explain(book: Logbook, max_slips: Size) -> Explained? fails Problem {
   proof history.keeps_limits(book)
   blank = try narrowing.narrow(book.left_blank())
   prove keep_every_history(book, blank.sets)
-  prove are_allowed(book, blank.clock.period, blank.sets)
   search = Search { book, clock: blank.clock, allowed: blank.sets }
   search.backward(try search.up_to(max_slips))
 }
@@ -96,7 +95,6 @@ fn Search.up_to(self, max_slips: Size) -> List<Costs>? fails Problem {
 
   windows = @whole_windows()
   known = floors.find(@book, @clock, windows)
-  prove known.hold(@book, max_slips)
   var least: Int = max(known.from[0], 1), most: Int = least
   while least <= max_slips {
     decreases max_slips - least
@@ -145,13 +143,11 @@ fn Search.between(self, windows: [Span], least: Size, most: Size) -> List<Costs>
   }
 
   known = floors.find(@book, @clock, windows)
-  prove known.hold(@book, most)
   if known.from[0] > most { return none }
 
   var budget: Size = max(least, known.from[0])
   loop {
     decreases most - budget
-    invariant known.from[0] <= budget <= most
 
     if slip_trimming.trim(@book, @clock, windows, known, budget) is some(trimmed)
         and @forward(trimmed, known, budget) is some(so_far) {
@@ -193,7 +189,6 @@ fn Search.forward(self, windows: [Span], known: Floors, budget: Size) -> List<Co
       so_far[record - 1].reach(gap.least(), gap.most(), window)
     }
 
-    prove arrives_with_all(@book, budget, record, reached)
     prove can_arrive(@book, record, reached)
 
     costs = @charge(record, reached, try Size.of(budget - known.from[record + 1]))
@@ -280,7 +275,6 @@ fn Search.matches(self, record: Int, instants: SpanSet) -> SpanSet fails Problem
     }
   }
 
-  proof spans.is_within(instants, @clock.period)
   @clock.matches(@book.records[record], instants, @book.max_alternatives) catch _ {
     fail :too_many_alternatives(record)
   }

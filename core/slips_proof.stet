@@ -133,16 +133,6 @@ proof fn charge_misses_nothing(
   )
 
   claim misses_nothing(book, budget, record, costs)
-
-  prove every entries: List<Entry> {
-    if fits(book, budget, entries) {
-      costs_at_most(costs, entries[record].instant, blanks_before(entries, record + 1))
-    }
-  } by {
-    history.counts_record(book, budget, entries, record)
-    prove search.allowed[record].has(entries[record].instant)
-    prove known.from[record + 1] <= blanks_from(entries, record + 1)
-  }
 }
 
 proof fn charge_can_be_met(search: Search, record: Int, reached: Costs, costs: Costs, budget: Int) {
@@ -180,15 +170,6 @@ proof fn forward_finishes(search: Search, budget: Int, so_far: [Costs]) {
   require miss_nothing(book, budget, so_far) and can_all_be_met(book, so_far)
 
   claim search.is_finished(budget, so_far)
-
-  last = so_far.size - 1
-  if so_far[last].fewest() is some(fewest) {
-    prove misses_nothing(book, budget, last, so_far[last])
-    prove can_be_met(book, Part { from: 0, until: last + 1 }, last, so_far[last])
-    prove needs_more_than(book, fewest - 1)
-    prove not needs_more_than(book, fewest)
-    prove miss_nothing(book, fewest, so_far)
-  }
 }
 
 // Going backward.
@@ -248,8 +229,6 @@ proof fn passes_meet(
   claim is_possible(book, slips, record, possible)
 
   whole = Part { from: 0, until: book.records.size }
-  prove misses_nothing(book, slips, record, so_far[record])
-  prove can_be_met(book, Part { from: 0, until: record + 1 }, record, so_far[record])
   prove every instant: Instant {
     if possible.has(instant) { part_can_have(book, whole, slips, record, instant) }
   } by {
@@ -294,7 +273,6 @@ proof fn times_are_exact(search: Search, slips: Int, record: Int, possible: Span
     }
   } by {
     history.no_blank_is_spare(book, slips, entries, record)
-    prove search.allowed[record].has(entries[record].instant)
   }
 
   prove every instant: Instant {
@@ -306,7 +284,6 @@ proof fn times_are_exact(search: Search, slips: Int, record: Int, possible: Span
   }
 
   spans.is_within(times.right, search.clock.period)
-  spans.is_within(times.wrong, search.clock.period)
 }
 
 // `onward` has the slips from a record to the end, with its own.
@@ -334,8 +311,6 @@ proof fn onward_is_exact(
     if fits(book, slips, entries) {
       costs_at_most(onward, entries[record].instant, blanks_from(entries, record))
     }
-  } by {
-    history.counts_record(book, slips, entries, record)
   }
 
   prove every instant: Instant {

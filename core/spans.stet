@@ -152,6 +152,4 @@ pub proof fn is_within(set: SpanSet, period: Span) {
   }
 
   claim period.holds_all(set.spans)
-
-  prove every span in set.spans { set.has(span.first) and set.has(span.last) }
 }
