@@ -1,11 +1,16 @@
 # Notes
 
 ## Open questions
-None.
+1. One date or hour on the logbook's clock can be two on a second clock. 3 June in New York is 3 or
+   4 June in UTC. Is that certain? For now it's ambiguous, with a reading for each, since either one
+   alone could miss the true time (rules 2 and 3).
+2. May a second clock turn answers into a refusal? For now it can in two ways: a record has more
+   readings on it than `max_alternatives`, or it would show a time outside the years 0 to 9999. A
+   refusal gives no slips or suspects, so I took it not to change them (rule 9).
 
 ## Rules that must always hold
 1. A completed time agrees with every part that I wrote down, and with my anchors. So does each
-   reading of a suspect.
+   reading of a suspect. What I wrote is read on the logbook's clock, whichever the answers are on.
 2. A time is called certain only if no other reading fits the order and the gap limits. When I allow
    slips, every explanation has to agree on it, and a suspect is never certain.
 3. The true time is never missing from a record's alternatives. When I allow slips, no time that an
@@ -22,6 +27,10 @@ None.
 8. The number of slips is the fewest that will do, and a record is a suspect exactly when some
    explanation has it. An explanation is a smallest set of records which, left blank, let the logbook
    fit. A slip keeps its place, its anchors and its gap limits.
+9. Naming a second clock for the answers never changes the number of slips, which records are
+   suspects, or a contradiction's run and place.
+10. If I name the logbook's own clock, I get the answers that I get without naming one.
+11. Programs that don't name a second clock keep compiling and working, and are no slower for it.
 
 ## Other rules
 - A written part is cut off and not rounded: "9:15" is any time from 9:15:00 until 9:16.
@@ -51,3 +60,12 @@ None.
   It also limits a suspect's readings. The times at which a record would be wrong aren't counted.
   The search may try more slips than there are, within the allowance, so a larger allowance can go
   over the limit where a smaller one doesn't.
+- On a second clock, the readings are made afresh from the possible instants. So two dates may become
+  one that's certain, and a range is cut at the second clock's changes and not at the logbook's.
+- Readings are in order of time, so if the second clock goes back over midnight, a date can be
+  offered again after the next one.
+- The search counts `max_alternatives` in the same way whichever clock the answers are on. The limit
+  on a record's readings is on those that I'm given, so they're counted on the second clock.
+- If the second clock would show a time outside the years 0 to 9999 for any reading, or for a
+  suspect's earliest or latest moment, the first such record is refused. That's no contradiction, and
+  the time isn't left out. Any other refusal comes first.
