@@ -158,7 +158,7 @@ pub fn complete_with_slips(book: Logbook, max_slips: Allowance) -> Findings fail
     // Each answer is settled by its own record's times.
     invariant every i, answer in answers { is_right_with_slips(book, explained.slips, i, answer) }
 
-    answer = findings.finding_of(explained.clock, precision_of(book.records[record]), times)
+    answer = findings.finding_of(explained.clock, book.records[record], times)
     proof finding_is_right(book, explained.slips, record, answer, times, explained.clock.period)
     if answer is not :certain(_) and logbook.is_too_many(book, answer.readings().size) {
       fail :too_many_alternatives(record)
@@ -217,7 +217,7 @@ fn complete_as_written(book: Logbook) -> List<Completion>? fails Problem {
     invariant every i, answer in answers { has_no_needless_range(book, i, answer) }
     invariant every answer in answers { is_within_limit(book, answer) }
 
-    answer = completion.completion_of(clock, precision_of(book.records[record]), set)
+    answer = completion.completion_of(clock, book.records[record], set)
 
     // Without this step, the proof is only found by a long search.
     proof completion_is_right(book, record, answer, set)
@@ -409,14 +409,14 @@ proof fn earliest_times_fit(book: Logbook, answers: [Completion]) {
 
 proof fn completion_is_right(book: Logbook, record: Int, answer: Completion, set: spans.SpanSet) {
   require 0 <= record < book.records.size
-  require completion.describes(answer, book.clock, precision_of(book.records[record]), set)
+  require completion.describes(answer, book.clock, book.records[record], set)
   require every instant: Instant { set.has(instant) == book.can_be_at(record, instant) }
   claim is_right(book, record, answer)
 }
 
 proof fn ranges_are_needed(book: Logbook, record: Int, answer: Completion, set: spans.SpanSet) {
   require 0 <= record < book.records.size
-  require completion.describes(answer, book.clock, precision_of(book.records[record]), set)
+  require completion.describes(answer, book.clock, book.records[record], set)
   require every instant: Instant {
     if set.has(instant) { book.can_be_at(record, instant) }
   }
@@ -458,7 +458,7 @@ proof fn finding_is_right(
   period: spans.Span,
 ) {
   require 0 <= record < book.records.size and times.are_exact(book, count, record, period)
-  require findings.describes(answer, book.clock, precision_of(book.records[record]), times)
+  require findings.describes(answer, book.clock, book.records[record], times)
   claim is_right_with_slips(book, count, record, answer)
 
   prove every reading in answer.readings() { is_explained(book, count, record, reading) }

@@ -1,8 +1,9 @@
 // Turns a record's possible instants into readings, and decides whether its time is certain.
 
 import zone { Zone }
+import ./partial { Partial }
 import ./spans { Instant, Span, SpanSet }
-import ./timestamp { Precision, Timestamp, timestamp_at }
+import ./timestamp { Precision, Timestamp, has_day_or_time, precision_of, timestamp_at }
 import ./wall_clock { Era, WallClock }
 
 // One way to read a record, with the first and the last instant at which it can be read that way.
@@ -72,17 +73,21 @@ pub spec fn all_read_like(
 }
 
 // Whether a completion says all that a set does, and no more.
-pub spec fn describes(answer: Completion, clock: Zone, precision: Precision, set: SpanSet) -> Bool {
+pub spec fn describes(answer: Completion, clock: Zone, record: Partial, set: SpanSet) -> Bool {
   readings = answer.readings()
 
-  lists(readings, clock, precision, set)
-    and (answer is :certain(_)) == all_read_like(readings[0].earliest, clock, precision, set)
+  lists(readings, clock, record, set)
+    and (answer is :certain(_))
+      == all_read_like(readings[0].earliest, clock, precision_of(record), set)
 }
 
-pub spec fn lists(readings: [Reading], clock: Zone, precision: Precision, set: SpanSet) -> Bool {
+pub spec fn lists(readings: [Reading], clock: Zone, record: Partial, set: SpanSet) -> Bool {
+  precision = precision_of(record)
+
   are_from(readings, clock, precision, set)
     and (every reading in readings { is_whole(reading, clock, precision, set) })
-    and (every reading in readings { begins_anew(reading, clock, set) })
+    and (every reading in readings { begins_anew(reading, clock, record, set) })
+    and has_no_needless_range(readings, record)
     and are_merged(readings)
     and (every instant: Instant {
       if set.has(instant) {
@@ -117,34 +122,43 @@ spec fn is_whole(reading: Reading, clock: Zone, precision: Precision, set: SpanS
   }
 }
 
-// A reading only begins where a span of the set does, or at a clock change.
-spec fn begins_anew(reading: Reading, clock: Zone, set: SpanSet) -> Bool {
+// A reading only begins where a span of the set does, at a clock change, or with a new full time.
+spec fn begins_anew(reading: Reading, clock: Zone, record: Partial, set: SpanSet) -> Bool {
   first = reading.earliest.moment.micros()
-  set.starts_at(first) or wall_clock.changes_at(clock, first)
+  set.starts_at(first)
+    or wall_clock.changes_at(clock, first)
+    or timestamp.ticks_at(clock, record, first)
 }
 
-pub fn completion_of(clock: WallClock, precision: Precision, set: SpanSet) -> Completion {
+spec fn has_no_needless_range(readings: [Reading], record: Partial) -> Bool {
+  not has_day_or_time(record) or every reading in readings { not reading.is_range() }
+}
+
+pub fn completion_of(clock: WallClock, record: Partial, set: SpanSet) -> Completion {
   require not set.spans.is_empty()
   proved require clock.period.holds_all(set.spans)
   claim never panics
-  claim describes(result, clock.zone, precision, set)
+  claim describes(result, clock.zone, record, set)
 
-  readings = readings_of(clock, precision, set)
+  readings = readings_of(clock, record, set)
   if readings is [only] and not only.is_range() { :certain(only) } else { :ambiguous(readings) }
 }
 
-pub fn readings_of(clock: WallClock, precision: Precision, set: SpanSet) -> List<Reading> {
+// The clock needn't be the one that the record was read from.
+pub fn readings_of(clock: WallClock, record: Partial, set: SpanSet) -> List<Reading> {
   proved require clock.period.holds_all(set.spans)
   claim never panics
-  claim are_from(result, clock.zone, precision, set)
+  claim are_from(result, clock.zone, precision_of(record), set)
   claim every instant: Instant {
-    if set.has(instant) { is_listed(result, clock.zone, precision, instant) }
+    if set.has(instant) { is_listed(result, clock.zone, precision_of(record), instant) }
   }
 
-  claim every reading in result { is_whole(reading, clock.zone, precision, set) }
-  claim every reading in result { begins_anew(reading, clock.zone, set) }
-  claim are_merged(result)
+  claim every reading in result { is_whole(reading, clock.zone, precision_of(record), set) }
+  claim every reading in result { begins_anew(reading, clock.zone, record, set) }
+  claim are_merged(result) and has_no_needless_range(result, record)
 
+  precision = precision_of(record)
+  gets_ranges = timestamp.gets_ranges(record)
   var readings = List<Reading>()
   for at, span in set.spans {
     // The wall clock only runs steadily within an era, so a span is read one era at a time.
@@ -153,10 +167,12 @@ pub fn readings_of(clock: WallClock, precision: Precision, set: SpanSet) -> List
       invariant span.first <= first <= span.last + 1
       invariant are_from(readings, clock.zone, precision, set) and are_merged(readings)
       invariant every reading in readings { is_whole(reading, clock.zone, precision, set) }
-      invariant every reading in readings { begins_anew(reading, clock.zone, set) }
+      invariant every reading in readings { begins_anew(reading, clock.zone, record, set) }
+      invariant has_no_needless_range(readings, record)
       invariant first > span.last
         or first == span.first
         or wall_clock.changes_at(clock.zone, first)
+        or timestamp.ticks_at(clock.zone, record, first)
         or first > clock.period.last
       invariant every reading in readings { reading.latest.moment.micros() < first }
       invariant every instant: Instant {
@@ -166,9 +182,15 @@ pub fn readings_of(clock: WallClock, precision: Precision, set: SpanSet) -> List
       }
 
       era = clock.era_at(first)
-      part = Span { first, last: min(span.last, era.span.last) }
-      add_reading(edit readings, reading_in(era, precision, part))
-      first = part.last + 1
+      var last: Int = min(span.last, era.span.last)
+
+      // One day or hour of the record's own clock can be parts of two on another.
+      if not gets_ranges {
+        last = min(last, timestamp.end_of_tick(first, era.offset_seconds, precision))
+      }
+
+      add_reading(edit readings, reading_in(era, precision, Span { first, last }))
+      first = last + 1
     }
   }
 

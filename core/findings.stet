@@ -2,9 +2,10 @@
 
 import zone { Zone }
 import ./completion { Alternatives, Completion, Reading, completion_of }
+import ./partial { Partial }
 import ./slips { Times }
 import ./spans { Instant }
-import ./timestamp { Precision, Timestamp, timestamp_at }
+import ./timestamp { Timestamp, precision_of, timestamp_at }
 import ./wall_clock { WallClock }
 
 // `slips` is the fewest records that have to be wrong. The answers are in the order of the records.
@@ -52,10 +53,10 @@ pub fn without_doubt(answer: Completion) -> Finding {
 }
 
 // Whether a finding says all that a record's times do, and no more.
-pub spec fn describes(answer: Finding, clock: Zone, precision: Precision, times: Times) -> Bool {
+pub spec fn describes(answer: Finding, clock: Zone, record: Partial, times: Times) -> Bool {
   readings = answer.readings()
 
-  completion.lists(readings, clock, precision, times.right)
+  completion.lists(readings, clock, record, times.right)
     and if answer is :suspect(Suspect { if_wrong, .. }) {
       completion.is_from(if_wrong.earliest, clock, :microsecond, times.wrong)
         and completion.is_from(if_wrong.latest, clock, :microsecond, times.wrong)
@@ -64,8 +65,12 @@ pub spec fn describes(answer: Finding, clock: Zone, precision: Precision, times:
         }
     } else {
       times.wrong.spans.size == 0
-        and (answer is :certain(_))
-          == completion.all_read_like(readings[0].earliest, clock, precision, times.right)
+        and (answer is :certain(_)) == completion.all_read_like(
+          readings[0].earliest,
+          clock,
+          precision_of(record),
+          times.right,
+        )
     }
 }
 
@@ -73,16 +78,16 @@ spec fn Extent.has(self, instant: Instant) -> Bool {
   @earliest.moment.micros() <= instant <= @latest.moment.micros()
 }
 
-pub fn finding_of(clock: WallClock, precision: Precision, times: Times) -> Finding {
+pub fn finding_of(clock: WallClock, record: Partial, times: Times) -> Finding {
   proved require times.right.spans.size > 0 or times.wrong.spans.size > 0
   proved require clock.period.holds_all(times.right.spans)
     and clock.period.holds_all(times.wrong.spans)
   claim never panics
-  claim describes(result, clock.zone, precision, times)
+  claim describes(result, clock.zone, record, times)
 
-  wrong = times.wrong.hull() else return without_doubt(completion_of(clock, precision, times.right))
+  wrong = times.wrong.hull() else return without_doubt(completion_of(clock, record, times.right))
   :suspect(Suspect {
-    if_right: completion.readings_of(clock, precision, times.right),
+    if_right: completion.readings_of(clock, record, times.right),
     if_wrong: Extent { earliest: exactly(clock, wrong.first), latest: exactly(clock, wrong.last) },
   })
 }

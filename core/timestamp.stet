@@ -35,6 +35,13 @@ pub fn precision_of(record: Partial) -> Precision {
   :second
 }
 
+// A record with no day or time of day could be at too many seconds to offer each by itself.
+pub fn gets_ranges(record: Partial) -> Bool {
+  claim result == not has_day_or_time(record)
+
+  record.second is none and precision_of(record) == :second
+}
+
 // Whether a record has a part that counts in this unit.
 pub spec fn has_part(record: Partial, precision: Precision) -> Bool {
   match precision {
@@ -94,9 +101,27 @@ fn Timestamp.tick(self) -> Int {
   (@moment.micros() + @offset_seconds * one_second).floor_div(@precision.unit)
 }
 
+// Returns the last instant before a steady clock moves on to its next day, hour or other unit.
+pub fn end_of_tick(
+  instant: Instant,
+  offset_seconds: zone.OffsetSeconds,
+  precision: Precision,
+) -> Int {
+  into_tick = (instant + offset_seconds * one_second).floor_mod(precision.unit)
+  instant - into_tick + precision.unit - 1
+}
+
 pub spec fn timestamp_at(clock: Zone, precision: Precision, instant: Instant) -> Timestamp {
   moment = wall_clock.moment(instant)
   Timestamp { moment, offset_seconds: clock.offset_at(moment).seconds, precision }
+}
+
+// Whether a record that's offered only full times is written another way from this instant on.
+pub spec fn ticks_at(clock: Zone, record: Partial, instant: Int) -> Bool {
+  has_day_or_time(record)
+    and spans.first_instant < instant <= spans.last_instant
+    and not timestamp_at(clock, precision_of(record), instant - 1)
+      .is_written_like(timestamp_at(clock, precision_of(record), instant))
 }
 
 // A record's smallest part changes with each unit of its precision. So a stretch of time in which a
