@@ -60,7 +60,7 @@
   It also limits a suspect's readings. The times at which a record would be wrong aren't counted.
   The search may try more slips than there are, within the allowance, so a larger allowance can go
   over the limit where a smaller one doesn't.
-- On a second clock, the readings are made afresh from the possible instants. So two dates may become
+- On a second clock, the readings are made afresh from the possible instants. So two readings may become
   one that's certain, and a range is cut at the second clock's changes and not at the logbook's.
 - Readings are in order of time, so if the second clock goes back over midnight, a date can be
   offered again after the next one.

@@ -1,9 +1,11 @@
 // Recovers missing years, dates, morning or afternoon, and repeated clock hours from the order of
 // records and a few known moments. Fill in a Logbook, and pass it to `complete`, or to
 // `complete_with_slips` if some of its records may be wrong.
+// `complete_on` gives the answers on a second clock.
 
 pub module
 
+import zone { Zone }
 import ./core/blame
 import ./core/bounds
 import ./core/completion
@@ -16,6 +18,7 @@ import ./core/problem
 import ./core/slips
 import ./core/spans
 import ./core/timestamp { precision_of, timestamp_at }
+import ./core/wall_clock { WallClock }
 
 // What goes in.
 pub type Logbook = logbook.Logbook
@@ -42,6 +45,7 @@ pub type Finding = findings.Finding
 pub type Suspect = findings.Suspect
 pub type Extent = findings.Extent
 pub type Problem = problem.Problem
+pub type OffCalendar = problem.OffCalendar
 pub type Run = problem.Run
 pub type Hint = problem.Hint
 
@@ -70,7 +74,7 @@ pub fn complete(book: Logbook) -> List<Completion> fails Problem {
 
   claim if succeeds { result.size == book.records.size }
   claim if succeeds {
-    every record, answer in result { is_right(book, record, answer) }
+    every record, answer in result { is_right(book, book.clock, record, answer) }
   }
 
   // A record that has a day or a time of day is only offered full times, and never a range.
@@ -85,7 +89,36 @@ pub fn complete(book: Logbook) -> List<Completion> fails Problem {
   // Taking each record's earliest time keeps the order, and every other limit too.
   claim if succeeds { book.fits(earliest_times(result)) }
 
-  complete_as_written(book) else fail :contradiction(blame.run_with_place(book))
+  complete_as_written(book, none) else fail :contradiction(blame.run_with_place(book))
+}
+
+// Like `complete`, but gives the answers on `clock`. The records are still read on the logbook's
+// own. A record is certain if it can only be written one way on `clock`, so a date may become two.
+pub fn complete_on(book: Logbook, clock: Zone) -> List<Completion> fails Problem | OffCalendar {
+  claim never panics
+  claim terminates
+  claim if fails :too_many_alternatives(_) { book.max_alternatives is not none }
+  claim if succeeds {
+    result.size == book.records.size and book.fits(earliest_times(result))
+  }
+
+  claim if succeeds {
+    every record, answer in result {
+      is_right(book, clock, record, answer)
+        and has_no_needless_range(book, record, answer)
+        and is_within_limit(book, answer)
+        and completion.are_on_calendar(answer.readings())
+    }
+  }
+
+  answers =
+    complete_as_written(book, clock) else fail Problem.contradiction(blame.run_with_place(book))
+  if answers.find_where(answer => not completion.are_on_calendar(answer.readings()))
+      is some(record) {
+    fail OffCalendar { record }
+  }
+
+  answers
 }
 
 // Like `complete`, but carries on past up to `max_slips` records whose written parts are wrong. It
@@ -146,7 +179,7 @@ pub fn complete_with_slips(book: Logbook, max_slips: Allowance) -> Findings fail
   }
 
   proof history.fits_as_written(book)
-  if complete_as_written(book) is some(answers) {
+  if complete_as_written(book, none) is some(answers) {
     return Findings { slips: 0, answers: answers.map(answer => findings.without_doubt(answer)) }
   }
 
@@ -171,7 +204,7 @@ pub fn complete_with_slips(book: Logbook, max_slips: Allowance) -> Findings fail
 }
 
 // Returns none if there's a contradiction, since it can take far longer to say where that is.
-fn complete_as_written(book: Logbook) -> List<Completion>? fails Problem {
+fn complete_as_written(book: Logbook, second: Zone?) -> List<Completion>? fails Problem {
   claim never panics
   claim never fails :contradiction(_)
   claim if fails :no_such_record(record) { book.is_stray_anchor(record) }
@@ -181,19 +214,16 @@ fn complete_as_written(book: Logbook) -> List<Completion>? fails Problem {
     not book.records.is_empty() and book.has_start() and not book.has_end()
   }
 
-  claim if fails :too_many_alternatives(record) { book.is_over_limit(record) }
+  claim if fails :too_many_alternatives(record) {
+    book.max_alternatives is not none and (second is not none or book.is_over_limit(record))
+  }
+
   claim if succeeds {
     book.has_no_strays() and (book.records.is_empty() or book.has_start() and book.has_end())
   }
 
   claim if succeeds and result is none { book.is_well_formed() and bounds.is_impossible(book) }
-  claim if succeeds and result is some(answers) {
-    answers.size == book.records.size
-      and book.fits(earliest_times(answers))
-      and (every record, answer in answers { is_right(book, record, answer) })
-      and (every record, answer in answers { has_no_needless_range(book, record, answer) })
-      and every answer in answers { is_within_limit(book, answer) }
-  }
+  claim if succeeds and result is some(answers) { are_right(book, second else book.clock, answers) }
 
   if book.records.is_empty() and book.anchors.is_empty() and book.gaps_before.is_empty() {
     return []
@@ -209,44 +239,69 @@ fn complete_as_written(book: Logbook) -> List<Completion>? fails Problem {
   }
 
   narrowing.Narrowed { clock, sets } = try narrowing.narrow(book)
+  completions(book, clock.for_answers(second), sets)
+}
+
+// Gives each record's possible instants as they're written on `clock`.
+fn completions(book: Logbook, clock: WallClock, sets: [spans.SpanSet]) -> List<Completion>
+    fails Problem {
+  proved require sets.size == book.records.size
+  proved require narrowing.keep_every_fit(book, sets) and narrowing.are_all_possible(book, sets)
+  proved require every set in sets { clock.period.holds_all(set.spans) }
+  claim never panics
+  claim if fails {
+    fails :too_many_alternatives(record)
+      and book.max_alternatives is not none
+      and (not identical(clock.zone, book.clock) or book.is_over_limit(record))
+  }
+
+  claim if succeeds { are_right(book, clock.zone, result) }
 
   var answers = List<Completion>()
   for record, set in sets {
     invariant answers.size == record
-    invariant every i, answer in answers { is_right(book, i, answer) }
+    invariant every i, answer in answers { is_right(book, clock.zone, i, answer) }
     invariant every i, answer in answers { has_no_needless_range(book, i, answer) }
     invariant every answer in answers { is_within_limit(book, answer) }
 
     answer = completion.completion_of(clock, book.records[record], set)
 
     // Without this step, the proof is only found by a long search.
-    proof completion_is_right(book, record, answer, set)
-    proof ranges_are_needed(book, record, answer, set)
+    proof completion_is_right(book, clock.zone, record, answer, set)
 
     // A span is more than one reading if the clocks change in it.
     if answer is :ambiguous(readings) and logbook.is_too_many(book, readings.size) {
-      proof readings_are_over_limit(book, record, answer)
+      proof readings_are_over_limit(book, clock.zone, record, answer)
       fail :too_many_alternatives(record)
     }
 
     answers.push(answer)
   }
 
-  proof earliest_times_fit(book, answers)
+  proof earliest_times_fit(book, clock.zone, answers)
   answers
 }
 
-spec fn is_right(book: Logbook, record: Int, answer: Completion) -> Bool {
+spec fn are_right(book: Logbook, clock: Zone, answers: [Completion]) -> Bool {
+  answers.size == book.records.size
+    and book.fits(earliest_times(answers))
+    and (every record, answer in answers { is_right(book, clock, record, answer) })
+    and (every record, answer in answers { has_no_needless_range(book, record, answer) })
+    and every answer in answers { is_within_limit(book, answer) }
+}
+
+// What's possible goes by the logbook's own clock, and how it's written goes by `clock`.
+spec fn is_right(book: Logbook, clock: Zone, record: Int, answer: Completion) -> Bool {
   readings = answer.readings()
 
   // Each time that's offered is possible, so it agrees with the written parts and the anchors.
   (every reading in readings {
-    is_possible(book, record, reading.earliest)
-      and is_possible(book, record, reading.latest)
+    is_possible(book, clock, record, reading.earliest)
+      and is_possible(book, clock, record, reading.latest)
       and reading.earliest.moment <= reading.latest.moment
   })
     // That goes for what's between a reading's ends too.
-    and (every reading in readings { offers_only_possible(book, record, reading) })
+    and (every reading in readings { offers_only_possible(book, clock, record, reading) })
     // One time isn't offered twice in a row.
     and (every i in 1..readings.size {
       not readings[i - 1].earliest.is_written_like(readings[i].latest)
@@ -254,7 +309,9 @@ spec fn is_right(book: Logbook, record: Int, answer: Completion) -> Bool {
         or is_range(readings[i])
     })
     // A range isn't cut in two for no reason.
-    and (every reading in readings { book.has_break_before(record, instant_of(reading.earliest)) })
+    and (every reading in readings {
+      can_begin_at(book, clock, record, instant_of(reading.earliest))
+    })
     // They're in order, and don't overlap.
     and (every j in 0..readings.size {
       every i in 0..j { readings[i].latest.moment < readings[j].earliest.moment }
@@ -268,28 +325,38 @@ spec fn is_right(book: Logbook, record: Int, answer: Completion) -> Bool {
     // It's certain exactly when all the possible times are written the same way.
     and (answer is :certain(_)) == every instant: Instant {
       if book.can_be_at(record, instant) {
-        readings[0].earliest.is_written_like(written_at(book, record, instant))
+        readings[0].earliest.is_written_like(written_at(book, clock, record, instant))
       }
     }
 }
 
-spec fn is_possible(book: Logbook, record: Int, stamp: Timestamp) -> Bool {
+// A reading begins just after an impossible instant, or at a clock change. Only on a second clock
+// may it also begin with a new date or time.
+spec fn can_begin_at(book: Logbook, clock: Zone, record: Int, instant: Instant) -> Bool {
+  instant == spans.first_instant
+    or not book.can_be_at(record, instant - 1)
+    or wall_clock.changes_at(clock, instant)
+    or not identical(clock, book.clock)
+      and timestamp.ticks_at(clock, book.records.get(record) else Partial {}, instant)
+}
+
+spec fn is_possible(book: Logbook, clock: Zone, record: Int, stamp: Timestamp) -> Bool {
   instant = stamp.moment.micros()
   spans.calendar.has(instant)
     and book.can_be_at(record, instant)
-    and stamp == written_at(book, record, instant)
+    and stamp == written_at(book, clock, record, instant)
 }
 
 // A range offers every instant in it, so they all have to be possible. Any other reading offers one
 // written time, so it can't stand for a possible time that's written another way.
-spec fn offers_only_possible(book: Logbook, record: Int, reading: Reading) -> Bool {
+spec fn offers_only_possible(book: Logbook, clock: Zone, record: Int, reading: Reading) -> Bool {
   every instant: Instant {
     if reading.has(instant) {
       if is_range(reading) {
         book.can_be_at(record, instant)
       } else {
         not book.can_be_at(record, instant)
-          or reading.earliest.is_written_like(written_at(book, record, instant))
+          or reading.earliest.is_written_like(written_at(book, clock, record, instant))
       }
     }
   }
@@ -308,8 +375,8 @@ spec fn is_within_limit(book: Logbook, answer: Completion) -> Bool {
 
 spec fn is_range(reading: Reading) -> Bool { not reading.earliest.is_written_like(reading.latest) }
 
-spec fn written_at(book: Logbook, record: Int, instant: Instant) -> Timestamp {
-  timestamp_at(book.clock, precision_of(book.records.get(record) else Partial {}), instant)
+spec fn written_at(book: Logbook, clock: Zone, record: Int, instant: Instant) -> Timestamp {
+  timestamp_at(clock, precision_of(book.records.get(record) else Partial {}), instant)
 }
 
 spec fn needs_search(book: Logbook, max_slips: Int) -> Bool {
@@ -348,7 +415,7 @@ spec fn is_right_with_slips(book: Logbook, count: Int, record: Int, answer: Find
     and (answer is :suspect(_)
       or (answer is :certain(_)) == every instant: Instant {
         if can_be_right_at(book, count, record, instant) {
-          readings[0].earliest.is_written_like(written_at(book, record, instant))
+          readings[0].earliest.is_written_like(written_at(book, book.clock, record, instant))
         }
       })
 }
@@ -360,12 +427,13 @@ spec fn is_explained(book: Logbook, count: Int, record: Int, reading: Reading) -
   first <= last
     and can_be_right_at(book, count, record, first)
     and can_be_right_at(book, count, record, last)
-    and reading.earliest == written_at(book, record, first)
-    and reading.latest == written_at(book, record, last)
+    and reading.earliest == written_at(book, book.clock, record, first)
+    and reading.latest == written_at(book, book.clock, record, last)
     and every instant: Instant {
       if reading.has(instant) {
         if can_be_right_at(book, count, record, instant) {
-          is_range(reading) or reading.earliest.is_written_like(written_at(book, record, instant))
+          is_range(reading)
+            or reading.earliest.is_written_like(written_at(book, book.clock, record, instant))
         } else {
           not is_range(reading)
         }
@@ -398,55 +466,56 @@ spec fn earliest_times(answers: [Completion]) -> [Instant] {
 
 spec fn instant_of(stamp: Timestamp) -> Instant { Instant.of(stamp.moment.micros()) else 0 }
 
-proof fn earliest_times_fit(book: Logbook, answers: [Completion]) {
+proof fn earliest_times_fit(book: Logbook, clock: Zone, answers: [Completion]) {
   require answers.size == book.records.size
-  require every record, answer in answers { is_right(book, record, answer) }
+  require every record, answer in answers { is_right(book, clock, record, answer) }
   claim book.fits(earliest_times(answers))
 
   times = earliest_times(answers)
   logbook.earliest_instants_fit(book, times)
 }
 
-proof fn completion_is_right(book: Logbook, record: Int, answer: Completion, set: spans.SpanSet) {
+proof fn completion_is_right(
+  book: Logbook,
+  clock: Zone,
+  record: Int,
+  answer: Completion,
+  set: spans.SpanSet,
+) {
   require 0 <= record < book.records.size
-  require completion.describes(answer, book.clock, book.records[record], set)
+  require completion.describes(answer, clock, book.records[record], set)
   require every instant: Instant { set.has(instant) == book.can_be_at(record, instant) }
-  claim is_right(book, record, answer)
-}
+  claim is_right(book, clock, record, answer) and has_no_needless_range(book, record, answer)
 
-proof fn ranges_are_needed(book: Logbook, record: Int, answer: Completion, set: spans.SpanSet) {
-  require 0 <= record < book.records.size
-  require completion.describes(answer, book.clock, book.records[record], set)
-  require every instant: Instant {
-    if set.has(instant) { book.can_be_at(record, instant) }
-  }
-
-  claim has_no_needless_range(book, record, answer)
-
-  if timestamp.has_day_or_time(book.records[record]) {
-    prove every reading in answer.readings() { not is_range(reading) } by {
-      if is_range(reading) {
-        timestamp.steady_times_read_alike(
-          book.clock,
-          book.records[record],
-          reading.earliest.moment.micros(),
-          reading.latest.moment.micros(),
-        )
-      }
-    }
+  prove every reading in answer.readings() {
+    can_begin_at(book, clock, record, instant_of(reading.earliest))
+  } by {
+    own_clock_only_ticks_at_breaks(book, record, instant_of(reading.earliest))
   }
 }
 
-proof fn readings_are_over_limit(book: Logbook, record: Int, answer: Completion) {
-  require is_right(book, record, answer) and not is_within_limit(book, answer)
-  claim book.is_over_limit(record)
+proof fn own_clock_only_ticks_at_breaks(book: Logbook, record: Int, instant: Instant) {
+  require 0 <= record < book.records.size and book.can_be_at(record, instant)
+  claim if timestamp.ticks_at(book.clock, book.records[record], instant) {
+    book.has_break_before(record, instant)
+  }
+
+  if timestamp.has_day_or_time(book.records[record])
+      and not book.has_break_before(record, instant) {
+    timestamp.steady_times_read_alike(book.clock, book.records[record], instant - 1, instant)
+  }
+}
+
+proof fn readings_are_over_limit(book: Logbook, clock: Zone, record: Int, answer: Completion) {
+  require is_right(book, clock, record, answer) and not is_within_limit(book, answer)
+  claim if identical(clock, book.clock) { book.is_over_limit(record) }
 
   starts = answer.readings().map(reading => instant_of(reading.earliest))
   prove every times: List<Instant> {
     if book.fits(times) { book.run_fits(0, record, times) }
   }
 
-  prove book.are_starts(record, starts)
+  prove if identical(clock, book.clock) { book.are_starts(record, starts) }
 }
 
 proof fn finding_is_right(

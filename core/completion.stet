@@ -3,7 +3,9 @@
 import zone { Zone }
 import ./partial { Partial }
 import ./spans { Instant, Span, SpanSet }
-import ./timestamp { Precision, Timestamp, has_day_or_time, precision_of, timestamp_at }
+import ./timestamp {
+  Precision, Timestamp, has_day_or_time, is_on_calendar, precision_of, timestamp_at,
+}
 import ./wall_clock { Era, WallClock }
 
 // One way to read a record, with the first and the last instant at which it can be read that way.
@@ -37,6 +39,10 @@ pub fn Completion.earliest(self) -> Timestamp {
     :certain(reading) => reading.earliest
     :ambiguous(alternatives) => alternatives[0].earliest
   }
+}
+
+pub fn are_on_calendar(readings: [Reading]) -> Bool {
+  readings.all(reading => is_on_calendar(reading.earliest) and is_on_calendar(reading.latest))
 }
 
 pub Reading is Shown {

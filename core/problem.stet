@@ -56,6 +56,16 @@ Problem is Shown {
   }
 }
 
+// The second clock would show a time of this record's outside the years 0 to 9999. This isn't a
+// case of Problem, so that callers who name no second clock needn't handle it.
+pub data OffCalendar { record: Int }
+
+OffCalendar is Shown {
+  fn text(self) -> Text {
+    "record {@record} could be outside the years 0 to 9999 on the clock for the answers"
+  }
+}
+
 fn conflict_text(run: Run) -> Text {
   if run.first == run.last { return "no time fits record {run.first}" }
   "records {run.first} to {run.last} contradict each other"

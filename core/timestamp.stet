@@ -66,6 +66,13 @@ pub fn Timestamp.local(self) -> LocalTime {
 
 fn Timestamp.on_the_wall(self) -> Moment { @moment + @offset_seconds * 1s }
 
+// A timestamp that's outside the years 0 to 9999 on its clock has no date to print or to return.
+pub fn is_on_calendar(stamp: Timestamp) -> Bool {
+  claim result == spans.calendar.has(stamp.moment.micros() + stamp.offset_seconds * 1_000_000)
+
+  spans.calendar.has(stamp.on_the_wall().micros())
+}
+
 // Whether two timestamps of one precision are written the same. A date has no offset, since the
 // clocks can change in the middle of it.
 pub fn Timestamp.reads_like(self, other: Timestamp) -> Bool {

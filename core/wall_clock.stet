@@ -77,6 +77,11 @@ pub fn WallClock.new(clock: Zone, period: Span) -> WallClock {
   WallClock { zone: clock, period, eras }
 }
 
+// Returns the clock to give answers on: the second one over the same period, if there is one.
+pub fn WallClock.for_answers(take self, second: Zone?) -> WallClock {
+  if second is some(clock) { WallClock.new(clock, @period) } else { self }
+}
+
 pub fn WallClock.era_at(self, instant: Instant) -> Era {
   require @period.has(instant)
   claim result.span.has(instant) and result.is_in(@zone)
