@@ -1,7 +1,7 @@
 // Recovers missing years, dates, morning or afternoon, and repeated clock hours from the order of
 // records and a few known moments. Fill in a Logbook, and pass it to `complete`, or to
 // `complete_with_slips` if some of its records may be wrong.
-// `complete_on` gives the answers on a second clock.
+// `complete_on` and `complete_with_slips_on` give the answers on a second clock.
 
 pub module
 
@@ -79,7 +79,7 @@ pub fn complete(book: Logbook) -> List<Completion> fails Problem {
 
   // A record that has a day or a time of day is only offered full times, and never a range.
   claim if succeeds {
-    every record, answer in result { has_no_needless_range(book, record, answer) }
+    every record, answer in result { has_no_needless_range(book, record, answer.readings()) }
   }
 
   claim if succeeds {
@@ -105,7 +105,7 @@ pub fn complete_on(book: Logbook, clock: Zone) -> List<Completion> fails Problem
   claim if succeeds {
     every record, answer in result {
       is_right(book, clock, record, answer)
-        and has_no_needless_range(book, record, answer)
+        and has_no_needless_range(book, record, answer.readings())
         and is_within_limit(book, answer)
         and completion.are_on_calendar(answer.readings())
     }
@@ -170,7 +170,7 @@ pub fn complete_with_slips(book: Logbook, max_slips: Allowance) -> Findings fail
 
   claim if succeeds and result.slips > 0 {
     every record, answer in result.answers {
-      is_right_with_slips(book, result.slips, record, answer)
+      is_right_with_slips(book, book.clock, result.slips, record, answer)
     }
   }
 
@@ -178,21 +178,78 @@ pub fn complete_with_slips(book: Logbook, max_slips: Allowance) -> Findings fail
     every answer in result.answers { is_finding_within_limit(book, answer) }
   }
 
+  carry_on(book, max_slips, none)
+}
+
+// Like `complete_with_slips`, but gives the answers on `clock`, as `complete_on` does.
+pub fn complete_with_slips_on(book: Logbook, max_slips: Allowance, clock: Zone) -> Findings
+    fails Problem | OffCalendar {
+  claim never panics
+  claim terminates
+  claim if fails :too_many_alternatives(_) { book.max_alternatives is not none }
+  claim if succeeds {
+    result.slips <= max_slips
+      and history.is_fewest(book, result.slips)
+      and result.answers.size == book.records.size
+      and every answer in result.answers { findings.is_all_on_calendar(answer) }
+  }
+
+  claim if succeeds and result.slips == 0 {
+    complete_on(book, clock) returns answers
+      and every record, answer in result.answers { is_same(answer, answers[record]) }
+  }
+
+  claim if succeeds and result.slips > 0 {
+    are_right_with_slips(book, clock, result.slips, result.answers)
+  }
+
+  found = carry_on(book, max_slips, clock)
+  if found.answers.find_where(answer => not findings.is_all_on_calendar(answer)) is some(record) {
+    fail OffCalendar { record }
+  }
+
+  found
+}
+
+// Tries the logbook as it's written, and then searches for slips. Neither search sees `second`.
+fn carry_on(book: Logbook, max_slips: Allowance, second: Zone?) -> Findings fails Problem {
   proof history.fits_as_written(book)
-  if complete_as_written(book, none) is some(answers) {
+  if complete_as_written(book, second) is some(answers) {
     return Findings { slips: 0, answers: answers.map(answer => findings.without_doubt(answer)) }
   }
 
   found = if max_slips > 0 { slips.explain(book, min(max_slips, book.records.size)) } else { none }
-  explained = found else fail :contradiction(blame.run_with_place(book))
+  slips.Explained { slips: count, clock, times } =
+    found else fail :contradiction(blame.run_with_place(book))
+  Findings { slips: count, answers: findings_on(book, clock.for_answers(second), count, times) }
+}
+
+// Gives each record's times under the explanations as they're written on `clock`.
+fn findings_on(
+  book: Logbook,
+  clock: WallClock,
+  count: Size,
+  all_times: [slips.Times],
+) -> List<Finding> fails Problem {
+  proved require all_times.size == book.records.size
+  proved require every record, times in all_times {
+    times.are_exact(book, count, record, clock.period)
+  }
+
+  claim never panics
+  claim if fails {
+    fails :too_many_alternatives(_) and book.max_alternatives is not none
+  }
+
+  claim if succeeds { are_right_with_slips(book, clock.zone, count, result) }
 
   var answers = List<Finding>()
-  for record, times in explained.times {
+  for record, times in all_times {
     // Each answer is settled by its own record's times.
-    invariant every i, answer in answers { is_right_with_slips(book, explained.slips, i, answer) }
+    invariant every i, answer in answers { is_right_with_slips(book, clock.zone, count, i, answer) }
 
-    answer = findings.finding_of(explained.clock, book.records[record], times)
-    proof finding_is_right(book, explained.slips, record, answer, times, explained.clock.period)
+    answer = findings.finding_of(clock, book.records[record], times)
+    proof finding_is_right(book, clock.zone, count, record, answer, times, clock.period)
     if answer is not :certain(_) and logbook.is_too_many(book, answer.readings().size) {
       fail :too_many_alternatives(record)
     }
@@ -200,7 +257,7 @@ pub fn complete_with_slips(book: Logbook, max_slips: Allowance) -> Findings fail
     answers.push(answer)
   }
 
-  Findings { slips: explained.slips, answers }
+  answers
 }
 
 // Returns none if there's a contradiction, since it can take far longer to say where that is.
@@ -239,11 +296,11 @@ fn complete_as_written(book: Logbook, second: Zone?) -> List<Completion>? fails 
   }
 
   narrowing.Narrowed { clock, sets } = try narrowing.narrow(book)
-  completions(book, clock.for_answers(second), sets)
+  completions_on(book, clock.for_answers(second), sets)
 }
 
 // Gives each record's possible instants as they're written on `clock`.
-fn completions(book: Logbook, clock: WallClock, sets: [spans.SpanSet]) -> List<Completion>
+fn completions_on(book: Logbook, clock: WallClock, sets: [spans.SpanSet]) -> List<Completion>
     fails Problem {
   proved require sets.size == book.records.size
   proved require narrowing.keep_every_fit(book, sets) and narrowing.are_all_possible(book, sets)
@@ -261,7 +318,7 @@ fn completions(book: Logbook, clock: WallClock, sets: [spans.SpanSet]) -> List<C
   for record, set in sets {
     invariant answers.size == record
     invariant every i, answer in answers { is_right(book, clock.zone, i, answer) }
-    invariant every i, answer in answers { has_no_needless_range(book, i, answer) }
+    invariant every i, answer in answers { has_no_needless_range(book, i, answer.readings()) }
     invariant every answer in answers { is_within_limit(book, answer) }
 
     answer = completion.completion_of(clock, book.records[record], set)
@@ -286,7 +343,7 @@ spec fn are_right(book: Logbook, clock: Zone, answers: [Completion]) -> Bool {
   answers.size == book.records.size
     and book.fits(earliest_times(answers))
     and (every record, answer in answers { is_right(book, clock, record, answer) })
-    and (every record, answer in answers { has_no_needless_range(book, record, answer) })
+    and (every record, answer in answers { has_no_needless_range(book, record, answer.readings()) })
     and every answer in answers { is_within_limit(book, answer) }
 }
 
@@ -362,9 +419,9 @@ spec fn offers_only_possible(book: Logbook, clock: Zone, record: Int, reading: R
   }
 }
 
-spec fn has_no_needless_range(book: Logbook, record: Int, answer: Completion) -> Bool {
+spec fn has_no_needless_range(book: Logbook, record: Int, readings: [Reading]) -> Bool {
   not timestamp.has_day_or_time(book.records.get(record) else Partial {})
-    or every reading in answer.readings() { not is_range(reading) }
+    or every reading in readings { not is_range(reading) }
 }
 
 spec fn is_within_limit(book: Logbook, answer: Completion) -> Bool {
@@ -391,16 +448,32 @@ spec fn is_same(finding: Finding, answer: Completion) -> Bool {
   }
 }
 
+spec fn are_right_with_slips(book: Logbook, clock: Zone, count: Int, answers: [Finding]) -> Bool {
+  answers.size == book.records.size
+    and (every record, answer in answers {
+      is_right_with_slips(book, clock, count, record, answer)
+    })
+    and every answer in answers { is_finding_within_limit(book, answer) }
+}
+
 // Like `is_right`, but over all the explanations, which have `count` records each.
-spec fn is_right_with_slips(book: Logbook, count: Int, record: Int, answer: Finding) -> Bool {
+spec fn is_right_with_slips(
+  book: Logbook,
+  clock: Zone,
+  count: Int,
+  record: Int,
+  answer: Finding,
+) -> Bool {
   readings = answer.readings()
 
   // It's a suspect exactly when some explanation has it.
   (answer is :suspect(_))
       == (any instant: Instant { can_be_wrong_at(book, count, record, instant) })
-    and (answer is not :suspect(suspect) or is_extent(book, count, record, suspect.if_wrong))
+    and (answer is not :suspect(suspect) or is_extent(book, clock, count, record, suspect.if_wrong))
     // Each reading is possible under an explanation that leaves the record as it's written.
-    and (every reading in readings { is_explained(book, count, record, reading) })
+    and (every reading in readings { is_explained(book, clock, count, record, reading) })
+    // A record that has a day or a time of day is only offered full times.
+    and has_no_needless_range(book, record, readings)
     // They're in order, and don't overlap.
     and (every j in 0..readings.size {
       every i in 0..j { readings[i].latest.moment < readings[j].earliest.moment }
@@ -415,25 +488,31 @@ spec fn is_right_with_slips(book: Logbook, count: Int, record: Int, answer: Find
     and (answer is :suspect(_)
       or (answer is :certain(_)) == every instant: Instant {
         if can_be_right_at(book, count, record, instant) {
-          readings[0].earliest.is_written_like(written_at(book, book.clock, record, instant))
+          readings[0].earliest.is_written_like(written_at(book, clock, record, instant))
         }
       })
 }
 
 // Both ends are possible. So is all of a range, and any other reading is only one written time.
-spec fn is_explained(book: Logbook, count: Int, record: Int, reading: Reading) -> Bool {
+spec fn is_explained(
+  book: Logbook,
+  clock: Zone,
+  count: Int,
+  record: Int,
+  reading: Reading,
+) -> Bool {
   (first, last) = (instant_of(reading.earliest), instant_of(reading.latest))
 
   first <= last
     and can_be_right_at(book, count, record, first)
     and can_be_right_at(book, count, record, last)
-    and reading.earliest == written_at(book, book.clock, record, first)
-    and reading.latest == written_at(book, book.clock, record, last)
+    and reading.earliest == written_at(book, clock, record, first)
+    and reading.latest == written_at(book, clock, record, last)
     and every instant: Instant {
       if reading.has(instant) {
         if can_be_right_at(book, count, record, instant) {
           is_range(reading)
-            or reading.earliest.is_written_like(written_at(book, book.clock, record, instant))
+            or reading.earliest.is_written_like(written_at(book, clock, record, instant))
         } else {
           not is_range(reading)
         }
@@ -442,13 +521,13 @@ spec fn is_explained(book: Logbook, count: Int, record: Int, reading: Reading) -
 }
 
 // Whether these are the earliest and the latest moment under the explanations that have the record.
-spec fn is_extent(book: Logbook, count: Int, record: Int, extent: Extent) -> Bool {
+spec fn is_extent(book: Logbook, clock: Zone, count: Int, record: Int, extent: Extent) -> Bool {
   (first, last) = (instant_of(extent.earliest), instant_of(extent.latest))
 
   can_be_wrong_at(book, count, record, first)
     and can_be_wrong_at(book, count, record, last)
-    and extent.earliest == timestamp_at(book.clock, :microsecond, first)
-    and extent.latest == timestamp_at(book.clock, :microsecond, last)
+    and extent.earliest == timestamp_at(clock, :microsecond, first)
+    and extent.latest == timestamp_at(clock, :microsecond, last)
     and every instant: Instant {
       if can_be_wrong_at(book, count, record, instant) { first <= instant <= last }
     }
@@ -485,7 +564,8 @@ proof fn completion_is_right(
   require 0 <= record < book.records.size
   require completion.describes(answer, clock, book.records[record], set)
   require every instant: Instant { set.has(instant) == book.can_be_at(record, instant) }
-  claim is_right(book, clock, record, answer) and has_no_needless_range(book, record, answer)
+  claim is_right(book, clock, record, answer)
+    and has_no_needless_range(book, record, answer.readings())
 
   prove every reading in answer.readings() {
     can_begin_at(book, clock, record, instant_of(reading.earliest))
@@ -520,6 +600,7 @@ proof fn readings_are_over_limit(book: Logbook, clock: Zone, record: Int, answer
 
 proof fn finding_is_right(
   book: Logbook,
+  clock: Zone,
   count: Int,
   record: Int,
   answer: Finding,
@@ -527,8 +608,8 @@ proof fn finding_is_right(
   period: spans.Span,
 ) {
   require 0 <= record < book.records.size and times.are_exact(book, count, record, period)
-  require findings.describes(answer, book.clock, book.records[record], times)
-  claim is_right_with_slips(book, count, record, answer)
+  require findings.describes(answer, clock, book.records[record], times)
+  claim is_right_with_slips(book, clock, count, record, answer)
 
-  prove every reading in answer.readings() { is_explained(book, count, record, reading) }
+  prove every reading in answer.readings() { is_explained(book, clock, count, record, reading) }
 }

@@ -5,7 +5,7 @@ import ./completion { Alternatives, Completion, Reading, completion_of }
 import ./partial { Partial }
 import ./slips { Times }
 import ./spans { Instant }
-import ./timestamp { Timestamp, precision_of, timestamp_at }
+import ./timestamp { Timestamp, is_on_calendar, precision_of, timestamp_at }
 import ./wall_clock { WallClock }
 
 // `slips` is the fewest records that have to be wrong. The answers are in the order of the records.
@@ -43,6 +43,12 @@ pub Finding is Shown {
 
 pub Extent is Shown {
   fn text(self) -> Text { "from {@earliest} to {@latest}" }
+}
+
+pub fn is_all_on_calendar(answer: Finding) -> Bool {
+  completion.are_on_calendar(answer.readings())
+    and (answer is not :suspect(suspect)
+      or is_on_calendar(suspect.if_wrong.earliest) and is_on_calendar(suspect.if_wrong.latest))
 }
 
 pub fn without_doubt(answer: Completion) -> Finding {

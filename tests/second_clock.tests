@@ -1,7 +1,10 @@
 // Examples of answers on a second clock.
 
 import time
-import timestamps { Anchor, Gap, Logbook, OffCalendar, Partial, complete, complete_on }
+import timestamps {
+  Anchor, Gap, Logbook, OffCalendar, Partial, Run, complete, complete_on, complete_with_slips,
+  complete_with_slips_on,
+}
 import tzdata
 import zone { Zone }
 
@@ -173,3 +176,71 @@ test "a time that the second clock shows outside the years 0 to 9999 is refused"
 
 expect "{OffCalendar { record: 3 }}"
   == "record 3 could be outside the years 0 to 9999 on the clock for the answers"
+
+fn swapped_lines() -> Logbook {
+  Logbook {
+    records: [0, 5, 3, 9].list().map(second => Partial { hour: 10, minute: 0, second }),
+    clock: new_york(),
+    anchors: [Anchor.at(0, at("2024-06-03T10:00:00-04:00"))],
+    gap: Gap { max: 1h },
+  }
+}
+
+test "a suspect's readings and moments are on the second clock" {
+  found = complete_with_slips_on(swapped_lines(), 1, utc())
+  expect found.slips == 1
+  expect found.answers.map(answer => "{answer.name} {answer}") == [
+    "certain 2024-06-03T14:00:00+00:00",
+    "suspect 2024-06-03T14:00:05+00:00 if right, and "
+      + "from 2024-06-03T14:00:00.000000+00:00 to 2024-06-03T14:00:03.999999+00:00 if wrong",
+    "suspect 2024-06-03T14:00:03+00:00 if right, and "
+      + "from 2024-06-03T14:00:05.000000+00:00 to 2024-06-03T14:00:09.999999+00:00 if wrong",
+    "certain 2024-06-03T14:00:09+00:00",
+  ]
+
+  expect complete_with_slips_on(swapped_lines(), 1, new_york())
+    == complete_with_slips(swapped_lines(), 1)
+}
+
+test "a contradiction keeps its run and its place" {
+  var runs = List<Run>()
+  _ = complete_on(swapped_lines(), utc()) catch :contradiction(run) { runs.push(run) }
+  _ = complete_with_slips_on(swapped_lines(), 0, utc()) catch :contradiction(run) { runs.push(run) }
+  expect runs.size == 2
+  for run in runs {
+    expect run == Run { first: 1, last: 2 } and run.place() == Run { first: 1, last: 2 }
+  }
+}
+
+test "a logbook that fits is on the second clock when slips are allowed" {
+  found = complete_with_slips_on(night_sheet(), 1, utc())
+  expect found.slips == 0
+  expect found.answers.map(answer => "{answer.name} {answer}") == texts(night_sheet(), utc())
+}
+
+test "the limit counts a suspect's readings on the second clock" {
+  var book = Logbook {
+    records: [5, 4].map(day => Partial { day }),
+    clock: new_york(),
+    anchors: [0, 1].list()
+      .map(record => between(record, "2024-06-01T00:00:00Z", "2024-06-09T00:00:00Z")),
+    max_alternatives: 2,
+  }
+
+  expect "{complete_with_slips_on(book, 1, utc()).answers[0].readings()}"
+    == "[2024-06-05, 2024-06-06]"
+  book.max_alternatives = 1
+  expect complete_with_slips(book, 1).slips == 1
+  expect complete_with_slips_on(book, 1, utc()) fails :too_many_alternatives(0)
+}
+
+test "a suspect is refused if the second clock shows either of its moments off the calendar" {
+  (anchor, name) = each(
+    (between(0, "9999-12-31T12:00:00Z", "9999-12-31T18:00:00Z"), "Asia/Tokyo"),
+    (between(0, "0000-01-01T00:00:00Z", "0000-01-01T12:00:00Z"), "America/New_York"),
+  )
+
+  book = Logbook { records: [Partial { month: 2, day: 30 }], clock: utc(), anchors: [anchor] }
+  expect complete_with_slips(book, 1).slips == 1
+  expect complete_with_slips_on(book, 1, load(name)) fails OffCalendar { record: 0 }
+}
