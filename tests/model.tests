@@ -6,7 +6,10 @@
 
 import random
 import time
-import timestamps { Anchor, Gap, Logbook, Partial, Reading, Weekday, complete, complete_with_slips }
+import timestamps {
+  Anchor, Gap, Logbook, Partial, Reading, Weekday, complete, complete_on, complete_with_slips,
+  complete_with_slips_on,
+}
 import tzdata
 import zone { Zone }
 
@@ -371,6 +374,103 @@ test "the random logbooks have several slips, and several explanations" {
   }
 
   expect several_slips > 10 and several_explanations > 10
+}
+
+// The same cells under a second clock. It may change anywhere, by a little or by many hours.
+fn World.on_random_clock(self, edit rng: random.Rng) -> World {
+  step = max(@cell, 1m).seconds()
+  most = if rng.chance(0.5) { 2 } else { 50_000 / step + 1 }
+  offset = zone.Offset { seconds: step * rng.between(-most, most), name: "first" }
+  changes = List.filled_by(rng.below(4), i => {
+    (
+      @start_of(rng.below(@cells)),
+      zone.Offset { seconds: step * rng.between(-most, most), name: "{i}" },
+    )
+  })
+
+  World { ..self, clock: Zone.from_changes(offset, changes) }
+}
+
+fn World.expect_on_clock(self, stamp: timestamps.Timestamp) {
+  expect stamp.offset_seconds == @clock.offset_at(stamp.moment).seconds
+  expect stamp.local() == @clock.to_local(stamp.moment)
+}
+
+test "on a second clock, the answers are the model's as that clock writes them" (seed: u32) {
+  set_time_limit(120s)
+  world = World.new(each(Place.all))
+  var rng = random.new(seed)
+  book = world.random_logbook(edit rng, mistakes: 0.4)
+  second = world.on_random_clock(edit rng)
+  explanations = world.explanations(book)
+  slips = (explanations.first() else panic("the true times keep the limits")).blanks.size
+
+  found = complete_with_slips_on(book, slips + rng.below(3), second.clock)
+  expect found.slips == slips and found.answers.size == book.records.size
+  for record, answer in found.answers {
+    for reading in answer.readings() {
+      second.expect_on_clock(reading.earliest)
+      second.expect_on_clock(reading.latest)
+    }
+
+    right = cells_under(explanations, record, is_blank: false)
+    wrong = cells_under(explanations, record, is_blank: true)
+    :suspect(suspect) = answer else {
+      expect wrong.is_empty()
+      second.expect_readings(book.records[record], answer.readings(), right, answer is :certain(_))
+      continue
+    }
+
+    second.expect_readings(book.records[record], suspect.if_right, right, none)
+    expect suspect.if_wrong.earliest.moment == world.start_of(wrong[0])
+    expect suspect.if_wrong.latest.moment == world.end_of(wrong[wrong.size - 1])
+    second.expect_on_clock(suspect.if_wrong.earliest)
+    second.expect_on_clock(suspect.if_wrong.latest)
+  }
+
+  if slips == 0 {
+    expect found.answers.map(answer => "{answer.name} {answer}")
+      == complete_on(book, second.clock).map(answer => "{answer.name} {answer}")
+  }
+}
+
+// A problem's text has its run and its place.
+fn refusal_on(book: Logbook, max_slips: Int, clock: Zone) -> Text? {
+  _ = complete_with_slips_on(book, max_slips, clock) catch problem { return "{problem}" }
+  none
+}
+
+test "a second clock changes no contradiction, and the logbook's own changes nothing" (seed: u32) {
+  world = World.new(each(Place.all))
+  var rng = random.new(seed)
+  var book = world.random_logbook(edit rng, mistakes: 0.4)
+  second = world.on_random_clock(edit rng)
+  max_slips = rng.below(3)
+  expect refusal_on(book, max_slips, second.clock) == refusal(book, max_slips)
+  _ = complete_on(book, second.clock) catch problem { expect refusal(book, 0) == "{problem}" }
+
+  if rng.chance(0.3) { book.max_alternatives = rng.between(1, 3) }
+  expect refusal_on(book, max_slips, world.clock) == refusal(book, max_slips)
+  if refusal(book, max_slips) is none {
+    expect complete_with_slips_on(book, max_slips, world.clock)
+      == complete_with_slips(book, max_slips)
+  }
+
+  if refusal(book, 0) is none { expect complete_on(book, world.clock) == complete(book) }
+}
+
+test "the random second clocks make certain times ambiguous" {
+  world = World.new(each(Place.fall_back, Place.spring_forward))
+  var rng = random.new(1), split = 0
+  for _ in 0..300 {
+    book = world.random_logbook(edit rng, mistakes: 0.0)
+    own = complete(book) catch :contradiction(_) { continue }
+    for record, answer in complete_on(book, world.on_random_clock(edit rng).clock) {
+      if own[record] is :certain(_) and answer is :ambiguous(_) { split += 1 }
+    }
+  }
+
+  expect split > 10
 }
 
 // A record with no anchor could be at any time, so it takes a wider world to judge the blame. Each
