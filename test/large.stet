@@ -3,7 +3,7 @@
 
 import random
 import time
-import timestamps { Anchor, Gap, Logbook, Partial, Run, complete }
+import timestamps { Anchor, Gap, Logbook, Partial, Run, complete, complete_on }
 import tzdata
 import zone { LocalTime, Zone }
 
@@ -34,9 +34,9 @@ fn twelve_hour(local: LocalTime) -> Partial {
 }
 
 // Nearly every time has to be certain, and the true one always has to be among the readings.
-fn check(name: Str, book: Logbook, truth: [Moment]) {
+fn check(name: Str, book: Logbook, truth: [Moment], second: Zone? = none) {
   started = Clock.monotonic()
-  answers = complete(book)
+  answers = if second is some(clock) { complete_on(book, clock) } else { complete(book) }
   took = Clock.monotonic() - started
 
   var ambiguous = 0
@@ -45,6 +45,11 @@ fn check(name: Str, book: Logbook, truth: [Moment]) {
     if answers[record] is :ambiguous(_) { ambiguous += 1 }
     has_truth = readings.any(reading => reading.earliest.moment <= moment <= reading.latest.moment)
     if not has_truth or ambiguous > size / 1000 { fail WrongAnswer { logbook: name, record } }
+
+    stamp = readings[0].earliest
+    if second is some(clock) and stamp.local() != clock.to_local(stamp.moment) {
+      fail WrongAnswer { logbook: name, record }
+    }
   }
 
   Console.print("{name}: {size} records in {took.ms()} ms, {ambiguous} ambiguous")
@@ -75,6 +80,9 @@ fn main() {
   }
 
   check("no years, anchored at the end", log, logged)
+
+  london = tzdata.load("Europe/London") else panic("no such zone")
+  check("the same, on London's clock", log, logged, london)
 
   // Its run has dates, so it's tried in every year.
   var misdated = copy log

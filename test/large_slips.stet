@@ -1,9 +1,9 @@
 // Completes long logbooks that have many slips, and prints how long each one takes.
 
 import time
-import timestamps { Anchor, Gap, Logbook, Partial, complete_with_slips }
+import timestamps { Anchor, Gap, Logbook, Partial, complete_with_slips, complete_with_slips_on }
 import tzdata
-import zone { LocalTime }
+import zone { LocalTime, Zone }
 
 const size = 200_000
 
@@ -18,9 +18,13 @@ fn without_year(local: LocalTime) -> Partial {
 fn is_slip(record: Int) -> Bool { record % 2000 == 1000 }
 
 // The suspects have to be each slip and the line before it, and all the others certain and true.
-fn check(name: Str, book: Logbook, truth: [Moment]) {
+fn check(name: Str, book: Logbook, truth: [Moment], second: Zone? = none) {
   started = Clock.monotonic()
-  found = complete_with_slips(book, 1000)
+  found = match second {
+    some(clock) => complete_with_slips_on(book, 1000, clock)
+    none => complete_with_slips(book, 1000)
+  }
+
   took = Clock.monotonic() - started
   if found.slips != 100 { fail WrongCount { logbook: name, slips: found.slips } }
 
@@ -57,6 +61,7 @@ fn main() {
   }
 
   check("no years, anchored at the end", log, truth)
+  check("the same, in UTC", log, truth, Zone.new_utc())
 
   // The two passes of a repeated hour are all that the search needs.
   check("the same, with a limit on alternatives", Logbook { ..log, max_alternatives: 2 }, truth)

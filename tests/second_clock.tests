@@ -244,3 +244,22 @@ test "a suspect is refused if the second clock shows either of its moments off t
   expect complete_with_slips(book, 1).slips == 1
   expect complete_with_slips_on(book, 1, load(name)) fails OffCalendar { record: 0 }
 }
+
+// Generated values lean toward the ends of their ranges, which the model's small worlds never
+// reach.
+test "an exact time is given as the second clock shows it, or refused if it can't be" (
+  near: Duration,
+  offset_seconds: zone.OffsetSeconds,
+) {
+  (first, last) = (at("0000-01-01T00:00:00Z"), at("9999-12-31T23:59:59.999999Z"))
+  inward = 1us * near.micros().floor_mod((8 * 24h).micros())
+  moment = each(first + inward, last - inward)
+  book = Logbook { records: [Partial {}], clock: utc(), anchors: [Anchor.at(0, moment)] }
+  clock = Zone.from_changes(zone.Offset { seconds: offset_seconds, name: "far" }, [])
+  on_the_wall = moment + offset_seconds * 1s
+  if first <= on_the_wall <= last {
+    expect texts(book, clock)[0].starts_with("certain {zone.format("%FT%T", on_the_wall)}")
+  } else {
+    expect complete_on(book, clock) fails OffCalendar { record: 0 }
+  }
+}
