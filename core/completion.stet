@@ -146,6 +146,16 @@ pub fn completion_of(clock: WallClock, record: Partial, set: SpanSet) -> Complet
   claim never panics
   claim describes(result, clock.zone, record, set)
 
+  // Most records have one span with no clock change in it, and seldom need it to be cut.
+  if set.spans is [span] {
+    era = clock.era_at(span.first)
+    if span.last <= era.span.last {
+      whole = reading_in(era, precision_of(record), span)
+      if not whole.is_range() { return :certain(whole) }
+      if timestamp.gets_ranges(record) { return :ambiguous([whole]) }
+    }
+  }
+
   readings = readings_of(clock, record, set)
   if readings is [only] and not only.is_range() { :certain(only) } else { :ambiguous(readings) }
 }
