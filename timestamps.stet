@@ -98,23 +98,22 @@ pub fn complete_on(book: Logbook, clock: Zone) -> List<Completion> fails Problem
   claim never panics
   claim terminates
   claim if fails :too_many_alternatives(_) { book.max_alternatives is not none }
-  claim if succeeds {
-    result.size == book.records.size and book.fits(earliest_times(result))
+  claim if fails OffCalendar { record } {
+    not identical(clock, book.clock) and any instant: Instant {
+      book.can_be_at(record, instant) and is_off_calendar(clock, instant)
+    }
   }
 
+  claim if succeeds { are_right(book, clock, result) }
   claim if succeeds {
-    every record, answer in result {
-      is_right(book, clock, record, answer)
-        and has_no_needless_range(book, record, answer.readings())
-        and is_within_limit(book, answer)
-        and completion.are_on_calendar(answer.readings())
-    }
+    every answer in result { all_have_dates(answer.readings()) }
   }
 
   answers =
     complete_as_written(book, clock) else fail Problem.contradiction(blame.run_with_place(book))
   if answers.find_where(answer => not completion.are_on_calendar(answer.readings()))
       is some(record) {
+    proof answer_is_off_calendar(book, clock, record, answers[record])
     fail OffCalendar { record }
   }
 
@@ -187,11 +186,21 @@ pub fn complete_with_slips_on(book: Logbook, max_slips: Allowance, clock: Zone) 
   claim never panics
   claim terminates
   claim if fails :too_many_alternatives(_) { book.max_alternatives is not none }
+  claim if fails OffCalendar { record } {
+    not identical(clock, book.clock) and any instant: Instant {
+      is_off_calendar(clock, instant) and can_be_explained_at(book, record, instant)
+    }
+  }
+
   claim if succeeds {
     result.slips <= max_slips
       and history.is_fewest(book, result.slips)
       and result.answers.size == book.records.size
-      and every answer in result.answers { findings.is_all_on_calendar(answer) }
+      and every answer in result.answers {
+        all_have_dates(answer.readings())
+          and (answer is not :suspect(Suspect { if_wrong, .. })
+            or has_date(if_wrong.earliest) and has_date(if_wrong.latest))
+      }
   }
 
   claim if succeeds and result.slips == 0 {
@@ -205,6 +214,7 @@ pub fn complete_with_slips_on(book: Logbook, max_slips: Allowance, clock: Zone) 
 
   found = carry_on(book, max_slips, clock)
   if found.answers.find_where(answer => not findings.is_all_on_calendar(answer)) is some(record) {
+    proof finding_is_off_calendar(book, clock, found.slips, record, found.answers[record])
     fail OffCalendar { record }
   }
 
@@ -213,15 +223,55 @@ pub fn complete_with_slips_on(book: Logbook, max_slips: Allowance, clock: Zone) 
 
 // Tries the logbook as it's written, and then searches for slips. Neither search sees `second`.
 fn carry_on(book: Logbook, max_slips: Allowance, second: Zone?) -> Findings fails Problem {
+  claim never panics
+  claim if complete_as_written(book, second) fails Problem(first) {
+    fails Problem(problem) and identical(problem, first)
+  }
+
+  claim if complete_as_written(book, second) returns some(_) { succeeds }
+  claim if complete_as_written(book, second) returns none
+      and explain(book, max_slips) fails Problem(first) {
+    fails Problem(problem) and identical(problem, first)
+  }
+
+  claim if complete_as_written(book, second) returns none
+      and explain(book, max_slips) returns found {
+    if findings_on(book, found.clock.for_answers(second), found.slips, found.times) fails Problem(
+      first
+    ) {
+      fails Problem(problem) and identical(problem, first)
+    } else {
+      succeeds
+    }
+  }
+
+  claim if succeeds { history.is_fewest(book, result.slips) }
+  claim if succeeds and result.slips == 0 {
+    complete_as_written(book, second) returns some(answers)
+      and answers.size == result.answers.size
+      and every record, answer in result.answers { is_same(answer, answers[record]) }
+  }
+
+  claim if succeeds and result.slips > 0 {
+    are_right_with_slips(book, second else book.clock, result.slips, result.answers)
+  }
+
   proof history.fits_as_written(book)
   if complete_as_written(book, second) is some(answers) {
     return Findings { slips: 0, answers: answers.map(answer => findings.without_doubt(answer)) }
   }
 
-  found = if max_slips > 0 { slips.explain(book, min(max_slips, book.records.size)) } else { none }
-  slips.Explained { slips: count, clock, times } =
-    found else fail :contradiction(blame.run_with_place(book))
+  slips.Explained { slips: count, clock, times } = explain(book, max_slips)
   Findings { slips: count, answers: findings_on(book, clock.for_answers(second), count, times) }
+}
+
+fn explain(book: Logbook, max_slips: Allowance) -> slips.Explained fails Problem {
+  proved require book.is_well_formed()
+    and bounds.is_impossible(book)
+    and history.needs_more_than(book, 0)
+
+  found = if max_slips > 0 { slips.explain(book, min(max_slips, book.records.size)) } else { none }
+  found else fail :contradiction(blame.run_with_place(book))
 }
 
 // Gives each record's times under the explanations as they're written on `clock`.
@@ -242,11 +292,19 @@ fn findings_on(
   }
 
   claim if succeeds { are_right_with_slips(book, clock.zone, count, result) }
+  claim if succeeds {
+    every record, answer in result {
+      (answer is :suspect(_)) == (all_times[record].wrong.spans.size > 0)
+    }
+  }
 
   var answers = List<Finding>()
   for record, times in all_times {
     // Each answer is settled by its own record's times.
     invariant every i, answer in answers { is_right_with_slips(book, clock.zone, count, i, answer) }
+    invariant every i, answer in answers {
+      (answer is :suspect(_)) == (all_times[i].wrong.spans.size > 0)
+    }
 
     answer = findings.finding_of(clock, book.records[record], times)
     proof finding_is_right(book, clock.zone, count, record, answer, times, clock.period)
@@ -436,6 +494,28 @@ spec fn written_at(book: Logbook, clock: Zone, record: Int, instant: Instant) ->
   timestamp_at(clock, precision_of(book.records.get(record) else Partial {}), instant)
 }
 
+// Whether a timestamp is in the years 0 to 9999 on its own clock.
+spec fn has_date(stamp: Timestamp) -> Bool {
+  spans.calendar.has(stamp.moment.micros() + stamp.offset_seconds * 1_000_000)
+}
+
+spec fn all_have_dates(readings: [Reading]) -> Bool {
+  every reading in readings { has_date(reading.earliest) and has_date(reading.latest) }
+}
+
+spec fn is_off_calendar(clock: Zone, instant: Instant) -> Bool {
+  not spans.calendar.has(instant + wall_clock.offset_seconds_at(clock, instant) * 1_000_000)
+}
+
+// Whether a record can be at this instant as the logbook is written, or under some explanation.
+spec fn can_be_explained_at(book: Logbook, record: Int, instant: Instant) -> Bool {
+  book.can_be_at(record, instant) or any count: Int {
+    history.is_fewest(book, count)
+      and (can_be_right_at(book, count, record, instant)
+        or can_be_wrong_at(book, count, record, instant))
+  }
+}
+
 spec fn needs_search(book: Logbook, max_slips: Int) -> Bool {
   max_slips > 0 and bounds.is_impossible(book)
 }
@@ -612,4 +692,83 @@ proof fn finding_is_right(
   claim is_right_with_slips(book, clock, count, record, answer)
 
   prove every reading in answer.readings() { is_explained(book, clock, count, record, reading) }
+}
+
+proof fn answer_is_off_calendar(book: Logbook, clock: Zone, record: Int, answer: Completion) {
+  require is_right(book, clock, record, answer) and not all_have_dates(answer.readings())
+  claim not identical(clock, book.clock) and any instant: Instant {
+    book.can_be_at(record, instant) and is_off_calendar(clock, instant)
+  }
+
+  own_clock_is_on_calendar(book, record)
+  prove any reading in answer.readings() {
+    is_off_calendar(clock, instant_of(reading.earliest))
+      or is_off_calendar(clock, instant_of(reading.latest))
+  }
+}
+
+proof fn finding_is_off_calendar(
+  book: Logbook,
+  clock: Zone,
+  count: Int,
+  record: Int,
+  answer: Finding,
+) {
+  require history.is_fewest(book, count) and not findings.is_all_on_calendar(answer)
+  require is_right_with_slips(book, clock, count, record, answer)
+    or answer is not :suspect(_) and every reading in answer.readings() {
+      is_possible(book, clock, record, reading.earliest)
+        and is_possible(book, clock, record, reading.latest)
+    }
+
+  claim not identical(clock, book.clock) and any instant: Instant {
+    is_off_calendar(clock, instant) and can_be_explained_at(book, record, instant)
+  }
+
+  own_clock_is_on_calendar(book, record)
+  prove every reading in answer.readings() {
+    is_written_from(book, clock, record, reading.earliest)
+      and is_written_from(book, clock, record, reading.latest)
+  }
+
+  prove if answer is :suspect(Suspect { if_wrong, .. }) {
+    is_written_from(book, clock, record, if_wrong.earliest)
+      and is_written_from(book, clock, record, if_wrong.latest)
+  }
+}
+
+spec fn is_written_from(book: Logbook, clock: Zone, record: Int, stamp: Timestamp) -> Bool {
+  can_be_explained_at(book, record, instant_of(stamp))
+    and has_date(stamp) != is_off_calendar(clock, instant_of(stamp))
+}
+
+proof fn own_clock_is_on_calendar(book: Logbook, record: Int) {
+  claim every instant: Instant {
+    if can_be_explained_at(book, record, instant) { not is_off_calendar(book.clock, instant) }
+  }
+}
+
+internal proof fn carrying_on_fails_alike(
+  book: Logbook,
+  max_slips: Allowance,
+  clock: Zone,
+  problem: Problem,
+) {
+  require problem is not :too_many_alternatives(_) or identical(clock, book.clock)
+  claim (carry_on(book, max_slips, clock) fails Problem(theirs) and identical(theirs, problem))
+    == (carry_on(book, max_slips, none) fails Problem(own) and identical(own, problem))
+
+  prove (complete_as_written(book, clock) fails Problem(theirs) and identical(theirs, problem))
+    == (complete_as_written(book, none) fails Problem(own) and identical(own, problem))
+  prove (complete_as_written(book, clock) returns none)
+    == (complete_as_written(book, none) returns none)
+
+  if complete_as_written(book, none) returns none {
+    history.fits_as_written(book)
+    if explain(book, max_slips) returns found {
+      prove if identical(clock, book.clock) {
+        identical(found.clock.for_answers(clock), found.clock.for_answers(none))
+      }
+    }
+  }
 }

@@ -29,6 +29,7 @@ pub fn narrow(book: Logbook) -> Narrowed? fails Problem {
   claim if succeeds {
     if result is some(Narrowed { clock, sets }) {
       identical(clock.zone, book.clock)
+        and clock.is_as_new()
         and sets.size == book.records.size
         and keep_every_fit(book, sets)
         and are_all_possible(book, sets)

@@ -57,7 +57,7 @@ pub fn explain(book: Logbook, max_slips: Size) -> Explained? fails Problem {
   claim if succeeds { book.anchors_limit_start() and book.anchors_limit_end() }
   claim if succeeds {
     if result is some(found) {
-      found.slips <= max_slips and found.is_exact(book)
+      found.slips <= max_slips and found.is_exact(book) and found.clock.is_as_new()
     } else {
       needs_more_than(book, max_slips)
     }
@@ -226,7 +226,9 @@ fn Search.backward(self, so_far: [Costs]) -> Explained fails Problem {
   }
 
   claim if succeeds {
-    result.is_exact(@book) and result.slips == so_far[so_far.size - 1].fewest()
+    result.is_exact(@book)
+      and identical(result.clock, @clock)
+      and result.slips == so_far[so_far.size - 1].fewest()
   }
 
   slips = so_far[so_far.size - 1].fewest() else panic("the last record was reached")

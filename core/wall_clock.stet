@@ -77,6 +77,9 @@ pub fn WallClock.new(clock: Zone, period: Span) -> WallClock {
   WallClock { zone: clock, period, eras }
 }
 
+// Whether laying out the same zone over the same period would give this clock again.
+pub spec fn WallClock.is_as_new(self) -> Bool { identical(self, WallClock.new(@zone, @period)) }
+
 // Returns the clock to give answers on: the second one over the same period, if there is one.
 pub fn WallClock.for_answers(take self, second: Zone?) -> WallClock {
   if second is some(clock) { WallClock.new(clock, @period) } else { self }
