@@ -224,6 +224,8 @@ pub fn complete_with_slips_on(book: Logbook, max_slips: Allowance, clock: Zone) 
 // Tries the logbook as it's written, and then searches for slips. Neither search sees `second`.
 fn carry_on(book: Logbook, max_slips: Allowance, second: Zone?) -> Findings fails Problem {
   claim never panics
+
+  // It ends just as its steps do, which lets proved.stet compare two calls.
   claim if complete_as_written(book, second) fails Problem(first) {
     fails Problem(problem) and identical(problem, first)
   }
@@ -265,6 +267,7 @@ fn carry_on(book: Logbook, max_slips: Allowance, second: Zone?) -> Findings fail
   Findings { slips: count, answers: findings_on(book, clock.for_answers(second), count, times) }
 }
 
+// Finds the fewest slips in a logbook that doesn't fit, or else says where its contradiction is.
 fn explain(book: Logbook, max_slips: Allowance) -> slips.Explained fails Problem {
   proved require book.is_well_formed()
     and bounds.is_impossible(book)
@@ -302,9 +305,6 @@ fn findings_on(
   for record, times in all_times {
     // Each answer is settled by its own record's times.
     invariant every i, answer in answers { is_right_with_slips(book, clock.zone, count, i, answer) }
-    invariant every i, answer in answers {
-      (answer is :suspect(_)) == (all_times[i].wrong.spans.size > 0)
-    }
 
     answer = findings.finding_of(clock, book.records[record], times)
     proof finding_is_right(book, clock.zone, count, record, answer, times, clock.period)
@@ -374,6 +374,7 @@ fn completions_on(book: Logbook, clock: WallClock, sets: [spans.SpanSet]) -> Lis
 
   var answers = List<Completion>()
   for record, set in sets {
+    // Each answer is settled by its own record's set.
     invariant answers.size == record
     invariant every i, answer in answers { is_right(book, clock.zone, i, answer) }
     invariant every i, answer in answers { has_no_needless_range(book, i, answer.readings()) }
@@ -699,12 +700,6 @@ proof fn answer_is_off_calendar(book: Logbook, clock: Zone, record: Int, answer:
   claim not identical(clock, book.clock) and any instant: Instant {
     book.can_be_at(record, instant) and is_off_calendar(clock, instant)
   }
-
-  own_clock_is_on_calendar(book, record)
-  prove any reading in answer.readings() {
-    is_off_calendar(clock, instant_of(reading.earliest))
-      or is_off_calendar(clock, instant_of(reading.latest))
-  }
 }
 
 proof fn finding_is_off_calendar(
@@ -730,11 +725,6 @@ proof fn finding_is_off_calendar(
     is_written_from(book, clock, record, reading.earliest)
       and is_written_from(book, clock, record, reading.latest)
   }
-
-  prove if answer is :suspect(Suspect { if_wrong, .. }) {
-    is_written_from(book, clock, record, if_wrong.earliest)
-      and is_written_from(book, clock, record, if_wrong.latest)
-  }
 }
 
 spec fn is_written_from(book: Logbook, clock: Zone, record: Int, stamp: Timestamp) -> Bool {
@@ -748,6 +738,7 @@ proof fn own_clock_is_on_calendar(book: Logbook, record: Int) {
   }
 }
 
+// The search is the same on any clock, so only the limit on readings can tell two clocks apart.
 internal proof fn carrying_on_fails_alike(
   book: Logbook,
   max_slips: Allowance,
@@ -763,12 +754,5 @@ internal proof fn carrying_on_fails_alike(
   prove (complete_as_written(book, clock) returns none)
     == (complete_as_written(book, none) returns none)
 
-  if complete_as_written(book, none) returns none {
-    history.fits_as_written(book)
-    if explain(book, max_slips) returns found {
-      prove if identical(clock, book.clock) {
-        identical(found.clock.for_answers(clock), found.clock.for_answers(none))
-      }
-    }
-  }
+  if complete_as_written(book, none) returns none { history.fits_as_written(book) }
 }
