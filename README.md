@@ -141,6 +141,31 @@ slips one by one, and memory then grows with the records times the slips, which 
 doesn't limit. If those 100 come in bursts of three, or the records are hours apart with no dates
 and no longest gap, it takes up to 25 seconds and 3 GB.
 
+## Answers on another clock
+`complete_on(book, clock)` and `complete_with_slips_on(book, max_slips, clock)` give the answers on a
+second clock, which can be any `zone.Zone`. The records are still read on the logbook's own. With the
+logbook of the first example, and `import zone { Zone }`:
+
+```stet
+for answer in timestamps.complete_on(book, Zone.new_utc()) { Console.print("{answer}") }
+```
+```text
+2024-11-03T03:40+00:00
+2024-11-03T05:50+00:00
+2024-11-03T05:55+00:00 or 2024-11-03T06:55+00:00
+2024-11-03T08:15+00:00
+```
+
+Every `Timestamp` has the second clock's date, time and offset, including a suspect's `if_wrong`. The
+slips, the suspects and any contradiction are the same as without it.
+- A reading is as precise as its record, and is certain if the second clock writes it only one way.
+  **So a certain time can become ambiguous.** 3 June in New York is `2024-06-03 or 2024-06-04` in UTC,
+  and its hour 21 is hour 6 or 7 in Kolkata. Each reading's `earliest` and `latest` say which part.
+- A range is cut at the second clock's changes, and not at the logbook's.
+- `max_alternatives` also limits the readings on the second clock, so a date can go over a limit of 1.
+- Besides a `Problem`, they fail with `OffCalendar { record }` if the second clock would show one of
+  that record's times outside the years 0 to 9999.
+
 ## What's proved
 A list of times *fits* if the clock shows each record's written parts at its time, and all the
 anchors and gap limits hold, with `gaps_before` in place of `gap` where it has an entry. A time is
@@ -148,8 +173,7 @@ anchors and gap limits hold, with `gaps_before` in place of `gap` where it has a
 shows the same up to the record's precision and, unless that's just a date, has the same offset. So
 the two passes of a repeated hour never count as one time of day.
 
-`complete` and `complete_with_slips` always end and never panic, though they can take very long or run
-out of memory.
+All four functions always end and never panic, though they can take very long or run out of memory.
 
 Whenever `complete` returns:
 - There's one answer for each record, in the same order. Their `earliest()` times fit as a list, so
@@ -194,6 +218,7 @@ Whenever `complete_with_slips` returns:
 - A record's readings have every time that it can have under an explanation that leaves it out. Both
   ends of each reading are such times, so they agree with all that the record has written. So is every
   instant in a range, and in any other reading all such times read alike.
+- Only a record with no day or time of day gets a range.
 - A record that's no suspect is certain exactly when all those times read alike.
 - The readings are in order and don't overlap. No suspect or ambiguous record has more than
   `max_alternatives`.
@@ -201,6 +226,17 @@ Whenever `complete_with_slips` returns:
 Whenever it fails, the reason is true in the same way. For a contradiction, there's also no
 explanation within `max_slips`. An end is also open if slips are allowed, the logbook doesn't fit, and
 no anchor limits that end. Such a logbook never gets answers or a contradiction.
+
+On a second clock:
+- All that's listed above for answers holds, with times written and compared on the second clock, and
+  cut at its changes. A reading may also begin where that clock moves on to a new date or time. Every
+  timestamp is in the years 0 to 9999 on it.
+- If a call returns both with and without it, the number of slips and the suspects are the same.
+- Any `Problem` but `:too_many_alternatives` comes exactly when it does without it, and is the same,
+  down to a run's place. For that one, you did set `max_alternatives`.
+- `OffCalendar { record }`: That record really can be at a time, under some explanation if there are
+  slips, that the second clock shows outside those years.
+- The logbook's own clock gives just the answers, or the problem, that naming none does.
 
 The proofs take the calendar and the zone's offsets from the `time` and `zone` packages. The limits
 of a `Gap`, and the range of each written part, are checked when you make one.
@@ -212,8 +248,9 @@ These are only tested, by examples and against plain models:
 - which run is named if there are several, and that a gap of years isn't blamed for a wrong anchor
 - that a record is only refused if it has more separate stretches of time than `max_alternatives`,
   going by the records up to it or by all of them
-- that with slips, a record that has a day or a time of day gets no range and no time twice, and that
-  a contradiction has the run and the place that `complete` gives
-- that the search for slips keeps to `max_alternatives`, by examples alone
+- that with slips, a record that has a day or a time of day gets no time twice in a row, and that a
+  contradiction has the run and the place that `complete` gives
+- that the search for slips keeps to `max_alternatives`, and that a second clock only has a record
+  refused for readings that it has, by examples alone
 - that long logbooks are quick to complete, to blame or to find slips in, and need no more than a
   small `max_alternatives` wherever their anchor is
