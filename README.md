@@ -174,6 +174,12 @@ shows the same up to the record's precision and, unless that's just a date, has 
 the two passes of a repeated hour never count as one time of day.
 
 All four functions always end and never panic, though they can take very long or run out of memory.
+Making their input can panic: a `Gap`'s limits and each written part's range are checked when you
+make one, so test those first if they come from outside.
+
+If you set `max_alternatives`, it isn't proved that you only get `:too_many_alternatives` for a record
+that really goes over it. That's tested against a model for `complete`, and only by a few examples
+with slips or a second clock. If you don't set it, it's proved that you never get that failure.
 
 Whenever `complete` returns:
 - There's one answer for each record, in the same order. Their `earliest()` times fit as a list, so
@@ -191,7 +197,7 @@ Whenever `complete` returns:
   clock change, and the same written time isn't offered twice in a row.
 - No ambiguous record has more readings than `max_alternatives`.
 
-Whenever it fails, the reason is true:
+Whenever it fails for any other reason than that limit, the reason is true:
 - `:contradiction(run)`: No list fits. The run is within the logbook, and can fit without its first
   record, and without its last.
   - If it has a year, a month or a day, it fits at no time at all. That leaves out a run in which
@@ -206,8 +212,6 @@ Whenever it fails, the reason is true:
   logbook that has one is always refused.
 - `:open_start`: No record has a year or an earliest time, with a `max` on every gap before it.
   `:open_end` is the same for the other end. Such a logbook is always refused, unless it's empty.
-- `:too_many_alternatives(n)`: You did set `max_alternatives`. It's only tested that record `n`
-  really goes over it.
 
 Whenever `complete_with_slips` returns:
 - `slips` is the fewest records that can be left blank for the logbook to fit, and is within
@@ -223,34 +227,36 @@ Whenever `complete_with_slips` returns:
 - The readings are in order and don't overlap. No suspect or ambiguous record has more than
   `max_alternatives`.
 
-Whenever it fails, the reason is true in the same way. For a contradiction, there's also no
-explanation within `max_slips`. An end is also open if slips are allowed, the logbook doesn't fit, and
-no anchor limits that end. Such a logbook never gets answers or a contradiction.
+Its failures are true in the same way as those of `complete`, with two additions:
+- A contradiction also means that no explanation is within `max_slips`.
+- If slips are allowed and the logbook doesn't fit, a written year doesn't count as limiting an end.
+  Unless anchors and gap limits alone limit both ends, you get neither answers nor a contradiction.
 
 On a second clock:
-- All that's listed above for answers holds, with times written and compared on the second clock, and
-  cut at its changes. A reading may also begin where that clock moves on to a new date or time. Every
-  timestamp is in the years 0 to 9999 on it.
-- If a call returns both with and without it, the number of slips and the suspects are the same.
-- Any `Problem` but `:too_many_alternatives` comes exactly when it does without it, and is the same,
-  down to a run's place. For that one, you did set `max_alternatives`.
+- All that's listed above for answers holds. The logbook's own clock still decides which times are
+  possible. The second decides how they're written, which read alike, and where a range is cut. A
+  reading may also begin where it moves on to a new date or time.
+- Every timestamp is in the years 0 to 9999 on the second clock.
+- If you get answers both with the second clock and without it, they have the same number of slips
+  and the same suspects. You may get answers from only one, because of `max_alternatives` or
+  `OffCalendar`.
+- Every `Problem` but `:too_many_alternatives` is the same with the second clock as without it, down
+  to a contradiction's run and place.
 - `OffCalendar { record }`: That record really can be at a time, under some explanation if there are
   slips, that the second clock shows outside those years.
 - The logbook's own clock gives just the answers, or the problem, that naming none does.
 
-The proofs take the calendar and the zone's offsets from the `time` and `zone` packages. The limits
-of a `Gap`, and the range of each written part, are checked when you make one.
+The proofs take the calendar and the zone's offsets from the `time` and `zone` packages. They take
+your anchors, gap limits and table of clock changes to be right.
 
 These are only tested, by examples and against plain models:
 - how readings, suspects and problems are printed, and that times read alike just when they're
   printed the same
 - `Timestamp.local()` and `Anchor.at`
 - which run is named if there are several, and that a gap of years isn't blamed for a wrong anchor
-- that a record is only refused if it has more separate stretches of time than `max_alternatives`,
-  going by the records up to it or by all of them
 - that with slips, a record that has a day or a time of day gets no time twice in a row, and that a
   contradiction has the run and the place that `complete` gives
-- that the search for slips keeps to `max_alternatives`, and that a second clock only has a record
-  refused for readings that it has, by examples alone
-- that long logbooks are quick to complete, to blame or to find slips in, and need no more than a
-  small `max_alternatives` wherever their anchor is
+- that the search for slips keeps to `max_alternatives`, by examples alone
+- speed: some long logbooks, with up to 100 slips, are quick to complete, to blame or to find slips
+  in, and need only a small `max_alternatives`. One with thousands of slips can take minutes, however
+  few you allow (REVIEWS.md).
