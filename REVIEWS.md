@@ -31,7 +31,7 @@ stopped. Times are from `stet build`, with up to four runs at once on four cores
 README.md or NOTES.md names each of these. I tried them, and each could hurt a user.
 1. **A wrong anchor can pass for slips.** 9:00, 9:20 and 9:40, anchored at 9:00 and by mistake at 9:10,
    give two slips, and both sound records are called wrong. On 200,000 lines, an anchor that was 27
-   hours out gave 31 to 254 slips and no refusal, in up to 26 s and 1.7 GB.
+   hours out often gave answers, with as many as 254 slips, in up to 26 s and 1.7 GB.
 2. **A second clock can refuse what was certain.** 3 June 2024 in New York, with a `max_alternatives`
    of 1, is certain on its own clock and `:too_many_alternatives(0)` in UTC. A logbook of dates with
    one slip loses its slips and suspects in the same way, which the ticket's first "must hold" may
@@ -55,5 +55,6 @@ All of it went through a caller that I didn't commit.
   looked at are before 1976 or far in the future. I put them down to the data, but didn't check each.
 - The ends of the calendar, the widest offsets, no records, a limit of 0, and 300,000 tied records.
 - 559 logbooks of 2,000 records and about 150 of 200,000, changing the written parts, the anchors, the
-  gaps, the kind of mistake and the allowance. Each small one took under 3 s. With 1,000 slips allowed,
-  a wrong anchor in a large one took up to 48 s to refuse, against 2 to 7 s with one allowed.
+  gaps, the kind of mistake and the allowance. Each small one took under 3 s. I stopped two large ones
+  at 45 s, each with a wrong anchor and 1,000 slips allowed. Two like them took 45 and 48 s to give a
+  contradiction, against 6 and 2 s with one slip allowed.
