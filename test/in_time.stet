@@ -1,0 +1,122 @@
+// Runs logbooks that could keep a caller waiting for minutes, and prints how long each one takes.
+// A call is stopped, and the script fails, if it goes over its limit.
+
+import tasks
+import time
+import timestamps {
+  Anchor, Findings, Gap, Logbook, Partial, Problem, Run, complete_with_slips,
+  complete_with_slips_on,
+}
+import tzdata
+import zone { Zone }
+
+const size = 200_000
+
+data WrongAnswer { logbook: Text }
+
+type Outcome = found(Findings) | blamed(Run)
+
+fn new_york() -> Zone { tzdata.load("America/New_York") else panic("no such zone") }
+
+fn at(text: Str) -> Moment { time.parse(text) else panic("a bad time") }
+
+fn start() -> Moment { at("2022-06-01T00:00:00-04:00") }
+
+fn in_full(clock: Zone, moment: Moment) -> Partial {
+  local = clock.to_local(moment)
+  time.Date { year, month, day } = local.date
+  time.TimeOfDay { hour, minute, second, .. } = local.time
+  Partial { year, month, day, hour, minute, second }
+}
+
+fn ask(name: Str, book: Logbook, max_slips: Size, limit: Duration, second: Zone?) -> Outcome {
+  started = Clock.monotonic()
+  outcome = tasks.isolated(limits: tasks.Limits { cpu: :total(limit) }, () => {
+    found = match second {
+      some(clock) => complete_with_slips_on(book, max_slips, clock)
+      none => complete_with_slips(book, max_slips)
+    } catch Problem.contradiction(run) {
+      return Outcome.blamed(run)
+    }
+
+    Outcome.found(found)
+  })
+
+  on = if second is none { "" } else { ", on a second clock" }
+  Console.print("{name}{on}, allowing {max_slips}: {(Clock.monotonic() - started).ms()} ms")
+  outcome
+}
+
+fn check_blame(name: Str, book: Logbook, max_slips: Size, run: Run, place: Run) {
+  limit = if max_slips > 1 { 10s } else { 5s }
+  for second in [none, some(Zone.new_utc())] {
+    :blamed(found) = ask(name, book, max_slips, limit, second)
+      else fail WrongAnswer { logbook: name }
+
+    if found != run or found.place() != place { fail WrongAnswer { logbook: name } }
+  }
+}
+
+fn check_anchor_in_wrong_year() {
+  clock = new_york()
+  book = Logbook {
+    records: List.filled_by(size, i => in_full(clock, start() + i * 10s)),
+    clock,
+    anchors: [Anchor.at(0, at("2023-06-01T00:00:00-04:00"))],
+    gap: Gap { max: 30 * 24h },
+  }
+
+  run = Run { first: 0, last: 0 }
+  for max_slips in [1, 100] {
+    check_blame("an anchor in the wrong year", book, max_slips, run, run)
+  }
+}
+
+fn check_wide_anchors() {
+  clock = new_york()
+  book = Logbook {
+    records: List.filled_by(size, i => {
+      in_full(clock, start() + i * 5m - (if i == 100_000 { 7m } else { 0m }))
+    }),
+    clock,
+    anchors: [
+      Anchor { record: 0, earliest: at("1970-01-01T00:00:00Z") },
+      Anchor { record: size - 1, latest: at("9999-01-01T00:00:00Z") },
+    ],
+  }
+
+  name = "wide anchors"
+  check_suspects(name, ask(name, book, 1, 5s, none), "05", "-04:00")
+  check_suspects(name, ask(name, book, 100, 10s, none), "05", "-04:00")
+  check_suspects(name, ask(name, book, 1, 10s, Zone.new_utc()), "09", "+00:00")
+}
+
+// The suspects have to be the slip and the line before it, and all the others certain and true.
+fn check_suspects(name: Str, outcome: Outcome, hour: Str, offset: Str) {
+  :found(found) = outcome else fail WrongAnswer { logbook: name }
+  if found.slips != 1 or found.answers.size != size { fail WrongAnswer { logbook: name } }
+
+  on = "2023-05-14T{hour}"
+  for record, answer in found.answers {
+    is_expected = match record {
+      99_999 => {
+        "{answer}"
+          == "{on}:15:00{offset} if right, and "
+            + "from {on}:10:00.000000{offset} to {on}:13:00.999999{offset} if wrong"
+      }
+      100_000 => {
+        "{answer}"
+          == "{on}:13:00{offset} if right, and "
+            + "from {on}:15:00.000000{offset} to {on}:25:00.999999{offset} if wrong"
+      }
+      else => answer is :certain(reading) and reading.earliest.moment == start() + record * 5m
+    }
+
+    if not is_expected { fail WrongAnswer { logbook: name } }
+  }
+}
+
+fn main() {
+  check_anchor_in_wrong_year()
+  check_wide_anchors()
+}
