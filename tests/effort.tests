@@ -132,3 +132,59 @@ test "slips are found within the budget, however many more are allowed" {
 
   expect found.slips == size / 20
 }
+
+// Returns the number of slips, or none for a contradiction. Fails the test if it goes over budget.
+fn slips_in(book: Logbook, allowance: Size) -> Size? {
+  tasks.isolated(limits: tasks.Limits { cpu: :total(budget) }, () => {
+    found = complete_with_slips(book, allowance) catch :contradiction(_) { return none }
+    found.slips
+  })
+}
+
+// One line every five minutes, with its year in four digits or two. It has no anchors yet.
+fn log_with_years(edit rng: random.Rng, has_century: Bool) -> (Logbook, Moment) {
+  clock = tzdata.load(Place.all[rng.below(Place.all.size)].zone_name) else panic("no such zone")
+  start = at("2022-01-01T00:00:00Z") + 1h * rng.below(8760)
+  records = List.filled_by(size, i => {
+    local = clock.to_local(start + i * 5m)
+    year = local.date.year
+    line = Style.no_year.write(local)
+    if has_century {
+      Partial { ..line, year }
+    } else {
+      Partial { ..line, year_of_century: year % 100 }
+    }
+  })
+
+  (Logbook { records, clock }, start)
+}
+
+test "a slip in a log with years is found within the budget, however far the limits reach" {
+  var rng = random.new(each(0..4))
+  has_century = each(true, false)
+  var (book, start) = log_with_years(edit rng, has_century)
+  slip = rng.between(20, size - 1)
+  book.records[slip] = book.records[slip - 20]
+  if has_century and rng.chance(0.5) {
+    book.anchors = [
+      Anchor { record: 0, earliest: start - 365 * 24h * rng.between(1000, 2000) },
+      Anchor { record: size - 1, latest: start + 365 * 24h * rng.between(1000, 7000) },
+    ]
+  } else {
+    anchored = rng.below(size)
+    book.anchors = [around(anchored, start + anchored * 5m)]
+    book.gap = Gap { max: 365 * 24h * rng.between(5, 30) }
+  }
+
+  expect slips_in(book, each(1, 100)) == 1
+}
+
+test "a log with years is blamed within the budget, whichever year its anchor is in" {
+  var rng = random.new(each(0..4))
+  var (book, start) = log_with_years(edit rng, has_century: true)
+  anchored = each(0, size / 2, size - 1)
+  error = 365 * 24h * rng.between(1, 3) * (if anchored == 0 { 1 } else { -1 })
+  book.anchors = [around(anchored, start + anchored * 5m + error)]
+  book.gap = Gap { max: 365 * 24h * rng.between(5, 30) }
+  expect slips_in(book, each(1, 100)) is none
+}
