@@ -194,10 +194,15 @@ fn Partial.date_stretch_at(self, local: Instant) -> Stretch {
   }
 
   date = time.Date.from_day_number(local.floor_div(one_day))
-  is_wrong_year = @year is some(year) and year != date.year
-    or @year_of_century is some(short) and short != date.year % 100
-  if is_wrong_year {
-    return Stretch { span: whole_year(date.year), agrees: false }
+  if @year is some(year) and year != date.year {
+    years = if date.year < year { (0, year - 1) } else { (year + 1, 9999) }
+    return Stretch { span: whole_years(years.0, years.1), agrees: false }
+  }
+
+  if @year_of_century is some(short) and short != date.year % 100 {
+    previous = date.year - (date.year - short).floor_mod(100)
+    span = whole_years(max(previous + 1, 0), min(previous + 99, 9999))
+    return Stretch { span, agrees: false }
   }
 
   if @month is none and @day is none {
@@ -220,7 +225,16 @@ fn Partial.date_stretch_at(self, local: Instant) -> Stretch {
   }
 }
 
-pub fn whole_year(year: time.Year) -> Span { whole_months(year, 1, 12) }
+pub fn whole_year(year: time.Year) -> Span { whole_years(year, year) }
+
+fn whole_years(first: time.Year, last: time.Year) -> Span {
+  proved require first <= last
+
+  whole_dates(
+    time.Date { year: first, month: 1, day: 1 },
+    time.Date { year: last, month: 12, day: 31 },
+  )
+}
 
 fn whole_months(year: time.Year, first: time.Month, last: time.Month) -> Span {
   proved require first <= last

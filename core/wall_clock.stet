@@ -116,6 +116,15 @@ fn WallClock.stretch_at(self, record: Partial, instant: Instant) -> Stretch {
     (spans.last_instant + 1 - offset, era.span.last, false)
   } else {
     found = record.stretch_at(local)
+
+    // No clock change matters deep in the wrong years, and there may be thousands of them.
+    if not found.agrees
+        and found.span.first + widest_offset < era.span.first
+        and era.span.last < found.span.last - widest_offset {
+      span = Span { first: found.span.first + widest_offset, last: found.span.last - widest_offset }
+      return Stretch { span, agrees: false }
+    }
+
     (found.span.first - offset, found.span.last - offset, found.agrees)
   }
 
