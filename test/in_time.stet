@@ -57,6 +57,36 @@ fn check_blame(name: Str, book: Logbook, max_slips: Size, run: Run, place: Run) 
   }
 }
 
+fn check_too_many_slips() {
+  clock = new_york()
+  run = Run { first: 9, last: 10 }
+  times_of_day = Logbook {
+    records: List.filled_by(size, i => {
+      line = in_full(clock, start() + i * 5m - (if i % 20 == 10 { 7m } else { 0m }))
+      Partial { ..line, year: none, month: none, day: none }
+    }),
+    clock,
+    anchors: [Anchor.at(size - 1, start() + (size - 1) * 5m)],
+    gap: Gap { max: 12h },
+  }
+
+  first = at("2024-06-03T00:00:00-04:00")
+  no_years = Logbook {
+    records: List.filled_by(size, i => {
+      line = in_full(clock, first + i * 10s - (if i % 20 == 10 { 15s } else { 0s }))
+      Partial { ..line, year: none }
+    }),
+    clock,
+    anchors: [Anchor.at(0, first)],
+    gap: Gap { max: 30 * 24h },
+  }
+
+  for max_slips in [1, 100] {
+    check_blame("too many slips in times of day", times_of_day, max_slips, run, run)
+    check_blame("too many slips in a log with no years", no_years, max_slips, run, run)
+  }
+}
+
 fn check_anchor_in_wrong_year() {
   clock = new_york()
   book = Logbook {
@@ -117,6 +147,7 @@ fn check_suspects(name: Str, outcome: Outcome, hour: Str, offset: Str) {
 }
 
 fn main() {
+  check_too_many_slips()
   check_anchor_in_wrong_year()
   check_wide_anchors()
 }
