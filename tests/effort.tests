@@ -106,10 +106,10 @@ test "every kind of mistake is blamed within the budget, however the logbook is 
 }
 
 // One line every five minutes, of which every twentieth is written seven minutes early.
-fn log_with_slips(style: Style, longest: Duration, anchored: Int) -> Logbook {
+fn log_with_slips(style: Style, longest: Duration, anchored: Int, lines: Size = size) -> Logbook {
   clock = tzdata.load("America/New_York") else panic("no such zone")
   start = at("2022-06-01T00:00:00-04:00")
-  records = List.filled_by(size, i => {
+  records = List.filled_by(lines, i => {
     style.write(clock.to_local(start + i * 5m - (if i % 20 == 10 { 7m } else { 0m })))
   })
 
@@ -187,4 +187,12 @@ test "a log with years is blamed within the budget, whichever year its anchor is
   book.anchors = [around(anchored, start + anchored * 5m + error)]
   book.gap = Gap { max: 365 * 24h * rng.between(5, 30) }
   expect slips_in(book, each(1, 100)) is none
+}
+
+// The budget is for a log that's a twentieth as long, since the first few lines settle the matter.
+test "too many slips are refused within the budget, however many more there are" {
+  style = each(Style.all)
+  lines = 20 * size
+  book = log_with_slips(style, style.longest / 2, anchored: each(0, lines / 2, lines - 1), lines)
+  expect slips_in(book, each(1, 5)) is none
 }
