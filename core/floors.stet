@@ -50,7 +50,8 @@ spec fn is_clash(book: Logbook, windows: [Span], record: Int) -> Bool {
 }
 
 // One slip can explain both the clashes that it's in, so only those that share no record add up.
-pub fn find(book: Logbook, clock: WallClock, windows: [Span]) -> Floors {
+// It stops counting once they're over `max_slips`.
+pub fn find(book: Logbook, clock: WallClock, windows: [Span], max_slips: Size) -> Floors {
   proved require identical(clock.zone, book.clock) and clock.period.holds_all(windows)
   proved require windows.size == book.records.size
   claim never panics
@@ -62,7 +63,7 @@ pub fn find(book: Logbook, clock: WallClock, windows: [Span]) -> Floors {
   }
 
   count = windows.size
-  clashes = find_clashes(book, clock, windows)
+  clashes = find_clashes(book, clock, windows, max_slips)
 
   var before = List<Size>.filled(count + 1, 0), from = List<Size>.filled(count + 1, 0)
   for i in 1..count {
@@ -84,8 +85,9 @@ pub fn find(book: Logbook, clock: WallClock, windows: [Span]) -> Floors {
   Floors { before, from }
 }
 
-// Says of each record whether it can't be right together with the one before it.
-fn find_clashes(book: Logbook, clock: WallClock, windows: [Span]) -> List<Bool> {
+// Says of each record whether it can't be right together with the one before it. Each such pair has
+// to be tried throughout its windows, so none is looked for once they show too many slips.
+fn find_clashes(book: Logbook, clock: WallClock, windows: [Span], max_slips: Size) -> List<Bool> {
   proved require identical(clock.zone, book.clock) and clock.period.holds_all(windows)
   proved require windows.size == book.records.size
   claim result.size == windows.size
@@ -94,11 +96,22 @@ fn find_clashes(book: Logbook, clock: WallClock, windows: [Span]) -> List<Bool> 
   }
 
   var clashes = List.filled(windows.size, false), latest = calendar.first
+  var slips = 0, last_counted = -1
   for i in 1..windows.size {
     // A window can be centuries wide, and a pair nearly always fits just where the last one did.
     found = soonest_after_previous(book, clock, windows, i, latest)
       else soonest_after_previous(book, clock, windows, i, calendar.first)
-    if found is some(instant) { latest = instant } else { clashes[i] = true }
+    if found is some(instant) {
+      latest = instant
+      continue
+    }
+
+    clashes[i] = true
+    if last_counted < i - 1 {
+      slips += 1
+      last_counted = i
+      if slips > max_slips { break }
+    }
   }
 
   clashes

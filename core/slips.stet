@@ -94,7 +94,7 @@ fn Search.up_to(self, max_slips: Size) -> List<Costs>? fails Problem {
   }
 
   windows = @whole_windows()
-  known = floors.find(@book, @clock, windows)
+  known = floors.find(@book, @clock, windows, max_slips)
   var least: Int = max(known.from[0], 1), most: Int = least
   while least <= max_slips {
     decreases max_slips - least
@@ -142,7 +142,7 @@ fn Search.between(self, windows: [Span], least: Size, most: Size) -> List<Costs>
     if result is some(so_far) { @is_finished(most, so_far) } else { needs_more_than(@book, most) }
   }
 
-  known = floors.find(@book, @clock, windows)
+  known = floors.find(@book, @clock, windows, most)
   if known.from[0] > most { return none }
 
   var budget: Size = max(least, known.from[0])
