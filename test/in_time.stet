@@ -146,8 +146,27 @@ fn check_suspects(name: Str, outcome: Outcome, hour: Str, offset: Str) {
   }
 }
 
+fn check_only_fractions() {
+  in_milliseconds = [450, 500, 100].list().map(n => Partial { fraction: :milliseconds(n) })
+  in_microseconds = [450, 500, 100].list().map(n => Partial { fraction: :microseconds(n * 1000) })
+  for (name, records) in [
+    ("only milliseconds", in_milliseconds),
+    ("only microseconds", in_microseconds),
+  ] {
+    book = Logbook {
+      records,
+      clock: new_york(),
+      anchors: [Anchor.at(0, at("2024-06-03T00:00:00.450-04:00"))],
+      gap: Gap { max: 100ms },
+    }
+
+    check_blame(name, book, 0, Run { first: 1, last: 2 }, Run { first: 2, last: 2 })
+  }
+}
+
 fn main() {
   check_too_many_slips()
   check_anchor_in_wrong_year()
   check_wide_anchors()
+  check_only_fractions()
 }
