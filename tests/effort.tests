@@ -196,3 +196,66 @@ test "too many slips are refused within the budget, however many more there are"
   book = log_with_slips(style, style.longest / 2, anchored: each(0, lines / 2, lines - 1), lines)
   expect slips_in(book, each(1, 5)) is none
 }
+
+// The parts that are written if the time comes round after so long.
+table Dial     | cycle: Duration {
+  microseconds | 1s
+  milliseconds | 1s
+  seconds      | 1m
+  minutes      | 1h
+  twelve_hours | 12h
+  hours        | 24h
+  weekdays     | 7 * 24h
+}
+
+// Has the dial's own part, and now and then the smaller ones or the year.
+fn Dial.write(self, edit rng: random.Rng, local: LocalTime) -> Partial {
+  time.TimeOfDay { hour, minute, second, ms } = local.time
+  var line = match self {
+    :microseconds => Partial { fraction: :microseconds(1000 * ms) }
+    :milliseconds => Partial { fraction: :milliseconds(ms) }
+    :seconds => Partial { second }
+    :minutes => Partial { minute, second }
+    :twelve_hours => Partial { hour12: (hour + 11) % 12 + 1, minute }
+    :hours => Partial { hour, minute }
+    :weekdays => Partial { weekday: Weekday.all[local.date.weekday() - 1], hour }
+  }
+
+  if line.fraction is none and rng.chance(0.3) { line.fraction = :milliseconds(ms) }
+  if @cycle <= 1m and rng.chance(0.1) { line.year = local.date.year }
+  line
+}
+
+// A few lines that are a twentieth of a turn apart, some of them blank. One is a third of a turn
+// late, and so are those after it. The last could be a century away.
+fn log_with_jump(edit rng: random.Rng, dial: Dial) -> Logbook {
+  clock = tzdata.load("America/New_York") else panic("no such zone")
+  start = at("2024-06-03T00:00:00-04:00") + 1s * rng.below(1_000_000)
+  (lines, pace) = (rng.between(4, 12), dial.cycle / 20)
+  jump = rng.between(2, lines - 2)
+  records = List.filled_by(lines, i => {
+    moment = start + i * pace + (if i >= jump { dial.cycle / 3 } else { 0s })
+    if i == jump - 1 and rng.chance(0.5) {
+      Partial {}
+    } else {
+      dial.write(edit rng, clock.to_local(moment))
+    }
+  })
+
+  var book = Logbook { records, clock, anchors: [Anchor.at(0, start)], gap: Gap { max: 2 * pace } }
+  book.gaps_before[lines - 1] = Gap { max: 100 * 365 * 24h }
+  book
+}
+
+test "a few records are blamed within the budget, however often their times come round" {
+  dial = each(Dial.all)
+  var rng = random.new(1)
+  for _ in 0..10 { expect blamed(log_with_jump(edit rng, dial)) is not none }
+}
+
+test "a large allowance is used up within the budget, though a slip could be on any day for years" {
+  style = each(Style.weekday, Style.no_date, Style.twelve_hour)
+  lines = 20 * size
+  book = log_with_slips(style, style.longest / 2, anchored: lines - 1, lines)
+  expect slips_in(book, 20) is none
+}
