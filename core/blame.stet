@@ -1,11 +1,12 @@
 // Finds the records that cause a contradiction.
 
 import ./bounds
+import ./cycles
 import ./logbook { Logbook, forever }
 import ./narrowing
 import ./partial { Partial, one_day }
 import ./problem { Problem, Run }
-import ./spans { Instant, Span, calendar }
+import ./spans { Distance, Instant, Span, calendar }
 import ./wall_clock { WallClock }
 
 const one_year = 366 * one_day
@@ -278,6 +279,7 @@ fn Search.rules_out(self, run: Run) -> Bool {
   spec var times: List<Instant> =
     @windows.map(_ => calendar.first).with_item_at(run.first, soonest[0])
   var center = run.first, first = run.first, last = run.first
+  var changes = Map<Int, Distance>(), patience = 4 * soonest.size
   while run.first < first or last < run.last {
     // Each turn moves a record on, or takes one in.
     decreases (soonest.sum(instant => calendar.last - instant), @windows.size - (last - first))
@@ -285,6 +287,7 @@ fn Search.rules_out(self, run: Run) -> Bool {
     invariant run.first <= first <= center <= last <= run.last
     invariant every k in 0..soonest.size { soonest[k] == times[run.first + k] }
     invariant @book.run_fits_within(first, last, @clock.period, times)
+    invariant cycles.are_needed(@book, run.first, run.last, changes)
 
     // No record is ever moved past a time at which they could all be.
     invariant every other: List<Instant> {
@@ -292,6 +295,10 @@ fn Search.rules_out(self, run: Run) -> Bool {
         every i in run.first..run.last + 1 { times[i] <= other[i] }
       }
     }
+
+    // Most runs are settled in a pass or two, so it's only then worth looking at their cycles.
+    if patience == 1 { changes = cycles.changes_needed(@book, run.first, run.last) }
+    if patience > 0 { patience -= 1 }
 
     goes_forward = last < run.last and (first == run.first or last - center <= center - first)
     (edge, next) = if goes_forward { (last, last + 1) } else { (first, first - 1) }
@@ -303,14 +310,16 @@ fn Search.rules_out(self, run: Run) -> Bool {
     }
 
     at_edge = soonest[edge - run.first]
-    at_next = @soonest_match(next, max(soonest[next - run.first], at_edge + least)) else return true
+    from = max(soonest[next - run.first], at_edge + least)
+    at_next = @soonest_match(next, @skip(from, changes.get(next))) else return true
     soonest[next - run.first] = at_next
     spec times = times.with_item_at(next, at_next)
     if at_next - at_edge <= most {
       first = min(first, next)
       last = max(last, next)
     } else {
-      soonest[edge - run.first] = @soonest_match(edge, at_next - most) else return true
+      soonest[edge - run.first] =
+        @soonest_match(edge, @skip(at_next - most, changes.get(edge))) else return true
       spec times = times.with_item_at(edge, soonest[edge - run.first])
       center = edge
       first = edge
@@ -319,6 +328,11 @@ fn Search.rules_out(self, run: Run) -> Bool {
   }
 
   false
+}
+
+// Skips to the next clock change, if a record has to come so soon after one.
+fn Search.skip(self, from: Int, after_change: Distance?) -> Int {
+  if after_change is some(longest) { @clock.soon_after_change(from, longest) } else { from }
 }
 
 // Returns the first instant in the period that suits a record, from this time on.

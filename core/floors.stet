@@ -2,6 +2,7 @@
 // that much of its budget for the records that it hasn't come to, and so doesn't try spending it
 // sooner.
 
+import ./cycles
 import ./history { Entry, blanks_before }
 import ./logbook { Logbook }
 import ./spans { Instant, Span, calendar }
@@ -99,8 +100,8 @@ fn find_clashes(book: Logbook, clock: WallClock, windows: [Span], max_slips: Siz
   var slips = 0, last_counted = -1
   for i in 1..windows.size {
     // A window can be centuries wide, and a pair nearly always fits just where the last one did.
-    found = soonest_after_previous(book, clock, windows, i, latest)
-      else soonest_after_previous(book, clock, windows, i, calendar.first)
+    found = soonest_after_previous(book, clock, windows, i, latest, calendar.last)
+      else soonest_after_previous(book, clock, windows, i, calendar.first, latest)
     if found is some(instant) {
       latest = instant
       continue
@@ -118,35 +119,41 @@ fn find_clashes(book: Logbook, clock: WallClock, windows: [Span], max_slips: Siz
 }
 
 // Returns the first instant at which a record can be right, if the one before it is right too and
-// is no sooner than `start`. That one is moved on for as long as the gap between them is too long.
+// is from `start` to `end`. That one is moved on for as long as the gap between them is too long.
 fn soonest_after_previous(
   book: Logbook,
   clock: WallClock,
   windows: [Span],
   record: Int,
   start: Instant,
+  end: Instant,
 ) -> Instant? {
   proved require identical(clock.zone, book.clock) and clock.period.holds_all(windows)
   proved require windows.size == book.records.size
   proved require 1 <= record < windows.size
   claim result is not none or every earlier: Instant {
     every later: Instant {
-      earlier < start or not pair_fits(book, windows, record, earlier, later)
+      earlier < start or earlier > end or not pair_fits(book, windows, record, earlier, later)
     }
   }
 
   gap = book.gap_before(record)
-  var window = try windows[record - 1].clip(start, calendar.last)
+  needs_change = cycles.need_change(book.records[record - 1], gap, book.records[record])
+  var window = try windows[record - 1].clip(start, end)
   loop {
     decreases window.last - window.first
     invariant every first: Instant {
       every second: Instant {
-        if start <= first and pair_fits(book, windows, record, first, second) { window.has(first) }
+        if start <= first <= end and pair_fits(book, windows, record, first, second) {
+          window.has(first)
+        }
       }
     }
 
     earlier = try clock.first_match(book.records[record - 1], window)
-    rest = try windows[record].clip(earlier + gap.least(), calendar.last)
+    var from = earlier + gap.least()
+    if needs_change { from = clock.soon_after_change(from, gap.most()) }
+    rest = try windows[record].clip(from, calendar.last)
     later = try clock.first_match(book.records[record], rest)
     if later - earlier <= gap.most() { return later }
     window = try window.clip(later - gap.most(), calendar.last)

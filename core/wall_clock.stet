@@ -3,7 +3,7 @@
 
 import zone { Zone }
 import ./partial { Partial, Stretch, one_day, one_second }
-import ./spans { Instant, Span, SpanSet }
+import ./spans { Distance, Instant, Span, SpanSet }
 
 // No `zone.OffsetSeconds` is this large, so a year begins on any clock within this long of UTC.
 pub const widest_offset = 8 * one_day
@@ -45,6 +45,14 @@ pub spec fn offset_seconds_at(clock: Zone, instant: Instant) -> Int {
 pub spec fn changes_at(clock: Zone, instant: Int) -> Bool {
   spans.first_instant < instant <= spans.last_instant
     and clock.offset_at(moment(instant)) != clock.offset_at(moment(instant - 1))
+}
+
+// Whether the zone had another offset at some time in the `longest` before this instant.
+pub spec fn changed_within(clock: Zone, longest: Int, instant: Instant) -> Bool {
+  any earlier: Instant {
+    instant - longest <= earlier <= instant
+      and offset_seconds_at(clock, earlier) != offset_seconds_at(clock, instant)
+  }
 }
 
 // Whether the zone's clocks showed all of a record's written parts at this instant.
@@ -91,6 +99,18 @@ pub fn WallClock.era_at(self, instant: Instant) -> Era {
   claim result.span.last == @period.last or changes_at(@zone, result.span.last + 1)
 
   @eras[@eras.partition_point(era => era.span.last < instant)]
+}
+
+// Moves a time on to the next clock change, unless it's within `longest` after one.
+pub fn WallClock.soon_after_change(self, from: Int, longest: Distance) -> Int {
+  claim from <= result
+  claim every instant: Instant {
+    if from <= instant and changed_within(@zone, longest, instant) { result <= instant }
+  }
+
+  if not @period.has(from) { return from }
+  era = @era_at(from)
+  if from - longest < era.span.first { from } else { era.span.last + 1 }
 }
 
 fn WallClock.stretch_at(self, record: Partial, instant: Instant) -> Stretch {

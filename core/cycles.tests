@@ -1,0 +1,20 @@
+fn at(hour: Int, minute: Int) -> Partial { Partial { hour, minute } }
+
+test "a step back needs a clock change, unless the gap can reach the next day" {
+  expect need_change(at(9, 45), Gap { max: 12h }, at(9, 43))
+  expect need_change(at(9, 45), Gap { max: 23h + 57m }, at(9, 43))
+  expect not need_change(at(9, 45), Gap { max: 23h + 57m + 1us }, at(9, 43))
+  expect not need_change(at(23, 59), Gap { max: 2m }, at(0, 0))
+}
+
+fn changes_among(milliseconds: [Int?]) -> Map<Int, Distance> {
+  records = milliseconds.map(written => Partial { fraction: written.map(n => :milliseconds(n)) })
+  book = Logbook { records, clock: Zone.new_utc(), gap: Gap { max: 100ms } }
+  changes_needed(book, 0, records.size - 1)
+}
+
+test "a conflict is seen across blank records, and over the end of a turn" {
+  expect changes_among([900, none, none, 200]).is_empty()
+  expect changes_among([900, none, none, 201]) == Map.of_pairs([(3, 300_000)])
+  expect changes_among([450, 500, 100, 150, 900]) == Map.of_pairs([(2, 100_000), (4, 100_000)])
+}
