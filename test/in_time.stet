@@ -146,6 +146,29 @@ fn check_suspects(name: Str, outcome: Outcome, hour: Str, offset: Str) {
   }
 }
 
+fn check_two_digit_years() {
+  clock = new_york()
+  book = Logbook {
+    records: List.filled_by(300_000, i => {
+      row = in_full(clock, start() + i * 5m - (if i == 150_000 { 7m } else { 0m }))
+      Partial { ..row, year: none, year_of_century: row.year.map(year => year % 100) }
+    }),
+    clock,
+    anchors: [
+      Anchor { record: 0, earliest: at("2000-01-01T00:00:00Z") },
+      Anchor { record: 299_999, latest: at("2100-01-01T00:00:00Z") },
+    ],
+  }
+
+  check_blame(
+    "two-digit years",
+    book,
+    0,
+    Run { first: 0, last: 299_999 },
+    Run { first: 149_999, last: 150_000 },
+  )
+}
+
 fn check_only_fractions() {
   in_milliseconds = [450, 500, 100].list().map(n => Partial { fraction: :milliseconds(n) })
   in_microseconds = [450, 500, 100].list().map(n => Partial { fraction: :microseconds(n * 1000) })
@@ -168,5 +191,6 @@ fn main() {
   check_too_many_slips()
   check_anchor_in_wrong_year()
   check_wide_anchors()
+  check_two_digit_years()
   check_only_fractions()
 }
