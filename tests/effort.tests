@@ -259,3 +259,25 @@ test "a large allowance is used up within the budget, though a slip could be on 
   book = log_with_slips(style, style.longest / 2, anchored: lines - 1, lines)
   expect slips_in(book, 20) is none
 }
+
+// With no longest gap, a line that's out of order would fit a turn later, but for the anchors.
+test "a run that reaches the anchors is blamed in a few passes, wherever it's cut" {
+  clock = tzdata.load("America/New_York") else panic("no such zone")
+  style = each(Style.all)
+  var rng = random.new(each(0..3))
+  (start, lines) = (at("2022-06-01T00:00:00-04:00"), 16 * size)
+  slip = rng.between(lines / 4, 3 * lines / 4)
+  records = List.filled_by(lines, i => {
+    style.write(clock.to_local(start + i * 1m - (if i == slip { 7m } else { 0m })))
+  })
+
+  (first, last) = (rng.below(size), lines - 1 - rng.below(size))
+  anchors = [
+    Anchor { record: 0, earliest: start },
+    Anchor.at(first, start + first * 1m),
+    Anchor.at(last, start + last * 1m),
+    Anchor { record: lines - 1, latest: start + lines * 1m },
+  ]
+
+  expect blamed(Logbook { records, clock, anchors }) == Run { first, last }
+}
