@@ -199,16 +199,25 @@ fn Search.short_run(self) -> Run {
   claim not @can_fit(result.first, result.last)
 
   count = @windows.size
-  var stride = 1
+  var stride = 1, fits_until = List<Int>()
   while stride <= count {
     // The last stride's first piece would be the whole logbook, and that doesn't fit.
     invariant 1 <= stride <= count
+    invariant (stride == 1 or fits_until.size == count) and @fit_until(fits_until)
 
     for start in 0..count by stride {
+      invariant (if stride == 1 { start } else { count }) <= fits_until.size <= count
+      invariant @fit_until(fits_until)
       invariant start == 0 or 2 * stride < count
 
+      // The first stride finds long stretches that fit, and no piece within one need be tried.
+      if start == fits_until.size {
+        last = start + @plainly_fitting(start, count - 1) - 1
+        fits_until.grow_to(max(last, start) + 1, last)
+      }
+
       piece = Run { first: start, last: min(start + 2 * stride, count) - 1 }
-      if @rules_out(piece) { return @without_spare_ends(piece) }
+      if piece.last > fits_until[start] and @rules_out(piece) { return @without_spare_ends(piece) }
     }
 
     stride *= 2
@@ -217,22 +226,29 @@ fn Search.short_run(self) -> Run {
   panic("the logbook has a contradiction")
 }
 
+// Whether the records fit from each one to its entry.
+spec fn Search.fit_until(self, lasts: [Int]) -> Bool {
+  every first, last in lasts { @can_fit(first, last) }
+}
+
 // Drops as many records from the end of a piece as its conflict can do without, and then as many
 // from its start. Each is a binary search, since records that don't fit can't fit with more added.
+// It first tries one more record than plainly fits, which is usually the answer.
 fn Search.without_spare_ends(self, piece: Run) -> Run {
   proved require 0 <= piece.first <= piece.last < @windows.size
   proved require not @can_fit(piece.first, piece.last)
   claim needs_both_ends(@book, result) and result.is_own_place()
   claim piece.first <= result.first <= result.last <= piece.last and @is_least_conflict(result)
 
-  var last = piece.last, too_soon = piece.first - 1
+  after_fit = piece.first + @plainly_fitting(piece.first, piece.last)
+  var last = piece.last, too_soon = after_fit - 1
   while last - too_soon > 1 {
     invariant piece.first - 1 <= too_soon < last <= piece.last
 
     // The run's end is after `too_soon`, and no later than `last`.
     invariant @can_fit(piece.first, too_soon) and not @can_fit(piece.first, last)
 
-    middle = too_soon + (last - too_soon) / 2
+    middle = if too_soon < after_fit { after_fit } else { too_soon + (last - too_soon) / 2 }
     if @rules_out(Run { first: piece.first, last: middle }) {
       last = middle
     } else {
@@ -240,18 +256,77 @@ fn Search.without_spare_ends(self, piece: Run) -> Run {
     }
   }
 
-  var first = piece.first, too_late = last + 1
+  before_fit = last - @plainly_fitting(last, piece.first)
+  var first = piece.first, too_late = before_fit + 1
   while too_late - first > 1 {
     invariant piece.first <= first < too_late <= last + 1
 
     // The run's start is from `first` on, and before `too_late`.
     invariant @can_fit(too_late, last) and not @can_fit(first, last)
 
-    middle = first + (too_late - first) / 2
+    middle = if too_late > before_fit { before_fit } else { first + (too_late - first) / 2 }
     if @rules_out(Run { first: middle, last }) { first = middle } else { too_late = middle }
   }
 
   Run { first, last }
+}
+
+// Counts the records from `start` toward `end` that fit if each is put as near to the one it
+// follows as it can be, and is never moved again. More may fit, but this only takes one pass.
+fn Search.plainly_fitting(self, start: Int, end: Int) -> Size {
+  proved require 0 <= start < @windows.size and 0 <= end < @windows.size
+  claim never panics
+  claim if start <= end {
+    start + result - 1 <= end and @can_fit(start, start + result - 1)
+  }
+
+  claim if end <= start {
+    end <= start - result + 1 and @can_fit(start - result + 1, start)
+  }
+
+  goes_forward = start <= end
+  spec var times: List<Instant> = @windows.map(_ => calendar.first)
+  var previous: Span? = none
+  for count in 0..(end - start).abs() + 1 {
+    invariant times.size == @windows.size
+    invariant if goes_forward {
+      @book.run_fits_within(start, start + count - 1, @clock.period, times)
+    } else {
+      @book.run_fits_within(start - count + 1, start, @clock.period, times)
+    }
+
+    invariant if previous is some(span) {
+      count > 0
+        and span.first == span.last
+        and span.first == times[if goes_forward { start + count - 1 } else { start - count + 1 }]
+    } else {
+      count == 0
+    }
+
+    record = if goes_forward { start + count } else { start - count }
+    instant = @match_beside(record, previous, goes_forward) else return count
+    spec times = times.with_item_at(record, instant)
+    previous = Span { first: instant, last: instant }
+  }
+
+  (end - start).abs() + 1
+}
+
+// Returns the instant that suits a record and is nearest to its neighbor's, if that has one yet.
+fn Search.match_beside(self, record: Int, neighbor: Span?, is_after: Bool) -> Instant? {
+  proved require 0 <= record < @windows.size
+
+  var window = try @windows[record].clip(@clock.period.first, @clock.period.last)
+  if is_after {
+    if neighbor is some(earlier) { window = try @book.gap_before(record).after(earlier, window) }
+    @clock.first_match(@book.records[record], window)
+  } else {
+    if neighbor is some(later) {
+      window = try @book.gap_before(record + 1).before(later, window)
+    }
+
+    @clock.last_match(@book.records[record], window)
+  }
 }
 
 spec fn Search.is_least_conflict(self, run: Run) -> Bool {
