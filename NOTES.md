@@ -1,12 +1,7 @@
 # Notes
 
 ## Open questions
-1. One date or hour on the logbook's clock can be two on a second clock. 3 June in New York is 3 or
-   4 June in UTC. Is that certain? For now it's ambiguous, with a reading for each, since either one
-   alone could miss the true time (rules 2 and 3).
-2. May a second clock turn answers into a refusal? For now it can in two ways: a record has more
-   readings on it than `max_alternatives`, or it would show a time outside the years 0 to 9999. A
-   refusal gives no slips or suspects, so I took it not to change them (rule 9).
+None.
 
 ## Rules that must always hold
 1. A completed time agrees with every part that I wrote down, and with my anchors. So does each
@@ -28,11 +23,17 @@
    explanation has it. An explanation is a smallest set of records which, left blank, let the logbook
    fit. A slip keeps its place, its anchors and its gap limits.
 9. Naming a second clock for the answers never changes the number of slips, which records are
-   suspects, or a contradiction's run and place.
+   suspects, or a contradiction's run and place. It may turn answers into a refusal, by the limit on
+   alternatives or by a year outside 0 to 9999.
 10. If I name the logbook's own clock, I get the answers that I get without naming one.
 11. Programs that don't name a second clock keep compiling and working, and are no slower for it.
+12. Nothing is refused, guessed or left out to save time, and a logbook that's quick stays quick.
 
 ## Other rules
+- These get their answer within five seconds on either clock, or ten if I allow 100 slips: 200,000
+  lines with more slips than I allow, 200,000 dated lines with an anchor in the wrong year or with
+  anchors thousands of years apart, 300,000 rows with two-digit years and one out of order, and a few
+  records with only fractions of a second. README.md names any kind that's known to take minutes.
 - A written part is cut off and not rounded: "9:15" is any time from 9:15:00 until 9:16.
 - A gap limit is on the true times, so "9:00" and "9:02" can be just over a minute apart.
 - Two records can be at the same instant, unless the gap has a `min`.

@@ -74,12 +74,6 @@ rows. So a place assumes that the anchors are right. If those limits contradict 
 whole run. Runs are compared without their places. A run can't be a Map's key, and a pattern for one
 needs `..`, as in `Run { first, last, .. }`.
 
-The time that it takes grows with the number of records and alternatives. 300,000 records take up to
-a second, and so does finding a slip among them. Finding a wrong anchor takes up to 20 seconds.
-`max_alternatives` limits memory and not time. A blamed run that has no anchor is tried at every
-time that the anchors allow, and in every year if it has a date. That's about 20 ms for two lines of
-a log. It's a few seconds if the run has minutes with no hour, and 20 if it has 10,000 records.
-
 ## Carrying on past slips
 A *slip* is a record whose written parts are wrong. `complete_with_slips(book, max_slips)` allows up
 to that many, and points to the records to check.
@@ -135,12 +129,6 @@ size, and there may be many of that size.
 - A written year may be the slip. So if slips are allowed and the logbook doesn't fit, anchors and gap
   limits alone have to limit both ends, or it's an `:open_start` or an `:open_end`.
 
-The work follows the slips that there are, and not `max_slips`. 200,000 lines with 100 scattered
-slips usually take 1 to 5 seconds and 100 MB. It's slower where neighbors' clashes don't reveal the
-slips one by one, and memory then grows with the records times the slips, which `max_alternatives`
-doesn't limit. If those 100 come in bursts of three, or the records are hours apart with no dates
-and no longest gap, it takes up to 25 seconds and 3 GB.
-
 ## Answers on another clock
 `complete_on(book, clock)` and `complete_with_slips_on(book, max_slips, clock)` give the answers on a
 second clock, which can be any `zone.Zone`. The records are still read on the logbook's own. With the
@@ -165,6 +153,40 @@ slips, the suspects and any contradiction are the same as without it.
 - `max_alternatives` also limits the readings on the second clock, so a date can go over a limit of 1.
 - Besides a `Problem`, they fail with `OffCalendar { record }` if the second clock would show one of
   that record's times outside the years 0 to 9999.
+
+## How long it takes
+The time grows with the number of records and alternatives, and is much the same on a second clock.
+`max_alternatives` limits memory and not time.
+
+| Job | Takes |
+|-|-|
+| Completing 300,000 records, or blaming a few neighbors among them | up to a second |
+| Blaming a run that reaches across them all, as with two-digit years | 1 to 2 seconds |
+| Blaming a wrong anchor among them | usually under 3 seconds, and up to 20 for decades of records with no dates |
+| Blaming a few records, even if they only have milliseconds | usually under 0.1 seconds |
+| Finding up to 100 scattered slips in 200,000 lines, with any allowance | usually 1 to 5 seconds and 100 MB |
+| Refusing those lines for too many slips, or for an anchor in the wrong year | usually under a second with one slip allowed, and under 5 with 100 |
+
+If the records have their years in full, it doesn't matter how far apart the anchors are.
+
+It's slower where neighbors' clashes don't reveal the slips one by one, and memory then grows with
+the records times the slips, which `max_alternatives` doesn't limit. If those 100 slips come in
+bursts of three, or stand in for a wrong anchor, or the records are hours apart with no dates and no
+longest gap, it takes up to 35 seconds and 3 GB.
+
+These kinds of logbook are known to take minutes:
+- **Thousands of slips, when thousands are allowed.** With 10,000 slips in 200,000 lines that have no
+  year, allowing 1,000 takes 2 seconds, 5,000 takes 30, and finding them all takes two minutes. With
+  only times of day, finding them all was stopped after four minutes and 16 GB. An anchor in the wrong
+  year can make every line a slip, and finding 200,000 of those takes three minutes.
+- **A long blamed run that has dates, but no year or anchor.** It's tried in every year. One of 8,600
+  records takes a minute, and longer ones take far more.
+- **A blamed run that mixes records of different kinds, under anchors that are decades apart.** If it
+  only conflicts through records that have a second with no minute and others that have just a
+  fraction, it's tried in every minute that the anchors allow. That's most of a second for each year.
+- **Loose anchors or gaps that leave tens of millions of alternatives,** even if a later record rules
+  them all out. 200,000 times of day with a year to spare take 16 seconds and 7 GB, and records that
+  come round more often take far more. Set `max_alternatives` to be refused instead.
 
 ## What's proved
 A list of times *fits* if the clock shows each record's written parts at its time, and all the
@@ -257,6 +279,6 @@ These are only tested, by examples and against plain models:
 - that with slips, a record that has a day or a time of day gets no time twice in a row, and that a
   contradiction has the run and the place that `complete` gives
 - that the search for slips keeps to `max_alternatives`, by examples alone
-- speed: some long logbooks, with up to 100 slips, are quick to complete, to blame or to find slips
-  in, and need only a small `max_alternatives`. One with thousands of slips can take minutes, however
-  few you allow (REVIEWS.md).
+- speed: some long logbooks are quick to complete, to blame, to find up to 100 slips in or to refuse
+  for too many, and some of them need only a small `max_alternatives`. The figures above were
+  measured by hand.

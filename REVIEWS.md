@@ -1,4 +1,6 @@
 # Reviews
+The three bugs below have since been fixed, and so have known gaps 4 and 8. README.md has today's
+figures on time. The owner has decided that the other gaps stay as they are.
 
 ## 2027-01-08: the whole package, at ab95f66
 I found one bug, which is in the time taken. I saw no wrong answer and no panic.
