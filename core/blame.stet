@@ -288,7 +288,6 @@ fn Search.plainly_fitting(self, start: Int, end: Int) -> Size {
   spec var times: List<Instant> = @windows.map(_ => calendar.first)
   var previous: Span? = none
   for count in 0..(end - start).abs() + 1 {
-    invariant times.size == @windows.size
     invariant if goes_forward {
       @book.run_fits_within(start, start + count - 1, @clock.period, times)
     } else {

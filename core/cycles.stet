@@ -141,8 +141,6 @@ fn Cycle.arc_of(self, record: Partial) -> Arc {
   claim never panics
   claim every local: Instant {
     if record.agrees(local) { @has(result, local) }
-  } by {
-    cases self
   }
 
   in_second = match record.fraction {
