@@ -172,7 +172,7 @@ If the records have their years in full, it doesn't matter how far apart the anc
 It's slower where neighbors' clashes don't reveal the slips one by one, and memory then grows with
 the records times the slips, which `max_alternatives` doesn't limit. If those 100 slips come in
 bursts of three, or stand in for a wrong anchor, or the records are hours apart with no dates and no
-longest gap, it takes up to 35 seconds and 3 GB.
+longest gap, it takes up to 40 seconds and 3 GB.
 
 These kinds of logbook are known to take minutes:
 - **Thousands of slips, when thousands are allowed.** With 10,000 slips in 200,000 lines that have no
