@@ -1,14 +1,9 @@
 import time
-import tzdata
 import zone { Zone }
-
-fn new_york() -> Zone { tzdata.load("America/New_York") else panic("no such zone") }
-
-fn at(text: Str) -> Moment { time.parse(text) else panic("a bad time") }
+import ./tests/support/logbooks { clock_time }
+import ./tests/support/times { at, new_york, utc }
 
 fn texts(book: Logbook) -> List<Text> { complete(book).map(answer => "{answer}") }
-
-fn clock_time(hour: time.Hour, minute: time.MinuteOrSecond) -> Partial { Partial { hour, minute } }
 
 test "a log's years are counted back from when it was last written" {
   book = Logbook {
@@ -16,7 +11,7 @@ test "a log's years are counted back from when it was last written" {
       Partial { month: 12, day: 31, hour: 23, minute: 59, second: 58 },
       Partial { month: 1, day: 1, hour: 0, minute: 0, second: 3 },
     ],
-    clock: Zone.new_utc(),
+    clock: utc(),
     anchors: [Anchor.at(1, at("2024-01-01T00:00:03.5Z"))],
     gap: Gap { max: 30 * 24h },
   }
@@ -151,7 +146,7 @@ test "the limit counts the ranges that clock changes cut a record into" {
 fn two_mornings() -> Logbook {
   Logbook {
     records: [Partial { half_day: :am }, Partial { hour: 12 }],
-    clock: Zone.new_utc(),
+    clock: utc(),
     anchors: [
       Anchor {
         record: 0,

@@ -1,13 +1,8 @@
-import time
-import tzdata
-
-fn utc(text: Str) -> Instant { (time.parse("{text}:00Z") else panic("a bad time")).micros() }
-
-// The end isn't included.
-fn span(from: Str, until: Str) -> Span { Span { first: utc(from), last: utc(until) - 1 } }
+import /tests/support/instants { instant_at, span }
+import /tests/support/times { load }
 
 fn completed_in(name: Str, record: Partial, period: Span) -> Completion {
-  clock = WallClock.new(tzdata.load(name) else panic("no such zone"), period)
+  clock = WallClock.new(load(name), period)
   completion_of(clock, record, SpanSet.of(period))
 }
 
@@ -20,7 +15,7 @@ test "a date is cut at the midnight of the clock that shows it" {
   answer = completed_in("UTC", record, june_3_in_new_york)
   expect "{answer}" == "2024-06-03 or 2024-06-04"
   expect answer.readings().map(reading => reading.earliest.moment.micros())
-    == [utc("2024-06-03T04:00"), utc("2024-06-04T00:00")]
+    == [instant_at("2024-06-03T04:00"), instant_at("2024-06-04T00:00")]
 }
 
 test "a record with no day or time of day keeps its range" {

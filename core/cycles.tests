@@ -1,10 +1,10 @@
-fn at(hour: Int, minute: Int) -> Partial { Partial { hour, minute } }
+import /tests/support/logbooks { clock_time }
 
 test "a step back needs a clock change, unless the gap can reach the next day" {
-  expect need_change(at(9, 45), Gap { max: 12h }, at(9, 43))
-  expect need_change(at(9, 45), Gap { max: 23h + 57m }, at(9, 43))
-  expect not need_change(at(9, 45), Gap { max: 23h + 57m + 1us }, at(9, 43))
-  expect not need_change(at(23, 59), Gap { max: 2m }, at(0, 0))
+  expect need_change(clock_time(9, 45), Gap { max: 12h }, clock_time(9, 43))
+  expect need_change(clock_time(9, 45), Gap { max: 23h + 57m }, clock_time(9, 43))
+  expect not need_change(clock_time(9, 45), Gap { max: 23h + 57m + 1us }, clock_time(9, 43))
+  expect not need_change(clock_time(23, 59), Gap { max: 2m }, clock_time(0, 0))
 }
 
 fn changes_among(milliseconds: [Int?]) -> Map<Int, Distance> {

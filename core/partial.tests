@@ -1,4 +1,6 @@
-fn local(text: Str) -> Instant { (time.parse("{text}Z") else panic("a bad time")).micros() }
+import /tests/support/times { at }
+
+fn local(text: Str) -> Instant { (at("{text}Z")).micros() }
 
 // The end isn't included.
 fn stretch(from: Str, until: Str, agrees: Bool) -> Stretch {

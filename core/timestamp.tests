@@ -1,11 +1,12 @@
 import random
+import /tests/support/times { at }
 
 fn stamp(text: Str, offset_seconds: zone.OffsetSeconds, precision: Precision) -> Timestamp {
-  Timestamp { moment: time.parse("{text}Z") else panic("a bad time"), offset_seconds, precision }
+  Timestamp { moment: at("{text}Z"), offset_seconds, precision }
 }
 
 test "a timestamp is written to its precision" {
-  moment = time.parse("2024-11-03T03:04:05.006Z") else panic("a bad time")
+  moment = at("2024-11-03T03:04:05.006Z")
   texts = Precision.all.map(precision => {
     "{Timestamp { moment: moment + 7us, offset_seconds: -4 * 3600, precision }}"
   })

@@ -1,13 +1,8 @@
-import time
-import tzdata
-
-fn utc(text: Str) -> Instant { (time.parse("{text}:00Z") else panic("a bad time")).micros() }
-
-// The end isn't included.
-fn span(from: Str, until: Str) -> Span { Span { first: utc(from), last: utc(until) - 1 } }
+import /tests/support/instants { instant_at, span }
+import /tests/support/times { load }
 
 fn matches_in(name: Str, record: Partial, period: Span) -> List<Span> {
-  clock = WallClock.new(tzdata.load(name) else panic("no such zone"), period)
+  clock = WallClock.new(load(name), period)
   clock.matches(record, SpanSet.of(period)).spans
 }
 
@@ -34,7 +29,7 @@ test "the day that Samoa left out isn't found" {
 
 test "no record is matched while the clocks show a year outside the calendar" {
   expect matches_in("Etc/GMT+5", Partial {}, spans.calendar)
-    == [Span { first: utc("0000-01-01T05:00"), last: spans.last_instant }]
+    == [Span { first: instant_at("0000-01-01T05:00"), last: spans.last_instant }]
   expect matches_in("Etc/GMT-5", Partial {}, spans.calendar)
     == [span("0000-01-01T00:00", "9999-12-31T19:00")]
 }

@@ -7,18 +7,14 @@ import timestamps {
   Anchor, Findings, Gap, Logbook, Partial, Problem, Run, complete_with_slips,
   complete_with_slips_on,
 }
-import tzdata
 import zone { Zone }
+import /tests/support/times { at, new_york, utc }
 
 const size = 200_000
 
 data WrongAnswer { logbook: Text }
 
 type Outcome = found(Findings) | blamed(Run)
-
-fn new_york() -> Zone { tzdata.load("America/New_York") else panic("no such zone") }
-
-fn at(text: Str) -> Moment { time.parse(text) else panic("a bad time") }
 
 fn start() -> Moment { at("2022-06-01T00:00:00-04:00") }
 
@@ -49,7 +45,7 @@ fn ask(name: Str, book: Logbook, max_slips: Size, limit: Duration, second: Zone?
 
 fn check_blame(name: Str, book: Logbook, max_slips: Size, run: Run, place: Run) {
   limit = if max_slips > 1 { 10s } else { 5s }
-  for second in [none, some(Zone.new_utc())] {
+  for second in [none, some(utc())] {
     :blamed(found) = ask(name, book, max_slips, limit, second)
       else fail WrongAnswer { logbook: name }
 
@@ -118,7 +114,7 @@ fn check_wide_anchors() {
   name = "wide anchors"
   check_suspects(name, ask(name, book, 1, 5s, none), "05", "-04:00")
   check_suspects(name, ask(name, book, 100, 10s, none), "05", "-04:00")
-  check_suspects(name, ask(name, book, 1, 10s, Zone.new_utc()), "09", "+00:00")
+  check_suspects(name, ask(name, book, 1, 10s, utc()), "09", "+00:00")
 }
 
 // The suspects have to be the slip and the line before it, and all the others certain and true.

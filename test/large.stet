@@ -2,10 +2,10 @@
 // whose work grew with the square of the length would never finish these.
 
 import random
-import time
 import timestamps { Anchor, Gap, Logbook, Partial, Run, complete, complete_on }
-import tzdata
 import zone { LocalTime, Zone }
+import /tests/support/logbooks { without_year }
+import /tests/support/times { load, new_york }
 
 const size = 300_000
 
@@ -22,11 +22,6 @@ fn true_times(least: Duration, most: Duration) -> List<Moment> {
   }
 
   times
-}
-
-fn without_year(local: LocalTime) -> Partial {
-  time.TimeOfDay { hour, minute, second, .. } = local.time
-  Partial { month: local.date.month, day: local.date.day, hour, minute, second }
 }
 
 fn twelve_hour(local: LocalTime) -> Partial {
@@ -67,7 +62,7 @@ fn check_blame(name: Str, book: Logbook, expected: Run) {
 }
 
 fn main() {
-  clock = tzdata.load("America/New_York") else panic("no such zone")
+  clock = new_york()
   last = size - 1
 
   logged = true_times(0s, 2h)
@@ -81,7 +76,7 @@ fn main() {
 
   check("no years, anchored at the end", log, logged)
 
-  london = tzdata.load("Europe/London") else panic("no such zone")
+  london = load("Europe/London")
   check("the same, on London's clock", log, logged, london)
 
   // Its run has dates, so it's tried in every year.

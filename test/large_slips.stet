@@ -1,19 +1,14 @@
 // Completes long logbooks that have many slips, and prints how long each one takes.
 
-import time
 import timestamps { Anchor, Gap, Logbook, Partial, complete_with_slips, complete_with_slips_on }
-import tzdata
 import zone { LocalTime, Zone }
+import /tests/support/logbooks { without_year }
+import /tests/support/times { at, new_york, utc }
 
 const size = 200_000
 
 data WrongAnswer { logbook: Text, record: Int }
 data WrongCount { logbook: Text, slips: Int }
-
-fn without_year(local: LocalTime) -> Partial {
-  time.TimeOfDay { hour, minute, second, .. } = local.time
-  Partial { month: local.date.month, day: local.date.day, hour, minute, second }
-}
 
 fn is_slip(record: Int) -> Bool { record % 2000 == 1000 }
 
@@ -46,8 +41,8 @@ fn check(name: Str, book: Logbook, truth: [Moment], second: Zone? = none) {
 }
 
 fn main() {
-  clock = tzdata.load("America/New_York") else panic("no such zone")
-  start = time.parse("2022-06-01T00:00:00-04:00") else panic("a bad time")
+  clock = new_york()
+  start = at("2022-06-01T00:00:00-04:00")
   truth = List.filled_by(size, record => start + record * 5m)
   last = size - 1
 
@@ -61,7 +56,7 @@ fn main() {
   }
 
   check("no years, anchored at the end", log, truth)
-  check("the same, in UTC", log, truth, Zone.new_utc())
+  check("the same, in UTC", log, truth, utc())
 
   // The two passes of a repeated hour are all that the search needs.
   check("the same, with a limit on alternatives", Logbook { ..log, max_alternatives: 2 }, truth)

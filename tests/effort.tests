@@ -5,8 +5,8 @@ import random
 import tasks
 import time
 import timestamps { Anchor, Gap, Logbook, Partial, Run, Weekday, complete, complete_with_slips }
-import tzdata
 import zone { LocalTime }
+import ./support/times { at, load, new_york }
 
 const size = 1000
 
@@ -21,10 +21,8 @@ fn blamed(book: Logbook) -> Run? {
   })
 }
 
-fn at(text: Str) -> Moment { time.parse(text) else panic("a bad time") }
-
 test "a log over the repeated hour is soon blamed with an anchor in the wrong year" {
-  clock = tzdata.load("America/New_York") else panic("no such zone")
+  clock = new_york()
   records = List.filled_by(size, i => {
     local = clock.to_local(at("2023-11-01T00:00:00Z") + i * 10m)
     time.TimeOfDay { hour, minute, .. } = local.time
@@ -70,7 +68,7 @@ fn around(record: Int, moment: Moment) -> Anchor {
 // Its records come at a steady pace, and the clocks go back somewhere among them.
 fn mistaken_logbook(edit rng: random.Rng, style: Style, mistake: Mistake) -> Logbook {
   place = Place.all[rng.below(Place.all.size)]
-  clock = tzdata.load(place.zone_name) else panic("no such zone")
+  clock = load(place.zone_name)
   pace = 1m * rng.between(1, 20)
   start = at(place.clocks_go_back) - pace * rng.between(1, size - 2)
   times = List.filled_by(size, i => start + pace * i)
@@ -107,7 +105,7 @@ test "every kind of mistake is blamed within the budget, however the logbook is 
 
 // One line every five minutes, of which every twentieth is written seven minutes early.
 fn log_with_slips(style: Style, longest: Duration, anchored: Int, lines: Size = size) -> Logbook {
-  clock = tzdata.load("America/New_York") else panic("no such zone")
+  clock = new_york()
   start = at("2022-06-01T00:00:00-04:00")
   records = List.filled_by(lines, i => {
     style.write(clock.to_local(start + i * 5m - (if i % 20 == 10 { 7m } else { 0m })))
@@ -143,7 +141,7 @@ fn slips_in(book: Logbook, allowance: Size) -> Size? {
 
 // One line every five minutes, with its year in four digits or two. It has no anchors yet.
 fn log_with_years(edit rng: random.Rng, has_century: Bool) -> (Logbook, Moment) {
-  clock = tzdata.load(Place.all[rng.below(Place.all.size)].zone_name) else panic("no such zone")
+  clock = load(Place.all[rng.below(Place.all.size)].zone_name)
   start = at("2022-01-01T00:00:00Z") + 1h * rng.below(8760)
   records = List.filled_by(size, i => {
     local = clock.to_local(start + i * 5m)
@@ -229,7 +227,7 @@ fn Dial.write(self, edit rng: random.Rng, local: LocalTime) -> Partial {
 // A few lines that are a twentieth of a turn apart, some of them blank. One is a third of a turn
 // late, and so are those after it. The last could be a century away.
 fn log_with_jump(edit rng: random.Rng, dial: Dial) -> Logbook {
-  clock = tzdata.load("America/New_York") else panic("no such zone")
+  clock = new_york()
   start = at("2024-06-03T00:00:00-04:00") + 1s * rng.below(1_000_000)
   (lines, pace) = (rng.between(4, 12), dial.cycle / 20)
   jump = rng.between(2, lines - 2)
@@ -262,7 +260,7 @@ test "a large allowance is used up within the budget, though a slip could be on 
 
 // With no longest gap, a line that's out of order would fit a turn later, but for the anchors.
 test "a run that reaches the anchors is blamed in a few passes, wherever it's cut" {
-  clock = tzdata.load("America/New_York") else panic("no such zone")
+  clock = new_york()
   style = each(Style.all)
   var rng = random.new(each(0..3))
   (start, lines) = (at("2022-06-01T00:00:00-04:00"), 16 * size)

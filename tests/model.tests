@@ -10,8 +10,8 @@ import timestamps {
   Anchor, Gap, Logbook, Partial, Reading, Weekday, complete, complete_on, complete_with_slips,
   complete_with_slips_on,
 }
-import tzdata
 import zone { Zone }
+import ./support/times { at, load }
 
 table Place          | zone_name: Str        | start: Str                 | cell: Duration | cells: Int {
   fall_back          | "America/New_York"    | "2024-11-03T04:30:00Z"     | 1m             | 170
@@ -28,8 +28,8 @@ table Place          | zone_name: Str        | start: Str                 | cell
 data World { clock: Zone, start: Moment, cell: Duration, cells: Int }
 
 fn World.new(place: Place) -> World {
-  clock = tzdata.load(place.zone_name) else panic("no such zone")
-  start = time.parse(place.start) else panic("a bad time")
+  clock = load(place.zone_name)
+  start = at(place.start)
   World { clock, start, cell: place.cell, cells: place.cells }
 }
 
@@ -485,8 +485,8 @@ table Span | zone_name: Str | start: Str | cell: Duration | cells: Int | longest
 data WideWorld { span: Span, world: World, parts: List<Partial> }
 
 fn WideWorld.new(span: Span) -> WideWorld {
-  clock = tzdata.load(span.zone_name) else panic("no such zone")
-  start = time.parse(span.start) else panic("a bad time")
+  clock = load(span.zone_name)
+  start = at(span.start)
   world = World { clock, start, cell: span.cell, cells: span.cells }
   WideWorld { span, world, parts: List.filled_by(span.cells, cell => world.parts_of(cell)) }
 }

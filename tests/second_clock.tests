@@ -5,16 +5,8 @@ import timestamps {
   Anchor, Gap, Logbook, OffCalendar, Partial, Run, complete, complete_on, complete_with_slips,
   complete_with_slips_on,
 }
-import tzdata
 import zone { Zone }
-
-fn load(name: Str) -> Zone { tzdata.load(name) else panic("no such zone") }
-
-fn new_york() -> Zone { load("America/New_York") }
-
-fn utc() -> Zone { Zone.new_utc() }
-
-fn at(text: Str) -> Moment { time.parse(text) else panic("a bad time") }
+import ./support/times { at, load, new_york, utc }
 
 fn between(record: Int, earliest: Str, latest: Str) -> Anchor {
   Anchor { record, earliest: at(earliest), latest: at(latest) }

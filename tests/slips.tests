@@ -2,12 +2,9 @@
 
 import time
 import timestamps { Anchor, Gap, Logbook, Partial, Run, complete, complete_with_slips }
-import tzdata
 import zone { Zone }
-
-fn new_york() -> Zone { tzdata.load("America/New_York") else panic("no such zone") }
-
-fn at(text: Str) -> Moment { time.parse(text) else panic("a bad time") }
+import ./support/logbooks { clock_time }
+import ./support/times { at, new_york }
 
 fn texts(book: Logbook, max_slips: Int) -> List<Text> {
   complete_with_slips(book, max_slips).answers.map(answer => "{answer}")
@@ -21,8 +18,6 @@ fn blamed(book: Logbook, max_slips: Int) -> Run {
   _ = complete_with_slips(book, max_slips) catch :contradiction(run) { return run }
   panic("the logbook is explained")
 }
-
-fn clock_time(hour: time.Hour, minute: time.MinuteOrSecond) -> Partial { Partial { hour, minute } }
 
 test "either of two lines that are out of order may be the slip" {
   book = Logbook {
