@@ -2,28 +2,22 @@
 // A call is stopped, and the script fails, if it goes over its limit.
 
 import tasks
-import time
 import timestamps {
   Anchor, Findings, Gap, Logbook, Partial, Problem, Run, complete_with_slips,
   complete_with_slips_on,
 }
 import zone { Zone }
+import /tests/support/logbooks {
+  SteadyLog, in_full, one_in_twenty, without_century, without_date, without_year,
+}
 import /tests/support/times { at, new_york, utc }
 
 const size = 200_000
+const log = SteadyLog { lines: size }
 
 data WrongAnswer { logbook: Text }
 
 type Outcome = found(Findings) | blamed(Run)
-
-fn start() -> Moment { at("2022-06-01T00:00:00-04:00") }
-
-fn in_full(clock: Zone, moment: Moment) -> Partial {
-  local = clock.to_local(moment)
-  time.Date { year, month, day } = local.date
-  time.TimeOfDay { hour, minute, second, .. } = local.time
-  Partial { year, month, day, hour, minute, second }
-}
 
 fn ask(name: Str, book: Logbook, max_slips: Size, limit: Duration, second: Zone?) -> Outcome {
   started = Clock.monotonic()
@@ -54,29 +48,20 @@ fn check_blame(name: Str, book: Logbook, max_slips: Size, run: Run, place: Run) 
 }
 
 fn check_too_many_slips() {
-  clock = new_york()
-  run = Run { first: 9, last: 10 }
   times_of_day = Logbook {
-    records: List.filled_by(size, i => {
-      line = in_full(clock, start() + i * 5m - (if i % 20 == 10 { 7m } else { 0m }))
-      Partial { ..line, year: none, month: none, day: none }
-    }),
-    clock,
-    anchors: [Anchor.at(size - 1, start() + (size - 1) * 5m)],
+    ..log.written(without_date, one_in_twenty),
+    anchors: [log.anchor(size - 1)],
     gap: Gap { max: 12h },
   }
 
-  first = at("2024-06-03T00:00:00-04:00")
+  busy = SteadyLog { ..log, start: at("2024-06-03T00:00:00-04:00"), pace: 10s, early_by: 15s }
   no_years = Logbook {
-    records: List.filled_by(size, i => {
-      line = in_full(clock, first + i * 10s - (if i % 20 == 10 { 15s } else { 0s }))
-      Partial { ..line, year: none }
-    }),
-    clock,
-    anchors: [Anchor.at(0, first)],
+    ..busy.written(without_year, one_in_twenty),
+    anchors: [busy.anchor(0)],
     gap: Gap { max: 30 * 24h },
   }
 
+  run = Run { first: 9, last: 10 }
   for max_slips in [1, 100] {
     check_blame("too many slips in times of day", times_of_day, max_slips, run, run)
     check_blame("too many slips in a log with no years", no_years, max_slips, run, run)
@@ -84,10 +69,8 @@ fn check_too_many_slips() {
 }
 
 fn check_anchor_in_wrong_year() {
-  clock = new_york()
   book = Logbook {
-    records: List.filled_by(size, i => in_full(clock, start() + i * 10s)),
-    clock,
+    ..SteadyLog { ..log, pace: 10s }.written(in_full, _ => false),
     anchors: [Anchor.at(0, at("2023-06-01T00:00:00-04:00"))],
     gap: Gap { max: 30 * 24h },
   }
@@ -99,12 +82,8 @@ fn check_anchor_in_wrong_year() {
 }
 
 fn check_wide_anchors() {
-  clock = new_york()
   book = Logbook {
-    records: List.filled_by(size, i => {
-      in_full(clock, start() + i * 5m - (if i == 100_000 { 7m } else { 0m }))
-    }),
-    clock,
+    ..log.written(in_full, line => line == 100_000),
     anchors: [
       Anchor { record: 0, earliest: at("1970-01-01T00:00:00Z") },
       Anchor { record: size - 1, latest: at("9999-01-01T00:00:00Z") },
@@ -135,7 +114,7 @@ fn check_suspects(name: Str, outcome: Outcome, hour: Str, offset: Str) {
           == "{on}:13:00{offset} if right, and "
             + "from {on}:15:00.000000{offset} to {on}:25:00.999999{offset} if wrong"
       }
-      else => answer is :certain(reading) and reading.earliest.moment == start() + record * 5m
+      else => answer is :certain(reading) and reading.earliest.moment == log.true_time(record)
     }
 
     if not is_expected { fail WrongAnswer { logbook: name } }
@@ -143,13 +122,8 @@ fn check_suspects(name: Str, outcome: Outcome, hour: Str, offset: Str) {
 }
 
 fn check_two_digit_years() {
-  clock = new_york()
   book = Logbook {
-    records: List.filled_by(300_000, i => {
-      row = in_full(clock, start() + i * 5m - (if i == 150_000 { 7m } else { 0m }))
-      Partial { ..row, year: none, year_of_century: row.year.map(year => year % 100) }
-    }),
-    clock,
+    ..SteadyLog { lines: 300_000 }.written(without_century, line => line == 150_000),
     anchors: [
       Anchor { record: 0, earliest: at("2000-01-01T00:00:00Z") },
       Anchor { record: 299_999, latest: at("2100-01-01T00:00:00Z") },

@@ -4,7 +4,7 @@
 import random
 import timestamps { Anchor, Gap, Logbook, Partial, Run, complete, complete_on }
 import zone { LocalTime, Zone }
-import /tests/support/logbooks { without_year }
+import /tests/support/logbooks { twelve_hour, without_year }
 import /tests/support/times { load, new_york }
 
 const size = 300_000
@@ -22,10 +22,6 @@ fn true_times(least: Duration, most: Duration) -> List<Moment> {
   }
 
   times
-}
-
-fn twelve_hour(local: LocalTime) -> Partial {
-  Partial { hour12: (local.time.hour + 11) % 12 + 1, minute: local.time.minute }
 }
 
 // Nearly every time has to be certain, and the true one always has to be among the readings.

@@ -6,6 +6,7 @@ import tasks
 import time
 import timestamps { Anchor, Gap, Logbook, Partial, Run, Weekday, complete, complete_with_slips }
 import zone { LocalTime }
+import ./support/logbooks { SteadyLog, one_in_twenty, twelve_hour }
 import ./support/times { at, load, new_york }
 
 const size = 1000
@@ -49,7 +50,7 @@ fn Style.write(self, local: LocalTime) -> Partial {
     :no_year => Partial { month: local.date.month, day: local.date.day, hour, minute }
     :weekday => Partial { weekday: Weekday.all[local.date.weekday() - 1], hour, minute }
     :no_date => Partial { hour, minute }
-    :twelve_hour => Partial { hour12: (hour + 11) % 12 + 1, minute }
+    :twelve_hour => twelve_hour(local)
   }
 }
 
@@ -103,16 +104,10 @@ test "every kind of mistake is blamed within the budget, however the logbook is 
   expect runs.any(run => run is not none)
 }
 
-// One line every five minutes, of which every twentieth is written seven minutes early.
 fn log_with_slips(style: Style, longest: Duration, anchored: Int, lines: Size = size) -> Logbook {
-  clock = new_york()
-  start = at("2022-06-01T00:00:00-04:00")
-  records = List.filled_by(lines, i => {
-    style.write(clock.to_local(start + i * 5m - (if i % 20 == 10 { 7m } else { 0m })))
-  })
-
-  anchors = [Anchor.at(anchored, start + anchored * 5m)]
-  Logbook { records, clock, anchors, gap: Gap { max: longest } }
+  log = SteadyLog { lines }
+  book = log.written(local => style.write(local), one_in_twenty)
+  Logbook { ..book, anchors: [log.anchor(anchored)], gap: Gap { max: longest } }
 }
 
 test "a place is soon found, though the gap limit allows centuries of clock changes" {
@@ -214,7 +209,7 @@ fn Dial.write(self, edit rng: random.Rng, local: LocalTime) -> Partial {
     :milliseconds => Partial { fraction: :milliseconds(ms) }
     :seconds => Partial { second }
     :minutes => Partial { minute, second }
-    :twelve_hours => Partial { hour12: (hour + 11) % 12 + 1, minute }
+    :twelve_hours => twelve_hour(local)
     :hours => Partial { hour, minute }
     :weekdays => Partial { weekday: Weekday.all[local.date.weekday() - 1], hour }
   }
@@ -260,22 +255,20 @@ test "a large allowance is used up within the budget, though a slip could be on 
 
 // With no longest gap, a line that's out of order would fit a turn later, but for the anchors.
 test "a run that reaches the anchors is blamed in a few passes, wherever it's cut" {
-  clock = new_york()
   style = each(Style.all)
   var rng = random.new(each(0..3))
-  (start, lines) = (at("2022-06-01T00:00:00-04:00"), 16 * size)
+  lines = 16 * size
+  log = SteadyLog { lines, pace: 1m }
   slip = rng.between(lines / 4, 3 * lines / 4)
-  records = List.filled_by(lines, i => {
-    style.write(clock.to_local(start + i * 1m - (if i == slip { 7m } else { 0m })))
-  })
+  var book = log.written(local => style.write(local), line => line == slip)
 
   (first, last) = (rng.below(size), lines - 1 - rng.below(size))
-  anchors = [
-    Anchor { record: 0, earliest: start },
-    Anchor.at(first, start + first * 1m),
-    Anchor.at(last, start + last * 1m),
-    Anchor { record: lines - 1, latest: start + lines * 1m },
+  book.anchors = [
+    Anchor { record: 0, earliest: log.start },
+    log.anchor(first),
+    log.anchor(last),
+    Anchor { record: lines - 1, latest: log.true_time(lines) },
   ]
 
-  expect blamed(Logbook { records, clock, anchors }) == Run { first, last }
+  expect blamed(book) == Run { first, last }
 }
