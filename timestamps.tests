@@ -79,6 +79,16 @@ test "a date is certain though the clocks change in it" {
   expect reading.latest.moment == at("2024-11-03T12:00:00Z")
 }
 
+test "a half of the day narrows a date's times, but isn't printed" {
+  record = Partial { year: 2024, month: 6, day: 3, half_day: :pm }
+  [:certain(reading)] =
+    complete(Logbook { records: [record], clock: new_york() }) else panic("it isn't certain")
+
+  expect "{reading}" == "2024-06-03"
+  expect reading.earliest.moment == at("2024-06-03T12:00:00-04:00")
+  expect reading.latest.moment == at("2024-06-03T23:59:59.999999-04:00")
+}
+
 test "a caller's own table of clock changes is followed" {
   var book = fall_night([clock_time(2, 55), clock_time(2, 45)])
   change = (at("2024-11-03T03:00:00Z"), zone.Offset { seconds: -1200, name: "slow" })
@@ -358,6 +368,36 @@ test "a written year ends the period at midnight on the clock" {
 
   expect run == Run { first: 0, last: 2 }
   expect run.place() == Run { first: 1, last: 1 }
+}
+
+test "a step back is blamed with its anchor, unless that's years from any clock change" {
+  change = (at("2024-11-03T06:00:00Z"), zone.Offset { seconds: -5 * 3600, name: "winter" })
+  var book = Logbook {
+    records: [clock_time(0, 30), clock_time(1, 50), clock_time(1, 10)],
+    clock: Zone.from_changes(zone.Offset { seconds: -4 * 3600, name: "summer" }, [change]),
+    anchors: [Anchor.at(0, at("2024-10-03T00:30:00-04:00"))],
+    gap: Gap { max: 2h },
+  }
+
+  expect blamed(book) == Run { first: 0, last: 2 }
+  expect blamed(book).place() == Run { first: 1, last: 2 }
+
+  book.anchors = [Anchor.at(0, at("2021-11-03T00:30:00-04:00"))]
+  expect blamed(book) == Run { first: 1, last: 2 }
+  expect blamed(book).place() == Run { first: 1, last: 2 }
+}
+
+test "the calendar ends with the year 9999 in UTC, though the clock shows an earlier hour" {
+  var book = Logbook {
+    records: [Partial { year: 9999, month: 12, day: 31, hour: 18 }],
+    clock: new_york(),
+  }
+
+  expect complete(book) is [:certain(_)] and texts(book) == ["9999-12-31T18-05:00"]
+
+  book.records[0].hour = 19
+  expect blamed(book) == Run { first: 0, last: 0 }
+  expect blamed(book).place() == Run { first: 0, last: 0 }
 }
 
 test "the place is the whole run if the anchors and gap limits contradict each other" {

@@ -166,6 +166,18 @@ test "a time that the second clock shows outside the years 0 to 9999 is refused"
   expect complete_on(book, new_york()) fails OffCalendar { record: 0 }
 }
 
+test "too many alternatives are refused before an earlier record that's off the calendar" {
+  last_day = Partial { year: 9999, month: 12, day: 31 }
+  var book = Logbook {
+    records: [Partial { ..last_day, hour: 15 }, Partial { ..last_day, minute: 0 }],
+    clock: utc(),
+  }
+
+  expect complete_on(book, load("Asia/Tokyo")) fails OffCalendar { record: 0 }
+  book.max_alternatives = 1
+  expect complete_on(book, load("Asia/Tokyo")) fails :too_many_alternatives(1)
+}
+
 expect "{OffCalendar { record: 3 }}"
   == "record 3 could be outside the years 0 to 9999 on the clock for the answers"
 

@@ -3,7 +3,7 @@
 import time
 import timestamps { Anchor, Gap, Logbook, Partial, Run, complete, complete_with_slips }
 import zone { Zone }
-import ./support/logbooks { clock_time }
+import ./support/logbooks { SteadyLog, clock_time, without_year }
 import ./support/times { at, new_york }
 
 fn texts(book: Logbook, max_slips: Int) -> List<Text> {
@@ -105,6 +105,87 @@ test "an anchor is never doubted" {
   // The second anchor is on the next record, or on the same one.
   book.anchors.push(Anchor.at(each(2, 1), at("2024-06-03T09:30:00-04:00")))
   expect blamed(book, 3) == blamed(book, 0)
+}
+
+test "a wrong anchor can pass for slips in sound records" {
+  book = Logbook {
+    records: [clock_time(9, 0), clock_time(9, 20), clock_time(9, 40)],
+    clock: new_york(),
+    anchors: [
+      Anchor.at(0, at("2024-06-03T09:00:00-04:00")),
+      Anchor.at(2, at("2024-06-03T09:10:00-04:00")),
+    ],
+    gap: Gap { max: 1h },
+  }
+
+  expect complete_with_slips(book, 3).slips == 2
+  expect verdicts(book, 3) == "certain suspect suspect"
+  expect texts(book, 3) == [
+    "2024-06-03T09:00-04:00",
+    "wrong, and from 2024-06-03T09:00:00.000000-04:00 to 2024-06-03T09:10:00.000000-04:00",
+    "wrong, and from 2024-06-03T09:10:00.000000-04:00 to 2024-06-03T09:10:00.000000-04:00",
+  ]
+}
+
+test "a time that the clocks skipped is a slip" {
+  book = Logbook {
+    records: [clock_time(1, 30), clock_time(2, 30), clock_time(3, 30)],
+    clock: new_york(),
+    anchors: [Anchor.at(0, at("2024-03-10T01:30:00-05:00"))],
+    gap: Gap { max: 2h },
+  }
+
+  expect complete(book) fails :contradiction(Run { first: 0, last: 1, .. })
+  expect blamed(book, 0).place() == Run { first: 1, last: 1 }
+  expect verdicts(book, 1) == "certain suspect certain"
+  expect texts(book, 1) == [
+    "2024-03-10T01:30-05:00",
+    "wrong, and from 2024-03-10T01:30:00.000000-05:00 to 2024-03-10T03:30:59.999999-04:00",
+    "2024-03-10T03:30-04:00",
+  ]
+}
+
+test "a slip keeps the limits on its own gap" {
+  book = Logbook {
+    records: [clock_time(9, 0), clock_time(4, 0), clock_time(11, 0)],
+    clock: new_york(),
+    anchors: [Anchor.at(0, at("2024-06-03T09:00:00-04:00"))],
+    gap: Gap { max: 2h },
+    gaps_before: Map.of_pairs([(1, Gap { min: 30m, max: 45m })]),
+  }
+
+  expect verdicts(book, 1) == "certain suspect certain"
+  expect texts(book, 1) == [
+    "2024-06-03T09:00-04:00",
+    "wrong, and from 2024-06-03T09:30:00.000000-04:00 to 2024-06-03T09:45:00.000000-04:00",
+    "2024-06-03T11:00-04:00",
+  ]
+}
+
+test "a clock that was reset passes for a few slips, unless the longest gap is tight" {
+  log = SteadyLog { lines: 2000 }
+  var book = log.written(without_year, _ => false)
+  book.anchors = [log.anchor(1999)]
+  reset = SteadyLog { lines: 50, start: at("2022-01-01T00:00:00-05:00") }
+  for line, record in reset.written(without_year, _ => false).records {
+    book.records[1000 + line] = record
+  }
+
+  book.gap = Gap { max: 30 * 24h }
+  loose = complete_with_slips(book, 1000)
+  expect loose.slips == 12
+  expect loose.answers[0] is :certain(reading) and reading.earliest.local().date.year == 2021
+
+  book.gap = Gap { max: 24h }
+  tight = complete_with_slips(book, 1000)
+  expect tight.slips == 50 and tight.answers.size == 2000
+  for line, answer in tight.answers {
+    if 1000 <= line < 1050 {
+      expect answer is :suspect(_)
+    } else {
+      expect answer is :certain(reading) and reading.earliest.moment == log.true_time(line)
+    }
+  }
 }
 
 fn dated_rows() -> Logbook {
