@@ -1,28 +1,26 @@
-// Completes long logbooks that have many slips, and prints how long each one takes.
+// Finds 100 slips in long logbooks whose true times are known.
 
 import timestamps { Anchor, Gap, Logbook, Partial, complete_with_slips, complete_with_slips_on }
 import zone { LocalTime, Zone }
 import /tests/support/logbooks { SteadyLog, without_date, without_year }
+import /tests/support/scripts { WrongAnswer, timed }
 import /tests/support/times { at, new_york, utc }
 
 const size = 200_000
 const log = SteadyLog { lines: size }
 
-data WrongAnswer { logbook: Text, record: Int }
-data WrongCount { logbook: Text, slips: Int }
-
 fn is_slip(record: Int) -> Bool { record % 2000 == 1000 }
 
 // The suspects have to be each slip and the line before it, and all the others certain and true.
 fn check(name: Str, book: Logbook, second: Zone? = none) {
-  started = Clock.monotonic()
-  found = match second {
+  found = timed(name, () => match second {
     some(clock) => complete_with_slips_on(book, 1000, clock)
     none => complete_with_slips(book, 1000)
-  }
+  })
 
-  took = Clock.monotonic() - started
-  if found.slips != 100 { fail WrongCount { logbook: name, slips: found.slips } }
+  if found.slips != 100 {
+    fail WrongAnswer { logbook: name, about: "the number of slips" }
+  }
 
   for record in 0..size {
     moment = log.true_time(record)
@@ -36,10 +34,8 @@ fn check(name: Str, book: Logbook, second: Zone? = none) {
       :ambiguous(_) => false
     }
 
-    if not is_expected { fail WrongAnswer { logbook: name, record } }
+    if not is_expected { fail WrongAnswer { logbook: name, about: "record {record}" } }
   }
-
-  Console.print("{name}: {found.slips} slips in {size} records in {took.ms()} ms")
 }
 
 fn main() {

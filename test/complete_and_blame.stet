@@ -1,18 +1,17 @@
-// Completes long logbooks whose true times are known, and prints how long each one takes. A search
-// whose work grew with the square of the length would never finish these.
+// Completes long logbooks whose true times are known, and blames a mistake in them, with no slips
+// allowed. A search whose work grew with the square of the length would never finish these.
 
 import random
 import timestamps { Anchor, Gap, Logbook, Partial, Run, complete, complete_on }
 import zone { LocalTime, Zone }
 import /tests/support/logbooks { twelve_hour, without_year }
+import /tests/support/scripts { WrongAnswer, timed }
 import /tests/support/times { load, new_york }
 
 const size = 300_000
 
 // The two passes of a repeated hour. The search shouldn't need more, wherever the anchor is.
 const max_alternatives = 2
-
-data WrongAnswer { logbook: Text, record: Int }
 
 fn true_times(least: Duration, most: Duration) -> List<Moment> {
   var rng = random.new(1), now = Moment.from_seconds(0), times = List<Moment>()
@@ -26,35 +25,34 @@ fn true_times(least: Duration, most: Duration) -> List<Moment> {
 
 // Nearly every time has to be certain, and the true one always has to be among the readings.
 fn check(name: Str, book: Logbook, truth: [Moment], second: Zone? = none) {
-  started = Clock.monotonic()
-  answers = if second is some(clock) { complete_on(book, clock) } else { complete(book) }
-  took = Clock.monotonic() - started
+  answers = timed(name, () => {
+    if second is some(clock) { complete_on(book, clock) } else { complete(book) }
+  })
 
   var ambiguous = 0
   for record, moment in truth {
     readings = answers[record].readings()
     if answers[record] is :ambiguous(_) { ambiguous += 1 }
     has_truth = readings.any(reading => reading.earliest.moment <= moment <= reading.latest.moment)
-    if not has_truth or ambiguous > size / 1000 { fail WrongAnswer { logbook: name, record } }
+    if not has_truth or ambiguous > size / 1000 {
+      fail WrongAnswer { logbook: name, about: "record {record}" }
+    }
 
     stamp = readings[0].earliest
     if second is some(clock) and stamp.local() != clock.to_local(stamp.moment) {
-      fail WrongAnswer { logbook: name, record }
+      fail WrongAnswer { logbook: name, about: "record {record}" }
     }
   }
-
-  Console.print("{name}: {size} records in {took.ms()} ms, {ambiguous} ambiguous")
 }
 
 fn check_blame(name: Str, book: Logbook, expected: Run) {
-  started = Clock.monotonic()
-  _ = complete(book) catch :contradiction(run) {
-    if run != expected { fail WrongAnswer { logbook: name, record: run.last } }
-    Console.print("{name}: found in {(Clock.monotonic() - started).ms()} ms")
-    return
-  }
+  timed(name, () => {
+    _ = complete(book) catch :contradiction(run) {
+      if run == expected { return }
+    }
 
-  fail WrongAnswer { logbook: name, record: expected.last }
+    fail WrongAnswer { logbook: name, about: "the run" }
+  })
 }
 
 fn main() {

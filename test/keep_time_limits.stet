@@ -1,5 +1,5 @@
-// Runs logbooks that could keep a caller waiting for minutes, and prints how long each one takes.
-// A call is stopped, and the script fails, if it goes over its limit.
+// Runs the logbooks that NOTES.md gives a time limit, which could keep a caller waiting for
+// minutes. A call is stopped, and the script fails, if it goes over its limit.
 
 import tasks
 import timestamps {
@@ -10,40 +10,39 @@ import zone { Zone }
 import /tests/support/logbooks {
   SteadyLog, in_full, one_in_twenty, without_century, without_date, without_year,
 }
+import /tests/support/scripts { WrongAnswer, timed }
 import /tests/support/times { at, new_york, utc }
 
 const size = 200_000
 const log = SteadyLog { lines: size }
 
-data WrongAnswer { logbook: Text }
-
 type Outcome = found(Findings) | blamed(Run)
 
 fn ask(name: Str, book: Logbook, max_slips: Size, limit: Duration, second: Zone?) -> Outcome {
-  started = Clock.monotonic()
-  outcome = tasks.isolated(limits: tasks.Limits { cpu: :total(limit) }, () => {
-    found = match second {
-      some(clock) => complete_with_slips_on(book, max_slips, clock)
-      none => complete_with_slips(book, max_slips)
-    } catch Problem.contradiction(run) {
-      return Outcome.blamed(run)
-    }
-
-    Outcome.found(found)
-  })
-
   on = if second is none { "" } else { ", on a second clock" }
-  Console.print("{name}{on}, allowing {max_slips}: {(Clock.monotonic() - started).ms()} ms")
-  outcome
+  timed("{name}{on}, allowing {max_slips}", () => {
+    tasks.isolated(limits: tasks.Limits { cpu: :total(limit) }, () => {
+      found = match second {
+        some(clock) => complete_with_slips_on(book, max_slips, clock)
+        none => complete_with_slips(book, max_slips)
+      } catch Problem.contradiction(run) {
+        return Outcome.blamed(run)
+      }
+
+      Outcome.found(found)
+    })
+  })
 }
 
 fn check_blame(name: Str, book: Logbook, max_slips: Size, run: Run, place: Run) {
   limit = if max_slips > 1 { 10s } else { 5s }
   for second in [none, some(utc())] {
     :blamed(found) = ask(name, book, max_slips, limit, second)
-      else fail WrongAnswer { logbook: name }
+      else fail WrongAnswer { logbook: name, about: "the contradiction" }
 
-    if found != run or found.place() != place { fail WrongAnswer { logbook: name } }
+    if found != run or found.place() != place {
+      fail WrongAnswer { logbook: name, about: "the run or its place" }
+    }
   }
 }
 
@@ -98,8 +97,10 @@ fn check_wide_anchors() {
 
 // The suspects have to be the slip and the line before it, and all the others certain and true.
 fn check_suspects(name: Str, outcome: Outcome, hour: Str, offset: Str) {
-  :found(found) = outcome else fail WrongAnswer { logbook: name }
-  if found.slips != 1 or found.answers.size != size { fail WrongAnswer { logbook: name } }
+  :found(found) = outcome else fail WrongAnswer { logbook: name, about: "the contradiction" }
+  if found.slips != 1 or found.answers.size != size {
+    fail WrongAnswer { logbook: name, about: "the number of slips or answers" }
+  }
 
   on = "2023-05-14T{hour}"
   for record, answer in found.answers {
@@ -117,7 +118,7 @@ fn check_suspects(name: Str, outcome: Outcome, hour: Str, offset: Str) {
       else => answer is :certain(reading) and reading.earliest.moment == log.true_time(record)
     }
 
-    if not is_expected { fail WrongAnswer { logbook: name } }
+    if not is_expected { fail WrongAnswer { logbook: name, about: "record {record}" } }
   }
 }
 
