@@ -1,8 +1,5 @@
-// Compares the package with a plain model, on random logbooks in small worlds.
-//
-// A world is a short stretch of time that's cut into cells. Every written part, anchor, gap limit
-// and clock change lines up with the cells, so the model can try them one by one and still be
-// exact.
+// Compares the package's answers with a plain model, on random logbooks in small worlds. Every
+// record is anchored within its world.
 
 import random
 import time
@@ -12,6 +9,7 @@ import timestamps {
 }
 import zone { Zone }
 import ./support/times { at, load }
+import ./support/world { World, agrees, some_parts }
 
 table Place          | zone_name: Str        | start: Str                 | cell: Duration | cells: Int {
   fall_back          | "America/New_York"    | "2024-11-03T04:30:00Z"     | 1m             | 170
@@ -25,65 +23,8 @@ table Place          | zone_name: Str        | start: Str                 | cell
   blink              | "UTC"                 | "1999-12-31T23:59:59.990Z" | 1ms            | 30
 }
 
-data World { clock: Zone, start: Moment, cell: Duration, cells: Int }
-
-fn World.new(place: Place) -> World {
-  clock = load(place.zone_name)
-  start = at(place.start)
-  World { clock, start, cell: place.cell, cells: place.cells }
-}
-
-fn World.start_of(self, cell: Int) -> Moment { @start + @cell * cell }
-
-fn World.end_of(self, cell: Int) -> Moment { @start_of(cell + 1) - 1us }
-
-fn World.anchor(self, record: Int, first: Int, last: Int) -> Anchor {
-  Anchor { record, earliest: @start_of(first), latest: @end_of(last) }
-}
-
-// Every part that stays the same throughout a cell.
-fn World.parts_of(self, cell: Int) -> Partial {
-  local = @clock.to_local(@start_of(cell))
-  hour = local.time.hour
-  var parts = Partial {
-    year: local.date.year,
-    year_of_century: local.date.year % 100,
-    month: local.date.month,
-    day: local.date.day,
-    weekday: Weekday.all[local.date.weekday() - 1],
-  }
-
-  if @cell <= 1h {
-    parts.hour = hour
-    parts.hour12 = (hour + 11) % 12 + 1
-    parts.half_day = if hour < 12 { :am } else { :pm }
-  }
-
-  if @cell <= 1m { parts.minute = local.time.minute }
-  if @cell <= 1s { parts.second = local.time.second }
-  if @cell <= 1ms { parts.fraction = :milliseconds(local.time.ms) }
-
-  parts
-}
-
-fn sometimes<T: Copy>(edit rng: random.Rng, part: T?) -> T? {
-  if rng.chance(0.3) { part } else { none }
-}
-
-fn some_parts(edit rng: random.Rng, all: Partial) -> Partial {
-  Partial {
-    year: sometimes(edit rng, all.year),
-    year_of_century: sometimes(edit rng, all.year_of_century),
-    month: sometimes(edit rng, all.month),
-    day: sometimes(edit rng, all.day),
-    weekday: sometimes(edit rng, all.weekday),
-    hour: sometimes(edit rng, all.hour),
-    hour12: sometimes(edit rng, all.hour12),
-    half_day: sometimes(edit rng, all.half_day),
-    minute: sometimes(edit rng, all.minute),
-    second: sometimes(edit rng, all.second),
-    fraction: sometimes(edit rng, all.fraction),
-  }
+fn Place.world(self) -> World {
+  World { clock: load(@zone_name), start: at(@start), cell: @cell, cells: @cells }
 }
 
 fn World.random_gap(self, edit rng: random.Rng, around: Int) -> Gap {
@@ -113,32 +54,8 @@ fn World.random_logbook(self, edit rng: random.Rng, mistakes: F64 = 0.15) -> Log
   book
 }
 
-fn is_kept<T: Equal + Copy>(written: T?, actual: T?) -> Bool {
-  written is none or written == actual
-}
-
 fn World.suits(self, book: Logbook, record: Int, cell: Int) -> Bool {
   agrees(book, record, @start_of(cell), @parts_of(cell))
-}
-
-fn agrees(book: Logbook, record: Int, moment: Moment, actual: Partial) -> Bool {
-  written = book.records[record]
-
-  is_kept(written.year, actual.year)
-    and is_kept(written.year_of_century, actual.year_of_century)
-    and is_kept(written.month, actual.month)
-    and is_kept(written.day, actual.day)
-    and is_kept(written.weekday, actual.weekday)
-    and is_kept(written.hour, actual.hour)
-    and is_kept(written.hour12, actual.hour12)
-    and is_kept(written.half_day, actual.half_day)
-    and is_kept(written.minute, actual.minute)
-    and is_kept(written.second, actual.second)
-    and is_kept(written.fraction, actual.fraction)
-    and book.anchors.all(anchor => {
-      anchor.record != record
-        or (anchor.earliest else moment) <= moment <= (anchor.latest else moment)
-    })
 }
 
 fn World.can_pass(self, gap: Gap, cells: Int) -> Bool {
@@ -219,7 +136,7 @@ fn World.expect_readings(
 }
 
 test "the answers are the model's" (seed: u32) {
-  world = World.new(each(Place.all))
+  world = each(Place.all).world()
   var rng = random.new(seed)
   book = world.random_logbook(edit rng)
   last = book.records.size - 1
@@ -238,7 +155,7 @@ test "the answers are the model's" (seed: u32) {
 }
 
 test "the records that are blamed conflict, and both ends are needed" (seed: u32) {
-  world = World.new(each(Place.all))
+  world = each(Place.all).world()
   var rng = random.new(seed)
   for _ in 0..3 {
     book = world.random_logbook(edit rng)
@@ -261,7 +178,7 @@ fn World.count_stretches(self, cells: [Int]) -> Int {
 // The claim on this refusal is loose, since it counts each instant that later records rule out as
 // a stretch of its own.
 test "a record is only refused for stretches of time that it has" (seed: u32) {
-  world = World.new(each(Place.all))
+  world = each(Place.all).world()
   var rng = random.new(seed)
   var book = world.random_logbook(edit rng)
   limit = rng.between(1, 3)
@@ -275,7 +192,7 @@ test "a record is only refused for stretches of time that it has" (seed: u32) {
 }
 
 test "the random logbooks have certain times, alternatives and contradictions" {
-  world = World.new(each(Place.all))
+  world = each(Place.all).world()
   var rng = random.new(1), certain = 0, ambiguous = 0, contradictions = 0
   for _ in 0..200 {
     answers = complete(world.random_logbook(edit rng)) catch :contradiction(_) {
@@ -330,7 +247,7 @@ fn refusal(book: Logbook, max_slips: Int) -> Text? {
 
 test "the slips, the suspects and their times are the model's" (seed: u32) {
   set_time_limit(120s)
-  world = World.new(each(Place.all))
+  world = each(Place.all).world()
   var rng = random.new(seed)
   book = world.random_logbook(edit rng, mistakes: 0.6)
   explanations = world.explanations(book)
@@ -363,7 +280,7 @@ test "the slips, the suspects and their times are the model's" (seed: u32) {
 }
 
 test "the random logbooks have several slips, and several explanations" {
-  world = World.new(each(Place.all))
+  world = each(Place.all).world()
   var rng = random.new(1), several_slips = 0, several_explanations = 0
   for _ in 0..500 {
     found = complete_with_slips(world.random_logbook(edit rng, mistakes: 0.6), 6)
@@ -398,7 +315,7 @@ fn World.expect_on_clock(self, stamp: timestamps.Timestamp) {
 
 test "on a second clock, the answers are the model's as that clock writes them" (seed: u32) {
   set_time_limit(120s)
-  world = World.new(each(Place.all))
+  world = each(Place.all).world()
   var rng = random.new(seed)
   book = world.random_logbook(edit rng, mistakes: 0.4)
   second = world.on_random_clock(edit rng)
@@ -441,7 +358,7 @@ fn refusal_on(book: Logbook, max_slips: Int, clock: Zone) -> Text? {
 }
 
 test "a second clock changes no contradiction, and the logbook's own changes nothing" (seed: u32) {
-  world = World.new(each(Place.all))
+  world = each(Place.all).world()
   var rng = random.new(seed)
   var book = world.random_logbook(edit rng, mistakes: 0.4)
   second = world.on_random_clock(edit rng)
@@ -460,7 +377,7 @@ test "a second clock changes no contradiction, and the logbook's own changes not
 }
 
 test "the random second clocks make certain times ambiguous" {
-  world = World.new(each(Place.fall_back, Place.spring_forward))
+  world = each(Place.fall_back, Place.spring_forward).world()
   var rng = random.new(1), split = 0
   for _ in 0..300 {
     book = world.random_logbook(edit rng, mistakes: 0.0)
@@ -471,168 +388,4 @@ test "the random second clocks make certain times ambiguous" {
   }
 
   expect split > 10
-}
-
-// A record with no anchor could be at any time, so it takes a wider world to judge the blame. Each
-// of these has everything that its logbooks could meet: every kind of year, or both clock changes.
-table Span | zone_name: Str | start: Str | cell: Duration | cells: Int | longest_gap: Int
-    | slip: Int {
-  leap_years    | "UTC"              | "2004-02-24T00:00:00Z" | 24h | 14_610 | 300 | 6 * 365
-  clock_changes | "America/New_York" | "2023-11-08T18:00:00Z" | 1h  | 17_280 | 14  | 48
-}
-
-// The middle of it is just before a leap day, or before the clocks go back.
-data WideWorld { span: Span, world: World, parts: List<Partial> }
-
-fn WideWorld.new(span: Span) -> WideWorld {
-  clock = load(span.zone_name)
-  start = at(span.start)
-  world = World { clock, start, cell: span.cell, cells: span.cells }
-  WideWorld { span, world, parts: List.filled_by(span.cells, cell => world.parts_of(cell)) }
-}
-
-// Leaves out the parts that could put a record beyond the world.
-fn WideWorld.write(self, edit rng: random.Rng, cell: Int) -> Partial {
-  all = Partial { ..@parts[cell], year_of_century: none }
-  match @span {
-    :leap_years if rng.chance(0.7) => {
-      Partial { month: all.month, day: all.day, weekday: sometimes(edit rng, all.weekday) }
-    }
-    :leap_years => some_parts(edit rng, all)
-    :clock_changes => some_parts(edit rng, Partial { ..all, year: none, month: none, day: none })
-  }
-}
-
-// Has just one or two anchors. Now and then one is wrong, or a record is.
-fn WideWorld.random_logbook(self, edit rng: random.Rng) -> Logbook {
-  gap = Gap { max: @span.cell * @span.longest_gap }
-  var book = Logbook { records: [], clock: @world.clock, gap }
-  var truth = List<Int>(), now = @span.cells / 2
-  for record in 0..rng.between(2, 8) {
-    step = rng.below(if rng.chance(0.8) { 4 } else { @span.longest_gap })
-    now += step
-    truth.push(now)
-    book.records.push(@write(edit rng, now + if rng.chance(0.1) { rng.between(-9, 9) } else { 0 }))
-    if record > 0 and rng.chance(0.5) {
-      least = max(0, step - rng.below(2))
-      book.gaps_before[record] = Gap { min: @span.cell * least, max: @span.cell * (least + 2) }
-    }
-  }
-
-  for _ in 0..rng.between(1, 2) {
-    record = rng.below(truth.size)
-    slip = if rng.chance(0.4) { rng.between(-@span.slip, @span.slip) } else { 0 }
-    book.anchors.push(@world.anchor(record, truth[record] + slip, truth[record] + slip))
-  }
-
-  book
-}
-
-// Whether a run of records fits anywhere in the world. It follows every way through them at once.
-fn WideWorld.is_possible(self, book: Logbook, first: Int, last: Int) -> Bool {
-  @is_possible_in(List.filled_by(@span.cells, cell => cell), book, first, last)
-}
-
-fn WideWorld.is_possible_in(self, period: [Int], book: Logbook, first: Int, last: Int) -> Bool {
-  var reached = copy period
-  for record in first..last + 1 {
-    if record > first {
-      reached = @cells_after(reached, book.gaps_before.get(record) else book.gap)
-    }
-
-    reached.retain(cell => {
-      period[0] <= cell <= period[period.size - 1]
-        and agrees(book, record, @world.start_of(cell), @parts[cell])
-    })
-  }
-
-  not reached.is_empty()
-}
-
-// The cells that the anchors, years and gap limits allow. Each record's own cells are a range, so
-// it's enough to move their ends in until none moves.
-fn WideWorld.allowed_period(self, book: Logbook) -> List<Int>? {
-  rough = Logbook { ..book, records: book.records.map(record => Partial { year: record.year }) }
-  var firsts = List<Int>(), lasts = List<Int>()
-  for record in 0..book.records.size {
-    cells = List
-      .filled_by(@span.cells, cell => cell)
-      .filter(cell => agrees(rough, record, @world.start_of(cell), @parts[cell]))
-    firsts.push(try cells.first())
-    lasts.push(try cells.last())
-  }
-
-  for _ in book.records {
-    for i in 1..book.records.size {
-      (least, most) = @cells_in(book.gaps_before.get(i) else book.gap)
-      firsts[i] = max(firsts[i], firsts[i - 1] + least)
-      lasts[i] = min(lasts[i], lasts[i - 1] + most)
-      firsts[i - 1] = max(firsts[i - 1], firsts[i] - most)
-      lasts[i - 1] = min(lasts[i - 1], lasts[i] - least)
-      if firsts[i] > lasts[i] or firsts[i - 1] > lasts[i - 1] { return none }
-    }
-  }
-
-  List.filled_by(lasts[lasts.size - 1] - firsts[0] + 1, i => firsts[0] + i)
-}
-
-fn WideWorld.cells_in(self, gap: Gap) -> (Int, Int) {
-  longest = gap.max else panic("every gap has a max")
-  (gap.min.micros() / @span.cell.micros(), longest.micros() / @span.cell.micros())
-}
-
-fn WideWorld.cells_after(self, cells: [Int], gap: Gap) -> List<Int> {
-  (least, most) = @cells_in(gap)
-  var later = List<Int>()
-  for cell in cells {
-    unseen = (later.last() else -1) + 1
-    for next in max(cell + least, unseen)..min(cell + most + 1, @span.cells) { later.push(next) }
-  }
-
-  later
-}
-
-test "with few anchors, the records that are blamed conflict, and both ends are needed" {
-  set_time_limit(120s)
-  wide = WideWorld.new(each(Span.all))
-  var rng = random.new(1), anchored = 0, unanchored = 0
-  for _ in 0..400 {
-    book = wide.random_logbook(edit rng)
-    _ = complete(book) catch :contradiction(run) {
-      expect 0 <= run.first <= run.last < book.records.size
-      expect not wide.is_possible(book, run.first, run.last)
-      expect wide.is_possible(book, run.first + 1, run.last)
-      expect wide.is_possible(book, run.first, run.last - 1)
-
-      has_anchor = book.anchors.any(anchor => run.first <= anchor.record <= run.last)
-      if has_anchor { anchored += 1 } else { unanchored += 1 }
-    }
-  }
-
-  expect anchored > 20 and unanchored > 10
-}
-
-test "a place fits nowhere in the period, and both its ends are needed" {
-  set_time_limit(120s)
-  wide = WideWorld.new(each(Span.all))
-  var rng = random.new(2), narrowed = 0, without_period = 0
-  for _ in 0..300 {
-    book = wide.random_logbook(edit rng)
-    _ = complete(book) catch :contradiction(run) {
-      place = run.place()
-      period = wide.allowed_period(book) else {
-        expect place == run
-        without_period += 1
-        continue
-      }
-
-      expect run.first <= place.first <= place.last <= run.last
-      expect not wide.is_possible_in(period, book, place.first, place.last)
-      expect wide.is_possible_in(period, book, place.first + 1, place.last)
-      expect wide.is_possible_in(period, book, place.first, place.last - 1)
-      if place != run { narrowed += 1 }
-    }
-  }
-
-  expect narrowed > 3 and without_period > 3
 }
