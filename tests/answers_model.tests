@@ -2,9 +2,8 @@
 // record is anchored within its world.
 
 import random
-import time
 import timestamps {
-  Anchor, Gap, Logbook, Partial, Reading, Weekday, complete, complete_on, complete_with_slips,
+  Findings, Gap, Logbook, Partial, Reading, Timestamp, complete, complete_on, complete_with_slips,
   complete_with_slips_on,
 }
 import zone { Zone }
@@ -240,6 +239,36 @@ fn cells_under(explanations: [Explanation], record: Int, is_blank: Bool) -> List
   cells
 }
 
+fn World.expect_on_clock(self, stamp: Timestamp) {
+  expect stamp.offset_seconds == @clock.offset_at(stamp.moment).seconds
+  expect stamp.local() == @clock.to_local(stamp.moment)
+}
+
+// The findings have to be those of the explanations, as this world's clock writes them.
+fn World.expect_findings(self, book: Logbook, found: Findings, explanations: [Explanation]) {
+  expect found.slips == explanations[0].blanks.size and found.answers.size == book.records.size
+  for record, answer in found.answers {
+    for reading in answer.readings() {
+      @expect_on_clock(reading.earliest)
+      @expect_on_clock(reading.latest)
+    }
+
+    right = cells_under(explanations, record, is_blank: false)
+    wrong = cells_under(explanations, record, is_blank: true)
+    :suspect(suspect) = answer else {
+      expect wrong.is_empty()
+      @expect_readings(book.records[record], answer.readings(), right, answer is :certain(_))
+      continue
+    }
+
+    @expect_readings(book.records[record], suspect.if_right, right, none)
+    expect suspect.if_wrong.earliest.moment == @start_of(wrong[0])
+    expect suspect.if_wrong.latest.moment == @end_of(wrong[wrong.size - 1])
+    @expect_on_clock(suspect.if_wrong.earliest)
+    @expect_on_clock(suspect.if_wrong.latest)
+  }
+}
+
 fn refusal(book: Logbook, max_slips: Int) -> Text? {
   _ = complete_with_slips(book, max_slips) catch problem { return "{problem}" }
   none
@@ -258,21 +287,7 @@ test "the slips, the suspects and their times are the model's" (seed: u32) {
   }
 
   found = complete_with_slips(book, slips + rng.below(3))
-  expect found.slips == slips and found.answers.size == book.records.size
-  for record, answer in found.answers {
-    right = cells_under(explanations, record, is_blank: false)
-    wrong = cells_under(explanations, record, is_blank: true)
-    :suspect(suspect) = answer else {
-      expect wrong.is_empty()
-      world.expect_readings(book.records[record], answer.readings(), right, answer is :certain(_))
-      continue
-    }
-
-    world.expect_readings(book.records[record], suspect.if_right, right, none)
-    expect suspect.if_wrong.earliest.moment == world.start_of(wrong[0])
-    expect suspect.if_wrong.latest.moment == world.end_of(wrong[wrong.size - 1])
-  }
-
+  world.expect_findings(book, found, explanations)
   if slips == 0 {
     expect found.answers.map(answer => "{answer.name} {answer}")
       == complete(book).map(answer => "{answer.name} {answer}")
@@ -308,11 +323,6 @@ fn World.on_random_clock(self, edit rng: random.Rng) -> World {
   World { ..self, clock: Zone.from_changes(offset, changes) }
 }
 
-fn World.expect_on_clock(self, stamp: timestamps.Timestamp) {
-  expect stamp.offset_seconds == @clock.offset_at(stamp.moment).seconds
-  expect stamp.local() == @clock.to_local(stamp.moment)
-}
-
 test "on a second clock, the answers are the model's as that clock writes them" (seed: u32) {
   set_time_limit(120s)
   world = each(Place.all).world()
@@ -323,28 +333,7 @@ test "on a second clock, the answers are the model's as that clock writes them" 
   slips = (explanations.first() else panic("the true times keep the limits")).blanks.size
 
   found = complete_with_slips_on(book, slips + rng.below(3), second.clock)
-  expect found.slips == slips and found.answers.size == book.records.size
-  for record, answer in found.answers {
-    for reading in answer.readings() {
-      second.expect_on_clock(reading.earliest)
-      second.expect_on_clock(reading.latest)
-    }
-
-    right = cells_under(explanations, record, is_blank: false)
-    wrong = cells_under(explanations, record, is_blank: true)
-    :suspect(suspect) = answer else {
-      expect wrong.is_empty()
-      second.expect_readings(book.records[record], answer.readings(), right, answer is :certain(_))
-      continue
-    }
-
-    second.expect_readings(book.records[record], suspect.if_right, right, none)
-    expect suspect.if_wrong.earliest.moment == world.start_of(wrong[0])
-    expect suspect.if_wrong.latest.moment == world.end_of(wrong[wrong.size - 1])
-    second.expect_on_clock(suspect.if_wrong.earliest)
-    second.expect_on_clock(suspect.if_wrong.latest)
-  }
-
+  second.expect_findings(book, found, explanations)
   if slips == 0 {
     expect found.answers.map(answer => "{answer.name} {answer}")
       == complete_on(book, second.clock).map(answer => "{answer.name} {answer}")
