@@ -1,6 +1,7 @@
 // How the answers on a second clock compare with those on the logbook's own.
 
 import zone { Zone }
+import ./core/solving
 import ./timestamps {
   Allowance, Logbook, OffCalendar, Problem, complete, complete_on, complete_with_slips,
   complete_with_slips_on,
@@ -25,7 +26,7 @@ pub proof fn problems_are_kept_with_slips(
       and identical(theirs, problem))
     == (complete_with_slips(book, max_slips) fails Problem(own) and identical(own, problem))
 
-  timestamps.carrying_on_fails_alike(book, max_slips, clock, problem)
+  solving.carrying_on_fails_alike(book, max_slips, clock, problem)
 }
 
 pub proof fn slips_and_suspects_are_kept(book: Logbook, max_slips: Allowance, clock: Zone) {
@@ -60,6 +61,6 @@ pub proof fn own_clock_changes_nothing_with_slips(book: Logbook, max_slips: Allo
   }
 
   if complete_with_slips(book, max_slips) fails Problem(own) {
-    timestamps.carrying_on_fails_alike(book, max_slips, book.clock, own)
+    solving.carrying_on_fails_alike(book, max_slips, book.clock, own)
   }
 }

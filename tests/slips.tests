@@ -1,6 +1,5 @@
 // Examples of logbooks with slips. All are in New York.
 
-import time
 import timestamps { Anchor, Gap, Logbook, Partial, Run, complete, complete_with_slips }
 import zone { Zone }
 import ./support/logbooks { SteadyLog, clock_time, without_year }
