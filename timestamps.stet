@@ -2,6 +2,8 @@
 // records and a few known moments. Fill in a Logbook, and pass it to `complete`, or to
 // `complete_with_slips` if some of its records may be wrong.
 // `complete_on` and `complete_with_slips_on` give the answers on a second clock.
+//
+// core/promises.stet defines what the claims mean by a right answer.
 
 pub module
 
@@ -15,9 +17,8 @@ import ./core/logbook
 import ./core/partial
 import ./core/problem
 import ./core/promises {
-  all_have_dates, are_right, are_right_with_slips, can_be_explained_at, earliest_times, has_date,
-  has_no_needless_range, is_finding_within_limit, is_off_calendar, is_right, is_right_with_slips,
-  is_same, is_within_limit, needs_search,
+  all_have_dates, are_right, are_right_with_slips, can_be_explained_at, has_date, is_off_calendar,
+  is_same, needs_search,
 }
 import ./core/solving
 import ./core/spans
@@ -75,22 +76,7 @@ pub fn complete(book: Logbook) -> List<Completion> fails Problem {
     book.has_no_strays() and (book.records.is_empty() or book.has_start() and book.has_end())
   }
 
-  claim if succeeds { result.size == book.records.size }
-  claim if succeeds {
-    every record, answer in result { is_right(book, book.clock, record, answer) }
-  }
-
-  // A record that has a day or a time of day is only offered full times, and never a range.
-  claim if succeeds {
-    every record, answer in result { has_no_needless_range(book, record, answer.readings()) }
-  }
-
-  claim if succeeds {
-    every answer in result { is_within_limit(book, answer) }
-  }
-
-  // Taking each record's earliest time keeps the order, and every other limit too.
-  claim if succeeds { book.fits(earliest_times(result)) }
+  claim if succeeds { are_right(book, book.clock, result) }
 
   solving.complete_as_written(book, none) else fail :contradiction(blame.run_with_place(book))
 }
@@ -171,13 +157,7 @@ pub fn complete_with_slips(book: Logbook, max_slips: Allowance) -> Findings fail
   }
 
   claim if succeeds and result.slips > 0 {
-    every record, answer in result.answers {
-      is_right_with_slips(book, book.clock, result.slips, record, answer)
-    }
-  }
-
-  claim if succeeds and result.slips > 0 {
-    every answer in result.answers { is_finding_within_limit(book, answer) }
+    are_right_with_slips(book, book.clock, result.slips, result.answers)
   }
 
   solving.carry_on(book, max_slips, none)

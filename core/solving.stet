@@ -10,9 +10,9 @@ import ./logbook { Logbook }
 import ./narrowing
 import ./problem { Problem }
 import ./promises {
-  all_have_dates, are_right, are_right_with_slips, can_be_explained_at, can_begin_at,
-  earliest_times, has_date, has_no_needless_range, instant_of, is_explained, is_off_calendar,
-  is_possible, is_right, is_right_with_slips, is_same, is_within_limit,
+  all_have_dates, are_right, are_right_with_slips, are_within_limit, can_be_explained_at,
+  can_begin_at, earliest_times, has_date, instant_of, is_extent, is_off_calendar, is_right,
+  is_right_with_slips, is_same, offers_only_possible,
 }
 import ./slips
 import ./spans { Instant }
@@ -84,7 +84,7 @@ fn findings_on(
   count: Size,
   all_times: [slips.Times],
 ) -> List<Finding> fails Problem {
-  proved require all_times.size == book.records.size
+  proved require count > 0 and all_times.size == book.records.size
   proved require every record, times in all_times {
     times.are_exact(book, count, record, clock.period)
   }
@@ -177,8 +177,9 @@ fn completions_on(book: Logbook, clock: WallClock, sets: [spans.SpanSet]) -> Lis
     // Each answer is settled by its own record's set.
     invariant answers.size == record
     invariant every i, answer in answers { is_right(book, clock.zone, i, answer) }
-    invariant every i, answer in answers { has_no_needless_range(book, i, answer.readings()) }
-    invariant every answer in answers { is_within_limit(book, answer) }
+    invariant every answer in answers {
+      answer is :certain(_) or are_within_limit(book, answer.readings())
+    }
 
     answer = completion.completion_of(clock, book.records[record], set)
 

@@ -22,7 +22,6 @@ proof fn completion_is_right(
   require completion.describes(answer, clock, book.records[record], set)
   require every instant: Instant { set.has(instant) == book.can_be_at(record, instant) }
   claim is_right(book, clock, record, answer)
-    and has_no_needless_range(book, record, answer.readings())
 
   prove every reading in answer.readings() {
     can_begin_at(book, clock, record, instant_of(reading.earliest))
@@ -44,7 +43,7 @@ proof fn own_clock_only_ticks_at_breaks(book: Logbook, record: Int, instant: Ins
 }
 
 proof fn readings_are_over_limit(book: Logbook, clock: Zone, record: Int, answer: Completion) {
-  require is_right(book, clock, record, answer) and not is_within_limit(book, answer)
+  require is_right(book, clock, record, answer) and not are_within_limit(book, answer.readings())
   claim if identical(clock, book.clock) { book.is_over_limit(record) }
 
   starts = answer.readings().map(reading => instant_of(reading.earliest))
@@ -64,11 +63,14 @@ proof fn finding_is_right(
   times: slips.Times,
   period: spans.Span,
 ) {
+  require count > 0
   require 0 <= record < book.records.size and times.are_exact(book, count, record, period)
   require findings.describes(answer, clock, book.records[record], times)
   claim is_right_with_slips(book, clock, count, record, answer)
 
-  prove every reading in answer.readings() { is_explained(book, clock, count, record, reading) }
+  prove every reading in answer.readings() {
+    offers_only_possible(book, clock, count, record, reading)
+  }
 }
 
 pub proof fn answer_is_off_calendar(book: Logbook, clock: Zone, record: Int, answer: Completion) {
@@ -86,11 +88,11 @@ pub proof fn finding_is_off_calendar(
   answer: Finding,
 ) {
   require history.is_fewest(book, count) and not findings.is_all_on_calendar(answer)
-  require is_right_with_slips(book, clock, count, record, answer)
-    or answer is not :suspect(_) and every reading in answer.readings() {
-      is_possible(book, clock, record, reading.earliest)
-        and is_possible(book, clock, record, reading.latest)
-    }
+  require every reading in answer.readings() {
+    offers_only_possible(book, clock, count, record, reading)
+  }
+
+  require answer is not :suspect(suspect) or is_extent(book, clock, count, record, suspect.if_wrong)
 
   claim not identical(clock, book.clock) and any instant: Instant {
     is_off_calendar(clock, instant) and can_be_explained_at(book, record, instant)
