@@ -229,14 +229,15 @@ proof fn none_blank(history: [Entry], until: Int) {
 }
 
 // A history's times would fit if every record were left blank.
-pub proof fn keeps_limits(book: Logbook) {
+pub proof fn times_fit_when_blank(book: Logbook) {
   claim every history: List<Entry> {
     if run_fits(book, 0, history.size, history) {
       any times: List<Instant> {
-        book.keeps_limits(times) and every i in 0..history.size { times[i] == history[i].instant }
+        book.fits_when_blank(times)
+          and every i in 0..history.size { times[i] == history[i].instant }
       }
     }
   } by {
-    prove book.keeps_limits(history.map(entry => entry.instant))
+    prove book.fits_when_blank(history.map(entry => entry.instant))
   }
 }

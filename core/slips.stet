@@ -64,7 +64,7 @@ pub fn explain(book: Logbook, max_slips: Size) -> Explained? fails Problem {
   }
 
   // A written year may be the slip, so the search can only be bounded without them.
-  proof history.keeps_limits(book)
+  proof history.times_fit_when_blank(book)
   blank = try narrowing.narrow(book.left_blank())
   prove keep_every_history(book, blank.sets)
   search = Search { book, clock: blank.clock, allowed: blank.sets }
