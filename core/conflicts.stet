@@ -1,0 +1,115 @@
+// Finds a run of records that doesn't fit in a period, and has no spare record at either end.
+
+import ./bounds
+import ./fitting { Fitter }
+import ./logbook { Logbook }
+import ./problem { Run }
+import ./spans { calendar }
+
+// The run is in the logbook, and its records could be right without the first, or without the last.
+pub spec fn needs_both_ends(book: Logbook, run: Run) -> Bool {
+  0 <= run.first <= run.last < book.records.size
+    and book.run_can_fit(run.first + 1, run.last, calendar)
+    and book.run_can_fit(run.first, run.last - 1, calendar)
+}
+
+spec fn is_least_conflict(fitter: Fitter, run: Run) -> Bool {
+  not fitter.can_fit(run.first, run.last)
+    and fitter.can_fit(run.first + 1, run.last)
+    and fitter.can_fit(run.first, run.last - 1)
+}
+
+// Short pieces are tried first, since a short run tells the caller most. It's also quicker, because
+// a piece with no anchor has to be tried on every date before it's known to be wrong.
+pub fn short_run(fitter: Fitter) -> Run {
+  proved require bounds.is_impossible(fitter.book) and fitter.book.records.size > 0
+  claim never panics
+  claim needs_both_ends(fitter.book, result) and result.is_own_place()
+  claim not fitter.can_fit(result.first, result.last)
+
+  count = fitter.book.records.size
+  var stride = 1, fits_until = List<Int>()
+  while stride <= count {
+    // The last stride's first piece would be the whole logbook, and that doesn't fit.
+    invariant 1 <= stride <= count
+    invariant (stride == 1 or fits_until.size == count) and fit_until(fitter, fits_until)
+
+    for start in 0..count by stride {
+      invariant (if stride == 1 { start } else { count }) <= fits_until.size <= count
+      invariant fit_until(fitter, fits_until)
+      invariant start == 0 or 2 * stride < count
+
+      // The first stride finds long stretches that fit, and no piece within one need be tried.
+      if start == fits_until.size {
+        last = start + fitter.plainly_fitting(start, count - 1) - 1
+        fits_until.grow_to(max(last, start) + 1, last)
+      }
+
+      piece = Run { first: start, last: min(start + 2 * stride, count) - 1 }
+      if piece.last > fits_until[start] and fitter.rules_out(piece) {
+        return without_spare_ends(fitter, piece)
+      }
+    }
+
+    stride *= 2
+  }
+
+  panic("the logbook has a contradiction")
+}
+
+// Whether the records fit from each one to its entry.
+spec fn fit_until(fitter: Fitter, lasts: [Int]) -> Bool {
+  every first, last in lasts { fitter.can_fit(first, last) }
+}
+
+// Most runs are their own place, and it's much quicker to check that than to search a long one.
+pub fn place_in(fitter: Fitter, run: Run) -> Run {
+  proved require 0 <= run.first < run.last < fitter.book.records.size
+    and not fitter.can_fit(run.first, run.last)
+  claim run.first <= result.first <= result.last <= run.last and is_least_conflict(fitter, result)
+
+  has_spare_end = fitter.rules_out(Run { first: run.first + 1, last: run.last })
+    or fitter.rules_out(Run { first: run.first, last: run.last - 1 })
+  if has_spare_end { without_spare_ends(fitter, run) } else { run }
+}
+
+// Drops as many records from the end of a piece as its conflict can do without, and then as many
+// from its start. Each is a binary search, since records that don't fit can't fit with more added.
+// It first tries one more record than plainly fits, which is usually the answer.
+fn without_spare_ends(fitter: Fitter, piece: Run) -> Run {
+  proved require 0 <= piece.first <= piece.last < fitter.book.records.size
+  proved require not fitter.can_fit(piece.first, piece.last)
+  claim needs_both_ends(fitter.book, result) and result.is_own_place()
+  claim piece.first <= result.first <= result.last <= piece.last
+    and is_least_conflict(fitter, result)
+
+  after_fit = piece.first + fitter.plainly_fitting(piece.first, piece.last)
+  var last = piece.last, too_soon = after_fit - 1
+  while last - too_soon > 1 {
+    invariant piece.first - 1 <= too_soon < last <= piece.last
+
+    // The run's end is after `too_soon`, and no later than `last`.
+    invariant fitter.can_fit(piece.first, too_soon) and not fitter.can_fit(piece.first, last)
+
+    middle = if too_soon < after_fit { after_fit } else { too_soon + (last - too_soon) / 2 }
+    if fitter.rules_out(Run { first: piece.first, last: middle }) {
+      last = middle
+    } else {
+      too_soon = middle
+    }
+  }
+
+  before_fit = last - fitter.plainly_fitting(last, piece.first)
+  var first = piece.first, too_late = before_fit + 1
+  while too_late - first > 1 {
+    invariant piece.first <= first < too_late <= last + 1
+
+    // The run's start is from `first` on, and before `too_late`.
+    invariant fitter.can_fit(too_late, last) and not fitter.can_fit(first, last)
+
+    middle = if too_late > before_fit { before_fit } else { first + (too_late - first) / 2 }
+    if fitter.rules_out(Run { first: middle, last }) { first = middle } else { too_late = middle }
+  }
+
+  Run { first, last }
+}
