@@ -74,8 +74,7 @@ pub fn place_in(fitter: Fitter, run: Run) -> Run {
 }
 
 // Drops as many records from the end of a piece as its conflict can do without, and then as many
-// from its start. Each is a binary search, since records that don't fit can't fit with more added.
-// It first tries one more record than plainly fits, which is usually the answer.
+// from its start.
 fn without_spare_ends(fitter: Fitter, piece: Run) -> Run {
   proved require 0 <= piece.first <= piece.last < fitter.book.records.size
   proved require not fitter.can_fit(piece.first, piece.last)
@@ -83,33 +82,54 @@ fn without_spare_ends(fitter: Fitter, piece: Run) -> Run {
   claim piece.first <= result.first <= result.last <= piece.last
     and is_least_conflict(fitter, result)
 
-  after_fit = piece.first + fitter.plainly_fitting(piece.first, piece.last)
-  var last = piece.last, too_soon = after_fit - 1
-  while last - too_soon > 1 {
-    invariant piece.first - 1 <= too_soon < last <= piece.last
-
-    // The run's end is after `too_soon`, and no later than `last`.
-    invariant fitter.can_fit(piece.first, too_soon) and not fitter.can_fit(piece.first, last)
-
-    middle = if too_soon < after_fit { after_fit } else { too_soon + (last - too_soon) / 2 }
-    if fitter.rules_out(Run { first: piece.first, last: middle }) {
-      last = middle
-    } else {
-      too_soon = middle
-    }
-  }
-
-  before_fit = last - fitter.plainly_fitting(last, piece.first)
-  var first = piece.first, too_late = before_fit + 1
-  while too_late - first > 1 {
-    invariant piece.first <= first < too_late <= last + 1
-
-    // The run's start is from `first` on, and before `too_late`.
-    invariant fitter.can_fit(too_late, last) and not fitter.can_fit(first, last)
-
-    middle = if too_late > before_fit { before_fit } else { first + (too_late - first) / 2 }
-    if fitter.rules_out(Run { first: middle, last }) { first = middle } else { too_late = middle }
-  }
-
-  Run { first, last }
+  shortened = shortest_conflict(fitter, piece.first, piece.last)
+  shortest_conflict(fitter, shortened.last, shortened.first)
 }
+
+// Returns the fewest records from `start` toward `end` that don't fit. It's a binary search, since
+// records that don't fit can't fit with more added.
+fn shortest_conflict(fitter: Fitter, start: Int, end: Int) -> Run {
+  proved require 0 <= start < fitter.book.records.size and 0 <= end < fitter.book.records.size
+  proved require not fitter.can_fit(min(start, end), max(start, end))
+  claim min(start, end) <= result.first <= result.last <= max(start, end) and result.is_own_place()
+  claim not fitter.can_fit(result.first, result.last)
+  claim if start <= end {
+    result.first == start and fitter.can_fit(start, result.last - 1)
+  }
+
+  claim if end <= start {
+    result.last == start and fitter.can_fit(result.first + 1, start)
+  }
+
+  var fitting: Int = fitter.plainly_fitting(start, end), conflicting = (end - start).abs() + 1
+
+  // One more record than plainly fits is usually the answer.
+  var count = fitting + 1
+  while conflicting - fitting > 1 {
+    invariant 0 <= fitting < conflicting <= (end - start).abs() + 1
+    invariant conflicting - fitting == 1 or fitting < count < conflicting
+    invariant can_fit(fitter, run_toward(start, end, fitting))
+    invariant not can_fit(fitter, run_toward(start, end, conflicting))
+
+    if fitter.rules_out(run_toward(start, end, count)) {
+      conflicting = count
+    } else {
+      fitting = count
+    }
+
+    count = (fitting + conflicting) / 2
+  }
+
+  run_toward(start, end, conflicting)
+}
+
+// Returns `count` records, from `start` toward `end`.
+fn run_toward(start: Int, end: Int, count: Int) -> Run {
+  if start <= end {
+    Run { first: start, last: start + count - 1 }
+  } else {
+    Run { first: start - count + 1, last: start }
+  }
+}
+
+spec fn can_fit(fitter: Fitter, run: Run) -> Bool { fitter.can_fit(run.first, run.last) }
