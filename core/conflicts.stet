@@ -13,6 +13,12 @@ pub spec fn needs_both_ends(book: Logbook, run: Run) -> Bool {
     and book.run_can_fit(run.first, run.last - 1, calendar)
 }
 
+spec fn is_conflict(fitter: Fitter, run: Run) -> Bool {
+  0 <= run.first <= run.last < fitter.book.records.size and not can_fit(fitter, run)
+}
+
+spec fn can_fit(fitter: Fitter, run: Run) -> Bool { fitter.can_fit(run.first, run.last) }
+
 spec fn is_least_conflict(fitter: Fitter, run: Run) -> Bool {
   not fitter.can_fit(run.first, run.last)
     and fitter.can_fit(run.first + 1, run.last)
@@ -27,38 +33,69 @@ pub fn short_run(fitter: Fitter) -> Run {
   claim needs_both_ends(fitter.book, result) and result.is_own_place()
   claim not fitter.can_fit(result.first, result.last)
 
+  piece = match try_neighbors(fitter) {
+    :conflict(neighbors) => neighbors
+    :fits_until(lasts) => longer_conflict(fitter, lasts)
+  }
+
+  without_spare_ends(fitter, piece)
+}
+
+// Either two neighbors that conflict, or for each record, the last that it's known to fit up to.
+type Neighbors = conflict(Run) | fits_until(List<Int>)
+
+// Goes through the logbook in stretches that plainly fit, and tries the pair at the end of each. It
+// stops at the first conflict, since a logbook can have thousands, and each is slow to pass.
+fn try_neighbors(fitter: Fitter) -> Neighbors {
+  claim never panics
+  claim match result {
+    :conflict(pair) => is_conflict(fitter, pair)
+    :fits_until(lasts) => lasts.size == fitter.book.records.size and all_fit_until(fitter, lasts)
+  }
+
   count = fitter.book.records.size
-  var stride = 1, fits_until = List<Int>()
-  while stride <= count {
-    // The last stride's first piece would be the whole logbook, and that doesn't fit.
-    invariant 1 <= stride <= count
-    invariant (stride == 1 or fits_until.size == count) and fit_until(fitter, fits_until)
+  var lasts = List<Int>()
+  while lasts.size < count {
+    decreases count - lasts.size
+    invariant lasts.size <= count and all_fit_until(fitter, lasts)
 
+    // The stretch is empty if its first record doesn't fit by itself.
+    first = lasts.size
+    last = first + fitter.plainly_fitting(first, count - 1) - 1
+    edge = max(first, last)
+    lasts.grow_to(edge + 1, last)
+
+    pair = Run { first: edge, last: min(edge + 1, count - 1) }
+    if pair.last > last and fitter.rules_out(pair) { return :conflict(pair) }
+  }
+
+  :fits_until(lasts)
+}
+
+// Tries overlapping pieces of four records, then eight and so on, but none that's known to fit. If
+// they all fit, it takes the whole logbook to conflict.
+fn longer_conflict(fitter: Fitter, fits_until: [Int]) -> Run {
+  proved require bounds.is_impossible(fitter.book) and fitter.book.records.size > 0
+  proved require fits_until.size == fitter.book.records.size and all_fit_until(fitter, fits_until)
+  claim never panics
+  claim is_conflict(fitter, result)
+
+  count = fitter.book.records.size
+  var stride = 2
+  while 2 * stride < count {
     for start in 0..count by stride {
-      invariant (if stride == 1 { start } else { count }) <= fits_until.size <= count
-      invariant fit_until(fitter, fits_until)
-      invariant start == 0 or 2 * stride < count
-
-      // The first stride finds long stretches that fit, and no piece within one need be tried.
-      if start == fits_until.size {
-        last = start + fitter.plainly_fitting(start, count - 1) - 1
-        fits_until.grow_to(max(last, start) + 1, last)
-      }
-
       piece = Run { first: start, last: min(start + 2 * stride, count) - 1 }
-      if piece.last > fits_until[start] and fitter.rules_out(piece) {
-        return without_spare_ends(fitter, piece)
-      }
+      if piece.last > fits_until[start] and fitter.rules_out(piece) { return piece }
     }
 
     stride *= 2
   }
 
-  panic("the logbook has a contradiction")
+  Run { first: 0, last: count - 1 }
 }
 
 // Whether the records fit from each one to its entry.
-spec fn fit_until(fitter: Fitter, lasts: [Int]) -> Bool {
+spec fn all_fit_until(fitter: Fitter, lasts: [Int]) -> Bool {
   every first, last in lasts { fitter.can_fit(first, last) }
 }
 
@@ -76,8 +113,7 @@ pub fn place_in(fitter: Fitter, run: Run) -> Run {
 // Drops as many records from the end of a piece as its conflict can do without, and then as many
 // from its start.
 fn without_spare_ends(fitter: Fitter, piece: Run) -> Run {
-  proved require 0 <= piece.first <= piece.last < fitter.book.records.size
-  proved require not fitter.can_fit(piece.first, piece.last)
+  proved require is_conflict(fitter, piece)
   claim needs_both_ends(fitter.book, result) and result.is_own_place()
   claim piece.first <= result.first <= result.last <= piece.last
     and is_least_conflict(fitter, result)
@@ -131,5 +167,3 @@ fn run_toward(start: Int, end: Int, count: Int) -> Run {
     Run { first: start - count + 1, last: start }
   }
 }
-
-spec fn can_fit(fitter: Fitter, run: Run) -> Bool { fitter.can_fit(run.first, run.last) }
