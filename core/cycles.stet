@@ -32,6 +32,24 @@ spec fn local_at(clock: Zone, instant: Instant) -> Int {
   instant + offset_seconds_at(clock, instant) * one_second
 }
 
+// How many more plain tries a search makes before it looks at cycles. Most searches end before
+// that, and would only be slowed by a look. When the look comes changes no answer.
+pub type Patience { tries_left: Int } where tries_left >= 0
+
+// Most pairs are settled at the first try.
+pub fn Patience.for_pair() -> Patience { Patience { tries_left: 1 } }
+
+// Most runs are settled in a pass or two, which takes a try for each record. A look costs about as
+// much as one pass, so after four it adds only a quarter to the work that's been done.
+pub fn Patience.for_run(records: Size) -> Patience { Patience { tries_left: 4 * records } }
+
+// Counts a try, and returns true if it's time to look. That only happens once.
+pub fn Patience.runs_out(edit self) -> Bool {
+  if @tries_left == 0 { return false }
+  @tries_left -= 1
+  @tries_left == 0
+}
+
 // Whether two neighbors are seen to fit only if the clocks change between them.
 pub fn need_change(earlier: Partial, gap: Gap, later: Partial) -> Bool {
   claim never panics

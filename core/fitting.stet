@@ -1,7 +1,7 @@
 // Decides whether a run of records can all be right within a period.
 
 import ./bounds
-import ./cycles
+import ./cycles { Patience }
 import ./logbook { Logbook }
 import ./problem { Problem, Run }
 import ./spans { Distance, Instant, Span, calendar }
@@ -51,7 +51,7 @@ pub fn Fitter.rules_out(self, run: Run) -> Bool {
   spec var times: List<Instant> =
     @windows.map(_ => calendar.first).with_item_at(run.first, soonest[0])
   var center = run.first, first = run.first, last = run.first
-  var changes = Map<Int, Distance>(), patience = 4 * soonest.size
+  var changes = Map<Int, Distance>(), patience = Patience.for_run(soonest.size)
   while run.first < first or last < run.last {
     // Each turn moves a record on, or takes one in.
     decreases (soonest.sum(instant => calendar.last - instant), @windows.size - (last - first))
@@ -68,9 +68,7 @@ pub fn Fitter.rules_out(self, run: Run) -> Bool {
       }
     }
 
-    // Most runs are settled in a pass or two, so it's only then worth looking at their cycles.
-    if patience == 1 { changes = cycles.changes_needed(@book, run.first, run.last) }
-    if patience > 0 { patience -= 1 }
+    if patience.runs_out() { changes = cycles.changes_needed(@book, run.first, run.last) }
 
     goes_forward = last < run.last and (first == run.first or last - center <= center - first)
     (edge, next) = if goes_forward { (last, last + 1) } else { (first, first - 1) }

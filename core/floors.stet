@@ -2,7 +2,7 @@
 // that much of its budget for the records that it hasn't come to, and so doesn't try spending it
 // sooner.
 
-import ./cycles
+import ./cycles { Patience }
 import ./history { Entry, blanks_before }
 import ./logbook { Logbook }
 import ./spans { Instant, Span, calendar }
@@ -138,10 +138,11 @@ fn soonest_after_previous(
   }
 
   gap = book.gap_before(record)
-  var window = try windows[record - 1].clip(start, end), needs_change: Bool? = none
+  var window = try windows[record - 1].clip(start, end)
+  var needs_change = false, patience = Patience.for_pair()
   loop {
     decreases window.last - window.first
-    invariant needs_change is not some(true)
+    invariant not needs_change
       or cycles.need_change(book.records[record - 1], gap, book.records[record])
     invariant every first: Instant {
       every second: Instant {
@@ -153,14 +154,13 @@ fn soonest_after_previous(
 
     earlier = try clock.first_match(book.records[record - 1], window)
     var from = earlier + gap.least()
-    if needs_change == true { from = clock.soon_after_change(from, gap.most()) }
+    if needs_change { from = clock.soon_after_change(from, gap.most()) }
     rest = try windows[record].clip(from, calendar.last)
     later = try clock.first_match(book.records[record], rest)
     if later - earlier <= gap.most() { return later }
     window = try window.clip(later - gap.most(), calendar.last)
 
-    // Most pairs are settled at the first try, without a look at their cycles.
-    if needs_change is none {
+    if patience.runs_out() {
       needs_change = cycles.need_change(book.records[record - 1], gap, book.records[record])
     }
   }
