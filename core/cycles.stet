@@ -179,9 +179,8 @@ fn Cycle.arc_of(self, record: Partial) -> Arc {
   half = record.hour.map(hour => hour / 12) else record.half_day.map(half => Int(half))
   in_day = on_dial(in_half_day, half, 12 * one_hour, 2)
   prove is_arc_of(record, one_day, in_day)
-
-  // The count of days starts on a Thursday.
-  in_week = on_dial(in_day, record.weekday.map(weekday => (Int(weekday) + 4) % 7), one_day, 7)
+  day = record.weekday.map(weekday => weekday.days_after_thursday())
+  in_week = on_dial(in_day, day, one_day, 7)
   prove is_arc_of(record, 7 * one_day, in_week)
 
   match self {

@@ -20,6 +20,9 @@ pub type Fraction = milliseconds(Millisecond) | microseconds(Microsecond)
 pub type HalfDay = am | pm
 pub type Weekday = monday | tuesday | wednesday | thursday | friday | saturday | sunday
 
+// Local times count from 1 January 1970, so each turn of a week starts on a Thursday.
+internal fn Weekday.days_after_thursday(self) -> Int { (Int(self) + 4) % 7 }
+
 // The parts of a time that were written down. Any of them can be left out.
 pub data Partial {
   year: time.Year? = none,
@@ -118,8 +121,7 @@ fn Partial.weekday_stretch_at(self, local: Instant) -> Stretch {
     }
   }
 
-  // The count of days starts on a Thursday.
-  dial_stretch_at(local, one_day, 7, @weekday.map(weekday => (Int(weekday) + 4) % 7))
+  dial_stretch_at(local, one_day, 7, @weekday.map(weekday => weekday.days_after_thursday()))
 }
 
 fn Partial.hour_stretch_at(self, local: Instant) -> Stretch {

@@ -8,11 +8,14 @@ import ./spans { Distance, Instant, Span, SpanSet }
 // No `zone.OffsetSeconds` is this large, so a year begins on any clock within this long of UTC.
 pub const widest_offset = 8 * one_day
 
-// Every clock shows a time that's on the calendar throughout this.
-const inner_calendar = Span {
-  first: spans.first_instant + widest_offset,
-  last: spans.last_instant - widest_offset,
+// Returns the instants at which every clock shows one of these local times, whatever its offset.
+fn on_every_clock(local: Span) -> Span {
+  proved require local.last - local.first >= 2 * widest_offset
+
+  Span { first: local.first + widest_offset, last: local.last - widest_offset }
 }
+
+const inner_calendar = on_every_clock(spans.calendar)
 
 // A span in which the clocks weren't changed.
 pub data Era { span: Span, offset_seconds: zone.OffsetSeconds }
@@ -113,6 +116,8 @@ pub fn WallClock.soon_after_change(self, from: Int, longest: Distance) -> Int {
   if from - longest < era.span.first { from } else { era.span.last + 1 }
 }
 
+// A stretch ends with its era, unless no clock change could matter to it. That spares a search the
+// eras of thousands of years, for a blank record or one whose year is far away.
 fn WallClock.stretch_at(self, record: Partial, instant: Instant) -> Stretch {
   require @period.has(instant)
   claim result.span.has(instant)
@@ -120,35 +125,42 @@ fn WallClock.stretch_at(self, record: Partial, instant: Instant) -> Stretch {
     if result.span.has(other) { shows(@zone, record, other) == result.agrees }
   }
 
-  // A blank record can have thousands of years to itself, and none of their clock changes matter.
   if record == Partial {} and inner_calendar.has(instant) {
-    return Stretch { span: inner_calendar, agrees: true }
+    Stretch { span: inner_calendar, agrees: true }
+  } else {
+    @era_at(instant).stretch_at(record, instant)
   }
+}
 
-  era = @era_at(instant)
-  offset = era.offset_seconds * one_second
+// Every search spends most of its time here, and is a few percent slower without `inline`.
+inline fn Era.stretch_at(self, record: Partial, instant: Instant) -> Stretch {
+  offset = @offset_seconds * one_second
   local = instant + offset
 
   // Near either end of the calendar, the clocks can show a year that no record can have.
-  (from, to, agrees) = if local < spans.first_instant {
-    (era.span.first, spans.first_instant - 1 - offset, false)
-  } else if local > spans.last_instant {
-    (spans.last_instant + 1 - offset, era.span.last, false)
-  } else {
-    found = record.stretch_at(local)
-
-    // No clock change matters deep in the wrong years, and there may be thousands of them.
-    if not found.agrees
-        and found.span.first + widest_offset < era.span.first
-        and era.span.last < found.span.last - widest_offset {
-      span = Span { first: found.span.first + widest_offset, last: found.span.last - widest_offset }
-      return Stretch { span, agrees: false }
-    }
-
-    (found.span.first - offset, found.span.last - offset, found.agrees)
+  if local < spans.first_instant {
+    return @cut(@span.first, spans.first_instant - 1 - offset, agrees: false)
   }
 
-  Stretch { span: era.span.clip(from, to) else panic("both have the instant"), agrees }
+  if local > spans.last_instant {
+    return @cut(spans.last_instant + 1 - offset, @span.last, agrees: false)
+  }
+
+  found = record.stretch_at(local)
+  if not found.agrees and @is_deep_in(found.span) {
+    Stretch { span: on_every_clock(found.span), agrees: false }
+  } else {
+    @cut(found.span.first - offset, found.span.last - offset, found.agrees)
+  }
+}
+
+// Whether every clock shows one of these local times throughout the era, and beyond both its ends.
+fn Era.is_deep_in(self, local: Span) -> Bool {
+  local.first + widest_offset < @span.first and @span.last < local.last - widest_offset
+}
+
+fn Era.cut(self, from: Int, to: Int, agrees: Bool) -> Stretch {
+  Stretch { span: @span.clip(from, to) else panic("both have the instant"), agrees }
 }
 
 // It has the matches up to the point where the search stopped.
