@@ -107,19 +107,19 @@ pub fn Costs.fewest(self) -> Size? {
   cheapest.slips
 }
 
-spec fn sum_within(a: Int?, b: Int?, budget: Int) -> Int? {
-  if a is some(ours) and b is some(theirs) and ours + theirs <= budget {
+spec fn sum_within(a: Int?, b: Int?, max_slips: Int) -> Int? {
+  if a is some(ours) and b is some(theirs) and ours + theirs <= max_slips {
     ours + theirs
   } else {
     none
   }
 }
 
-// Adds the two costs of each instant, and leaves it out if that's over the budget.
-pub fn Costs.plus(self, other: Costs, budget: Size) -> Costs {
+// Adds the two costs of each instant, and leaves it out if that's over `max_slips`.
+pub fn Costs.plus(self, other: Costs, max_slips: Size) -> Costs {
   claim never panics
   claim every instant: Instant {
-    result.at(instant) == sum_within(@at(instant), other.at(instant), budget)
+    result.at(instant) == sum_within(@at(instant), other.at(instant), max_slips)
   }
 
   var sum = Costs {}, i: Size = 0, j: Size = 0
@@ -133,14 +133,14 @@ pub fn Costs.plus(self, other: Costs, budget: Size) -> Costs {
       and (j == other.steps.size or next <= other.steps[j].span.last + 1)
     invariant every instant: Instant {
       if instant < next {
-        sum.at(instant) == sum_within(@at(instant), other.at(instant), budget)
+        sum.at(instant) == sum_within(@at(instant), other.at(instant), max_slips)
       }
     }
 
     ours = @steps[i]
     theirs = other.steps[j]
     slips = ours.slips + theirs.slips
-    if slips <= budget and ours.span.clip(theirs.span.first, theirs.span.last) is some(span) {
+    if slips <= max_slips and ours.span.clip(theirs.span.first, theirs.span.last) is some(span) {
       sum.push(Step { span, slips })
     }
 

@@ -19,11 +19,11 @@ fn Costs.cost_of(self, instant: Int) -> Int? {
   @steps.first_where(step => step.span.has(instant))?.slips
 }
 
-test "a sum has the instants that both have, within the budget" (a: Row, b: Row, budget: Small) {
-  sum = from_row(a).plus(from_row(b), budget)
+test "a sum has the instants that both have, up to the limit" (a: Row, b: Row, max_slips: Small) {
+  sum = from_row(a).plus(from_row(b), max_slips)
   for instant in 0..12 {
     expect sum.cost_of(instant)
-      == if a[instant] is some(x) and b[instant] is some(y) and x + y <= budget {
+      == if a[instant] is some(x) and b[instant] is some(y) and x + y <= max_slips {
         x + y
       } else {
         none

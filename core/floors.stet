@@ -1,5 +1,5 @@
 // Counts slips that there must be, from the neighbors that can't both be right. The search keeps
-// that much of its budget for the records that it hasn't come to, and so doesn't try spending it
+// that much of `max_slips` for the records that it hasn't come to, and so doesn't try spending it
 // sooner.
 
 import ./cycles { Patience }
@@ -12,12 +12,12 @@ import ./wall_clock { WallClock, shows }
 // has an entry for the logbook's end too.
 pub data Floors { before: List<Size>, from: List<Size> }
 
-// Whether no history that's within the budget has fewer slips than they say.
-pub spec fn Floors.hold(self, book: Logbook, budget: Int) -> Bool {
+// Whether no history that's within `max_slips` has fewer slips than they say.
+pub spec fn Floors.hold(self, book: Logbook, max_slips: Int) -> Bool {
   @before.size == book.records.size + 1
     and @from.size == book.records.size + 1
     and every entries: List<Entry> {
-      if history.fits(book, budget, entries) { @are_under(entries) }
+      if history.fits(book, max_slips, entries) { @are_under(entries) }
     }
 }
 
@@ -57,10 +57,10 @@ pub fn find(book: Logbook, clock: WallClock, windows: [Span], max_slips: Size) -
   proved require windows.size == book.records.size
   claim never panics
   claim result.before.size == windows.size + 1 and result.from.size == windows.size + 1
-  claim every budget: Int {
-    if history.lose_nothing(book, budget, windows) { result.hold(book, budget) }
+  claim every any_max: Int {
+    if history.lose_nothing(book, any_max, windows) { result.hold(book, any_max) }
   } by {
-    clashes_add_up(book, budget, windows, result)
+    clashes_add_up(book, any_max, windows, result)
   }
 
   count = windows.size
@@ -178,10 +178,10 @@ spec fn counts_on(
   floor == newer or floor == older + 1 and is_clash(book, windows, record)
 }
 
-proof fn clashes_add_up(book: Logbook, budget: Int, windows: [Span], floors: Floors) {
+proof fn clashes_add_up(book: Logbook, max_slips: Int, windows: [Span], floors: Floors) {
   spec count = book.records.size
 
-  require history.lose_nothing(book, budget, windows)
+  require history.lose_nothing(book, max_slips, windows)
   require floors.before.size == count + 1 and floors.from.size == count + 1
   require floors.before[0] == 0 and floors.from[count] == 0
   require count == 0 or floors.before[1] == 0 and floors.from[count - 1] == 0
@@ -190,10 +190,10 @@ proof fn clashes_add_up(book: Logbook, budget: Int, windows: [Span], floors: Flo
       and counts_on(book, windows, k, floors.from[k + 1], floors.from[k], floors.from[k - 1])
   }
 
-  claim floors.hold(book, budget)
+  claim floors.hold(book, max_slips)
 
   prove every entries: List<Entry> {
-    if history.fits(book, budget, entries) { floors.are_under(entries) }
+    if history.fits(book, max_slips, entries) { floors.are_under(entries) }
   } by {
     // A history with neither of a pair blank shows that they don't clash.
     prove every k in 1..count {

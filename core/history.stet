@@ -10,8 +10,8 @@ pub data Entry { instant: Instant, is_blank: Bool }
 
 // Whether the logbook fits at a history's times, with no more than so many records left blank. If
 // that's the fewest that will do, those records are an explanation.
-pub spec fn fits(book: Logbook, slips: Int, history: [Entry]) -> Bool {
-  run_fits(book, 0, history.size, history) and blanks_before(history, history.size) <= slips
+pub spec fn fits(book: Logbook, max_slips: Int, history: [Entry]) -> Bool {
+  run_fits(book, 0, history.size, history) and blanks_before(history, history.size) <= max_slips
 }
 
 // Only looks at the records from `from` until just before `until`, and the gaps between them.
@@ -47,8 +47,8 @@ pub spec fn blanks_from(history: [Entry], record: Int) -> Int {
   blanks_before(history, history.size) - blanks_before(history, record)
 }
 
-pub spec fn needs_more_than(book: Logbook, slips: Int) -> Bool {
-  every history: List<Entry> { not fits(book, slips, history) }
+pub spec fn needs_more_than(book: Logbook, max_slips: Int) -> Bool {
+  every history: List<Entry> { not fits(book, max_slips, history) }
 }
 
 pub spec fn is_fewest(book: Logbook, slips: Int) -> Bool {
@@ -69,10 +69,10 @@ pub spec fn can_be_wrong_at(book: Logbook, slips: Int, record: Int, instant: Ins
   }
 }
 
-// Whether the windows leave out no history that's within the budget.
-pub spec fn lose_nothing(book: Logbook, budget: Int, windows: [Span]) -> Bool {
+// Whether the windows leave out no history that's within `max_slips`.
+pub spec fn lose_nothing(book: Logbook, max_slips: Int, windows: [Span]) -> Bool {
   windows.size == book.records.size and every history: List<Entry> {
-    if fits(book, budget, history) {
+    if fits(book, max_slips, history) {
       every i in 0..history.size { windows[i].has(history[i].instant) }
     }
   }
@@ -85,23 +85,23 @@ pub spec data Part { from: Int, until: Int }
 pub spec fn part_can_have(
   book: Logbook,
   part: Part,
-  slips: Int,
+  max_slips: Int,
   record: Int,
   instant: Instant,
 ) -> Bool {
-  any history: List<Entry> { part_has(book, part, slips, record, instant, history) }
+  any history: List<Entry> { part_has(book, part, max_slips, record, instant, history) }
 }
 
 spec fn part_has(
   book: Logbook,
   part: Part,
-  slips: Int,
+  max_slips: Int,
   record: Int,
   instant: Instant,
   history: [Entry],
 ) -> Bool {
   run_fits(book, part.from, part.until, history)
-    and blanks_before(history, part.until) - blanks_before(history, part.from) <= slips
+    and blanks_before(history, part.until) - blanks_before(history, part.from) <= max_slips
     and 0 <= record < history.size
     and history[record].instant == instant
 }
@@ -115,8 +115,8 @@ pub spec fn slips_at(book: Logbook, record: Int, instant: Instant) -> Int {
 }
 
 // A record that the clock doesn't show at its time has to be one of the blanks.
-pub proof fn counts_record(book: Logbook, slips: Int, history: [Entry], record: Int) {
-  require fits(book, slips, history) and 0 <= record < history.size
+pub proof fn counts_record(book: Logbook, max_slips: Int, history: [Entry], record: Int) {
+  require fits(book, max_slips, history) and 0 <= record < history.size
   claim blanks_before(history, record) + slips_at(book, record, history[record].instant)
     <= blanks_before(history, record + 1)
 }
@@ -142,30 +142,24 @@ pub proof fn parts_join(
   whole: Part,
   cut: Int,
   earlier: Instant,
-  slips_before: Int,
+  max_before: Int,
   later: Instant,
-  slips_after: Int,
+  max_after: Int,
 ) {
   require 0 <= whole.from < cut < whole.until <= book.records.size
-  require part_can_have(book, Part { from: whole.from, until: cut }, slips_before, cut - 1, earlier)
-  require part_can_have(book, Part { from: cut, until: whole.until }, slips_after, cut, later)
+  require part_can_have(book, Part { from: whole.from, until: cut }, max_before, cut - 1, earlier)
+  require part_can_have(book, Part { from: cut, until: whole.until }, max_after, cut, later)
   require book.limits_before(cut).allows(later - earlier)
-  claim part_can_have(book, whole, slips_before + slips_after, cut - 1, earlier)
-  claim part_can_have(book, whole, slips_before + slips_after, cut, later)
+  claim part_can_have(book, whole, max_before + max_after, cut - 1, earlier)
+  claim part_can_have(book, whole, max_before + max_after, cut, later)
 
-  slips = slips_before + slips_after
+  max_slips = max_before + max_after
   prove every start: List<Entry> {
     every end: List<Entry> {
-      if part_has(
-        book,
-        Part { from: whole.from, until: cut },
-        slips_before,
-        cut - 1,
-        earlier,
-        start,
-      ) and part_has(book, Part { from: cut, until: whole.until }, slips_after, cut, later, end) {
-        part_can_have(book, whole, slips, cut - 1, earlier)
-          and part_can_have(book, whole, slips, cut, later)
+      if part_has(book, Part { from: whole.from, until: cut }, max_before, cut - 1, earlier, start)
+          and part_has(book, Part { from: cut, until: whole.until }, max_after, cut, later, end) {
+        part_can_have(book, whole, max_slips, cut - 1, earlier)
+          and part_can_have(book, whole, max_slips, cut, later)
       }
     }
   } by {

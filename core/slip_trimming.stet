@@ -1,4 +1,4 @@
-// Shrinks each record's window to what a budget of slips allows. Like the plain trimming, it
+// Shrinks each record's window to what a limit on slips allows. Like the plain trimming, it
 // changes no answer, but spares the search all the years that it would take too many slips to get
 // to.
 
@@ -19,19 +19,19 @@ pub fn trim(
   clock: WallClock,
   untrimmed: [Span],
   floors: Floors,
-  budget: Size,
+  max_slips: Size,
 ) -> List<Span>? {
   proved require identical(clock.zone, book.clock) and clock.period.holds_all(untrimmed)
-  proved require lose_nothing(book, budget, untrimmed) and floors.hold(book, budget)
-  proved require 0 < untrimmed.size and budget <= untrimmed.size
+  proved require lose_nothing(book, max_slips, untrimmed) and floors.hold(book, max_slips)
+  proved require 0 < untrimmed.size and max_slips <= untrimmed.size
   claim never panics
   claim if result is some(trimmed) {
-    lose_nothing(book, budget, trimmed) and clock.period.holds_all(trimmed)
+    lose_nothing(book, max_slips, trimmed) and clock.period.holds_all(trimmed)
   } else {
-    history.needs_more_than(book, budget)
+    history.needs_more_than(book, max_slips)
   }
 
-  backward(book, clock, try forward(book, clock, untrimmed, floors, budget), floors, budget)
+  backward(book, clock, try forward(book, clock, untrimmed, floors, max_slips), floors, max_slips)
 }
 
 fn forward(
@@ -39,25 +39,25 @@ fn forward(
   clock: WallClock,
   untrimmed: [Span],
   floors: Floors,
-  budget: Size,
+  max_slips: Size,
 ) -> List<Span>? {
   proved require identical(clock.zone, book.clock) and clock.period.holds_all(untrimmed)
-  proved require lose_nothing(book, budget, untrimmed) and floors.hold(book, budget)
-  proved require 0 < untrimmed.size and budget <= untrimmed.size
+  proved require lose_nothing(book, max_slips, untrimmed) and floors.hold(book, max_slips)
+  proved require 0 < untrimmed.size and max_slips <= untrimmed.size
   claim never panics
   claim if result is some(trimmed) {
-    lose_nothing(book, budget, trimmed) and clock.period.holds_all(trimmed)
+    lose_nothing(book, max_slips, trimmed) and clock.period.holds_all(trimmed)
   } else {
-    history.needs_more_than(book, budget)
+    history.needs_more_than(book, max_slips)
   }
 
   var windows = copy untrimmed
-  var ladder = List.filled(try Size.of(budget - floors.from[0] + 1), windows[0])
+  var ladder = List.filled(try Size.of(max_slips - floors.from[0] + 1), windows[0])
   for i in 0..windows.size {
-    invariant lose_nothing(book, budget, windows) and clock.period.holds_all(windows)
+    invariant lose_nothing(book, max_slips, windows) and clock.period.holds_all(windows)
     invariant every entries: List<Entry> {
-      if history.fits(book, budget, entries) {
-        spare = budget - blanks_before(entries, i) - floors.from[i]
+      if history.fits(book, max_slips, entries) {
+        spare = max_slips - blanks_before(entries, i) - floors.from[i]
         holds(ladder, spare, entries[max(i - 1, 0)].instant)
       }
     }
@@ -66,13 +66,13 @@ fn forward(
     if i > 0 { ladder = moved(ladder, gap.least(), gap.most(), windows[i]) }
 
     freed = floors.from[i] - floors.from[i + 1]
-    most_spare = budget - floors.before[i + 1] - floors.from[i + 1]
-    ladder = charged(ladder, clock, book.records[i], freed, most_spare)
+    max_spare = max_slips - floors.before[i + 1] - floors.from[i + 1]
+    ladder = charged(ladder, clock, book.records[i], freed, max_spare)
     prove every entries: List<Entry> {
-      if history.fits(book, budget, entries) {
+      if history.fits(book, max_slips, entries) {
         holds(
           ladder,
-          budget - blanks_before(entries, i + 1) - floors.from[i + 1],
+          max_slips - blanks_before(entries, i + 1) - floors.from[i + 1],
           entries[i].instant,
         )
       }
@@ -89,26 +89,26 @@ fn backward(
   clock: WallClock,
   untrimmed: [Span],
   floors: Floors,
-  budget: Size,
+  max_slips: Size,
 ) -> List<Span>? {
   proved require identical(clock.zone, book.clock) and clock.period.holds_all(untrimmed)
-  proved require lose_nothing(book, budget, untrimmed) and floors.hold(book, budget)
-  proved require 0 < untrimmed.size and budget <= untrimmed.size
+  proved require lose_nothing(book, max_slips, untrimmed) and floors.hold(book, max_slips)
+  proved require 0 < untrimmed.size and max_slips <= untrimmed.size
   claim never panics
   claim if result is some(trimmed) {
-    lose_nothing(book, budget, trimmed) and clock.period.holds_all(trimmed)
+    lose_nothing(book, max_slips, trimmed) and clock.period.holds_all(trimmed)
   } else {
-    history.needs_more_than(book, budget)
+    history.needs_more_than(book, max_slips)
   }
 
   last = untrimmed.size - 1
   var windows = copy untrimmed
-  var ladder = List.filled(try Size.of(budget - floors.before[last + 1] + 1), windows[last])
+  var ladder = List.filled(try Size.of(max_slips - floors.before[last + 1] + 1), windows[last])
   for i in reverse 0..windows.size {
-    invariant lose_nothing(book, budget, windows) and clock.period.holds_all(windows)
+    invariant lose_nothing(book, max_slips, windows) and clock.period.holds_all(windows)
     invariant every entries: List<Entry> {
-      if history.fits(book, budget, entries) {
-        spare = budget - blanks_from(entries, i) - floors.before[i]
+      if history.fits(book, max_slips, entries) {
+        spare = max_slips - blanks_from(entries, i) - floors.before[i]
         holds(ladder, spare, entries[min(i, last)].instant)
       }
     }
@@ -119,24 +119,24 @@ fn backward(
     }
 
     prove every entries: List<Entry> {
-      if history.fits(book, budget, entries) {
+      if history.fits(book, max_slips, entries) {
         holds(
           ladder,
-          budget - blanks_from(entries, i + 1) - floors.before[i + 1],
+          max_slips - blanks_from(entries, i + 1) - floors.before[i + 1],
           entries[i].instant,
         )
       }
     }
 
     freed = floors.before[i + 1] - floors.before[i]
-    most_spare = budget - floors.before[i] - floors.from[i]
-    ladder = charged(ladder, clock, book.records[i], freed, most_spare)
+    max_spare = max_slips - floors.before[i] - floors.from[i]
+    ladder = charged(ladder, clock, book.records[i], freed, max_spare)
     prove every entries: List<Entry> {
-      if history.fits(book, budget, entries) {
-        holds(ladder, budget - blanks_from(entries, i) - floors.before[i], entries[i].instant)
+      if history.fits(book, max_slips, entries) {
+        holds(ladder, max_slips - blanks_from(entries, i) - floors.before[i], entries[i].instant)
       }
     } by {
-      history.counts_record(book, budget, entries, i)
+      history.counts_record(book, max_slips, entries, i)
     }
 
     windows[i] = try ladder.first()
@@ -178,16 +178,16 @@ fn charged(
   clock: WallClock,
   record: Partial,
   freed: Int,
-  most_spare: Int,
+  max_spare: Int,
 ) -> List<Span> {
   proved require clock.period.holds_all(ladder)
-  proved require -(1 << 56) <= freed <= 1 << 56 and most_spare <= 1 << 56
+  proved require -(1 << 56) <= freed <= 1 << 56 and max_spare <= 1 << 56
   claim clock.period.holds_all(result)
   claim every had: Int {
     every left: Int {
       every instant: Instant {
         cost = if shows(clock.zone, record, instant) { 0 } else { 1 }
-        if holds(ladder, had, instant) and 0 <= left <= min(had + freed - cost, most_spare) {
+        if holds(ladder, had, instant) and 0 <= left <= min(had + freed - cost, max_spare) {
           holds(result, left, instant)
         }
       }
@@ -196,7 +196,7 @@ fn charged(
 
   var rungs = List<Span>()
   var right = trim_to_matches(clock, record, ladder.first() else return rungs)
-  for spare in 0..most_spare + 1 {
+  for spare in 0..max_spare + 1 {
     invariant rungs.size == spare and clock.period.holds_all(rungs)
     invariant right is not some(span) or clock.period.holds_all([span])
     invariant every had: Int {

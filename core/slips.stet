@@ -76,8 +76,8 @@ type Search { book: read Logbook, clock: read WallClock, allowed: [SpanSet] }
   claim identical(@clock.zone, @book.clock) and @allowed.size > 0
   claim keep_every_history(@book, @allowed) and are_allowed(@book, @clock.period, @allowed)
 
-// Goes forward with larger and larger budgets, until one is enough. The work grows with the part of
-// a budget that's over the floor, so that part starts small whatever the allowance is.
+// Goes forward with larger and larger limits on slips, until one is enough. The work grows with the
+// part of a limit that's over the floor, so that part starts small whatever `max_slips` is.
 fn Search.up_to(self, max_slips: Size) -> List<Costs>? fails Problem {
   proved require needs_more_than(@book, 0) and max_slips <= @book.records.size
   claim never panics
@@ -95,19 +95,20 @@ fn Search.up_to(self, max_slips: Size) -> List<Costs>? fails Problem {
 
   windows = @whole_windows()
   known = floors.find(@book, @clock, windows, max_slips)
-  var least: Int = max(known.from[0], 1), most: Int = least
-  while least <= max_slips {
-    decreases max_slips - least
-    invariant known.from[0] <= least and (least > max_slips or least <= most <= max_slips)
-    invariant needs_more_than(@book, min(least - 1, max_slips))
+  var min_tried: Int = max(known.from[0], 1), max_tried: Int = min_tried
+  while min_tried <= max_slips {
+    decreases max_slips - min_tried
+    invariant known.from[0] <= min_tried
+      and (min_tried > max_slips or min_tried <= max_tried <= max_slips)
+    invariant needs_more_than(@book, min(min_tried - 1, max_slips))
 
-    if slip_trimming.trim(@book, @clock, windows, known, most) is some(near)
-        and @between(near, least, most) is some(so_far) {
+    if slip_trimming.trim(@book, @clock, windows, known, max_tried) is some(near)
+        and @between(near, min_tried, max_tried) is some(so_far) {
       return so_far
     }
 
-    least = most + 1
-    most = next_budget(most, known.from[0], max_slips)
+    min_tried = max_tried + 1
+    max_tried = next_max(max_tried, known.from[0], max_slips)
   }
 
   none
@@ -116,53 +117,24 @@ fn Search.up_to(self, max_slips: Size) -> List<Costs>? fails Problem {
 fn Search.whole_windows(self) -> List<Span> {
   claim never panics
   claim @clock.period.holds_all(result) and result.size == @book.records.size
-  claim every budget: Int { lose_nothing(@book, budget, result) }
+  claim every max_slips: Int { lose_nothing(@book, max_slips, result) }
 
   @allowed.map(set => set.hull() else panic("the blank logbook fits"))
 }
 
-// Doubles the part of a budget that's over the floor.
-fn next_budget(budget: Size, floor: Size, most: Size) -> Size {
-  proved require floor <= budget
+// Doubles the part of a limit that's over the floor.
+fn next_max(max_tried: Size, floor: Size, max_slips: Size) -> Size {
+  proved require floor <= max_tried
 
-  min(floor + 2 * (budget - floor) + 1, most)
+  min(floor + 2 * (max_tried - floor) + 1, max_slips)
 }
 
-// Tries the budgets from `least` to `most` in the same way. Neighbors that would fit a year apart
-// may clash in trimmed windows, so the floor is found again. It's then often exact.
-fn Search.between(self, windows: [Span], least: Size, most: Size) -> List<Costs>? fails Problem {
-  proved require lose_nothing(@book, most, windows) and @clock.period.holds_all(windows)
-  proved require least <= most <= @book.records.size
-  claim never panics
-  claim if fails {
-    fails :too_many_alternatives(_) and @book.max_alternatives is not none
-  }
-
-  claim if succeeds {
-    if result is some(so_far) { @is_finished(most, so_far) } else { needs_more_than(@book, most) }
-  }
-
-  known = floors.find(@book, @clock, windows, most)
-  if known.from[0] > most { return none }
-
-  var budget: Size = max(least, known.from[0])
-  loop {
-    decreases most - budget
-
-    if slip_trimming.trim(@book, @clock, windows, known, budget) is some(trimmed)
-        and @forward(trimmed, known, budget) is some(so_far) {
-      return so_far
-    }
-
-    if budget == most { return none }
-    budget = next_budget(budget, known.from[0], most)
-  }
-}
-
-// Returns the slips that it takes up to and including each record, or none if they go over budget.
-fn Search.forward(self, windows: [Span], known: Floors, budget: Size) -> List<Costs>?
+// Tries the limits from `min_slips` to `max_slips` in the same way. Neighbors that would fit a year
+// apart may clash in trimmed windows, so the floor is found again. It's then often exact.
+fn Search.between(self, windows: [Span], min_slips: Size, max_slips: Size) -> List<Costs>?
     fails Problem {
-  proved require lose_nothing(@book, budget, windows) and known.hold(@book, budget)
+  proved require lose_nothing(@book, max_slips, windows) and @clock.period.holds_all(windows)
+  proved require min_slips <= max_slips <= @book.records.size
   claim never panics
   claim if fails {
     fails :too_many_alternatives(_) and @book.max_alternatives is not none
@@ -170,17 +142,52 @@ fn Search.forward(self, windows: [Span], known: Floors, budget: Size) -> List<Co
 
   claim if succeeds {
     if result is some(so_far) {
-      @is_finished(budget, so_far)
+      @is_finished(max_slips, so_far)
     } else {
-      needs_more_than(@book, budget)
+      needs_more_than(@book, max_slips)
+    }
+  }
+
+  known = floors.find(@book, @clock, windows, max_slips)
+  if known.from[0] > max_slips { return none }
+
+  var max_tried: Size = max(min_slips, known.from[0])
+  loop {
+    decreases max_slips - max_tried
+
+    if slip_trimming.trim(@book, @clock, windows, known, max_tried) is some(trimmed)
+        and @forward(trimmed, known, max_tried) is some(so_far) {
+      return so_far
+    }
+
+    if max_tried == max_slips { return none }
+    max_tried = next_max(max_tried, known.from[0], max_slips)
+  }
+}
+
+// Returns the slips that it takes up to and including each record, or none if they go over
+// `max_slips`.
+fn Search.forward(self, windows: [Span], known: Floors, max_slips: Size) -> List<Costs>?
+    fails Problem {
+  proved require lose_nothing(@book, max_slips, windows) and known.hold(@book, max_slips)
+  claim never panics
+  claim if fails {
+    fails :too_many_alternatives(_) and @book.max_alternatives is not none
+  }
+
+  claim if succeeds {
+    if result is some(so_far) {
+      @is_finished(max_slips, so_far)
+    } else {
+      needs_more_than(@book, max_slips)
     }
   }
 
   var so_far = List<Costs>()
   for record, window in windows {
     invariant so_far.size == record and @has_allowed(so_far)
-    invariant record == 0 or so_far[record - 1].fewest() is some(slips) and slips <= budget
-    invariant miss_nothing(@book, budget, so_far) and can_all_be_met(@book, so_far)
+    invariant record == 0 or so_far[record - 1].fewest() is some(slips) and slips <= max_slips
+    invariant miss_nothing(@book, max_slips, so_far) and can_all_be_met(@book, so_far)
 
     gap = @book.gap_before(record)
     reached = if record == 0 {
@@ -191,30 +198,30 @@ fn Search.forward(self, windows: [Span], known: Floors, budget: Size) -> List<Co
 
     prove can_arrive(@book, record, reached)
 
-    costs = @charge(record, reached, try Size.of(budget - known.from[record + 1]))
-    proof charge_misses_nothing(self, known, budget, record, reached, costs)
-    proof charge_can_be_met(self, record, reached, costs, budget - known.from[record + 1])
+    costs = @charge(record, reached, try Size.of(max_slips - known.from[record + 1]))
+    proof charge_misses_nothing(self, known, max_slips, record, reached, costs)
+    proof charge_can_be_met(self, record, reached, costs, max_slips - known.from[record + 1])
     if costs.steps.is_empty() { return none }
     so_far.push(costs)
   }
 
-  proof forward_finishes(self, budget, so_far)
+  proof forward_finishes(self, max_slips, so_far)
   so_far
 }
 
 // Adds a slip to each instant at which the clock doesn't show the record.
-fn Search.charge(self, record: Int, reached: Costs, budget: Size) -> Costs fails Problem {
+fn Search.charge(self, record: Int, reached: Costs, max_slips: Size) -> Costs fails Problem {
   proved require 0 <= record < @allowed.size
   claim if fails {
     fails :too_many_alternatives(_) and @book.max_alternatives is not none
   }
 
   claim if succeeds {
-    is_charged(@book, record, @allowed[record], reached, budget, result)
+    is_charged(@book, record, @allowed[record], reached, max_slips, result)
   }
 
-  before = reached.plus(Costs.of(@allowed[record]), budget)
-  before.plus(Costs.one_outside(@matches(record, before.instants())), budget)
+  before = reached.plus(Costs.of(@allowed[record]), max_slips)
+  before.plus(Costs.one_outside(@matches(record, before.instants())), max_slips)
 }
 
 // Keeps the instants at which the slips up to a record, and those after it, add up to the fewest.

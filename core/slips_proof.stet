@@ -30,8 +30,8 @@ spec fn Search.has_allowed(self, so_far: [Costs]) -> Bool {
   }
 }
 
-spec fn costs_at_most(costs: Costs, instant: Instant, most: Int) -> Bool {
-  costs.at(instant) is some(slips) and slips <= most
+spec fn costs_at_most(costs: Costs, instant: Instant, max_slips: Int) -> Bool {
+  costs.at(instant) is some(slips) and slips <= max_slips
 }
 
 // Whether `after` is `before` with a record's own slip added, at the instants that are kept.
@@ -40,12 +40,12 @@ spec fn is_charged(
   record: Int,
   kept: SpanSet,
   before: Costs,
-  budget: Int,
+  max_slips: Int,
   after: Costs,
 ) -> Bool {
   every instant: Instant {
     own = slips_at(book, record, instant)
-    if before.at(instant) is some(others) and kept.has(instant) and others + own <= budget {
+    if before.at(instant) is some(others) and kept.has(instant) and others + own <= max_slips {
       after.at(instant) is some(slips) and slips == others + own
     } else {
       after.at(instant) is none
@@ -62,9 +62,9 @@ spec fn can_be_met(book: Logbook, part: Part, record: Int, costs: Costs) -> Bool
 
 // Going forward.
 
-spec fn arrives_with_all(book: Logbook, budget: Int, record: Int, reached: Costs) -> Bool {
+spec fn arrives_with_all(book: Logbook, max_slips: Int, record: Int, reached: Costs) -> Bool {
   every entries: List<Entry> {
-    if fits(book, budget, entries) and 0 <= record < entries.size {
+    if fits(book, max_slips, entries) and 0 <= record < entries.size {
       costs_at_most(reached, entries[record].instant, blanks_before(entries, record))
     }
   }
@@ -81,16 +81,16 @@ spec fn can_arrive(book: Logbook, record: Int, reached: Costs) -> Bool {
   }
 }
 
-spec fn misses_nothing(book: Logbook, budget: Int, record: Int, costs: Costs) -> Bool {
+spec fn misses_nothing(book: Logbook, max_slips: Int, record: Int, costs: Costs) -> Bool {
   every entries: List<Entry> {
-    if fits(book, budget, entries) and 0 <= record < entries.size {
+    if fits(book, max_slips, entries) and 0 <= record < entries.size {
       costs_at_most(costs, entries[record].instant, blanks_before(entries, record + 1))
     }
   }
 }
 
-spec fn miss_nothing(book: Logbook, budget: Int, so_far: [Costs]) -> Bool {
-  every record, costs in so_far { misses_nothing(book, budget, record, costs) }
+spec fn miss_nothing(book: Logbook, max_slips: Int, so_far: [Costs]) -> Bool {
+  every record, costs in so_far { misses_nothing(book, max_slips, record, costs) }
 }
 
 spec fn can_all_be_met(book: Logbook, so_far: [Costs]) -> Bool {
@@ -100,11 +100,11 @@ spec fn can_all_be_met(book: Logbook, so_far: [Costs]) -> Bool {
 }
 
 // Whether the forward pass got to the end, and so has found the fewest slips.
-spec fn Search.is_finished(self, budget: Int, so_far: [Costs]) -> Bool {
+spec fn Search.is_finished(self, max_slips: Int, so_far: [Costs]) -> Bool {
   so_far.size == @book.records.size
     and so_far.size > 0
     and so_far[so_far.size - 1].fewest() is some(slips)
-    and slips <= budget
+    and slips <= max_slips
     and history.is_fewest(@book, slips)
     and miss_nothing(@book, slips, so_far)
     and can_all_be_met(@book, so_far)
@@ -114,33 +114,39 @@ spec fn Search.is_finished(self, budget: Int, so_far: [Costs]) -> Bool {
 proof fn charge_misses_nothing(
   search: Search,
   known: Floors,
-  budget: Int,
+  max_slips: Int,
   record: Int,
   reached: Costs,
   costs: Costs,
 ) {
   spec book = search.book
 
-  require known.hold(book, budget) and 0 <= record < book.records.size
-  require arrives_with_all(book, budget, record, reached)
+  require known.hold(book, max_slips) and 0 <= record < book.records.size
+  require arrives_with_all(book, max_slips, record, reached)
   require is_charged(
     book,
     record,
     search.allowed[record],
     reached,
-    budget - known.from[record + 1],
+    max_slips - known.from[record + 1],
     costs,
   )
 
-  claim misses_nothing(book, budget, record, costs)
+  claim misses_nothing(book, max_slips, record, costs)
 }
 
-proof fn charge_can_be_met(search: Search, record: Int, reached: Costs, costs: Costs, budget: Int) {
+proof fn charge_can_be_met(
+  search: Search,
+  record: Int,
+  reached: Costs,
+  costs: Costs,
+  max_slips: Int,
+) {
   spec book = search.book
   spec so_far = Part { from: 0, until: record + 1 }
 
   require 0 <= record < book.records.size and can_arrive(book, record, reached)
-  require is_charged(book, record, search.allowed[record], reached, budget, costs)
+  require is_charged(book, record, search.allowed[record], reached, max_slips, costs)
 
   claim can_be_met(book, so_far, record, costs)
 
@@ -162,14 +168,14 @@ proof fn charge_can_be_met(search: Search, record: Int, reached: Costs, costs: C
   }
 }
 
-proof fn forward_finishes(search: Search, budget: Int, so_far: [Costs]) {
+proof fn forward_finishes(search: Search, max_slips: Int, so_far: [Costs]) {
   spec book = search.book
 
   require so_far.size == book.records.size and search.has_allowed(so_far)
-  require so_far[so_far.size - 1].fewest() is some(slips) and slips <= budget
-  require miss_nothing(book, budget, so_far) and can_all_be_met(book, so_far)
+  require so_far[so_far.size - 1].fewest() is some(slips) and slips <= max_slips
+  require miss_nothing(book, max_slips, so_far) and can_all_be_met(book, so_far)
 
-  claim search.is_finished(budget, so_far)
+  claim search.is_finished(max_slips, so_far)
 }
 
 // Going backward.

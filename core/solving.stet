@@ -63,8 +63,8 @@ pub fn carry_on(book: Logbook, max_slips: Int, second: Zone?) -> Findings fails 
     return Findings { slips: 0, answers: answers.map(answer => findings.without_doubt(answer)) }
   }
 
-  slips.Explained { slips: count, clock, times } = explain(book, max_slips)
-  Findings { slips: count, answers: findings_on(book, clock.for_answers(second), count, times) }
+  slips.Explained { slips, clock, times } = explain(book, max_slips)
+  Findings { slips, answers: findings_on(book, clock.for_answers(second), slips, times) }
 }
 
 // Finds the fewest slips in a logbook that doesn't fit, or else says where its contradiction is.
@@ -81,12 +81,12 @@ fn explain(book: Logbook, max_slips: Int) -> slips.Explained fails Problem {
 fn findings_on(
   book: Logbook,
   clock: WallClock,
-  count: Size,
+  slips: Size,
   all_times: [slips.Times],
 ) -> List<Finding> fails Problem {
-  proved require count > 0 and all_times.size == book.records.size
+  proved require slips > 0 and all_times.size == book.records.size
   proved require every record, times in all_times {
-    times.are_exact(book, count, record, clock.period)
+    times.are_exact(book, slips, record, clock.period)
   }
 
   claim never panics
@@ -94,7 +94,7 @@ fn findings_on(
     fails :too_many_alternatives(_) and book.max_alternatives is not none
   }
 
-  claim if succeeds { are_right_with_slips(book, clock.zone, count, result) }
+  claim if succeeds { are_right_with_slips(book, clock.zone, slips, result) }
   claim if succeeds {
     every record, answer in result {
       (answer is :suspect(_)) == (all_times[record].wrong.spans.size > 0)
@@ -104,10 +104,10 @@ fn findings_on(
   var answers = List<Finding>()
   for record, times in all_times {
     // Each answer is settled by its own record's times.
-    invariant every i, answer in answers { is_right_with_slips(book, clock.zone, count, i, answer) }
+    invariant every i, answer in answers { is_right_with_slips(book, clock.zone, slips, i, answer) }
 
     answer = findings.finding_of(clock, book.records[record], times)
-    proof finding_is_right(book, clock.zone, count, record, answer, times, clock.period)
+    proof finding_is_right(book, clock.zone, slips, record, answer, times, clock.period)
     if answer is not :certain(_) and logbook.is_too_many(book, answer.readings().size) {
       fail :too_many_alternatives(record)
     }

@@ -57,19 +57,19 @@ proof fn readings_are_over_limit(book: Logbook, clock: Zone, record: Int, answer
 proof fn finding_is_right(
   book: Logbook,
   clock: Zone,
-  count: Int,
+  slips: Int,
   record: Int,
   answer: Finding,
   times: slips.Times,
   period: spans.Span,
 ) {
-  require count > 0
-  require 0 <= record < book.records.size and times.are_exact(book, count, record, period)
+  require slips > 0
+  require 0 <= record < book.records.size and times.are_exact(book, slips, record, period)
   require findings.describes(answer, clock, book.records[record], times)
-  claim is_right_with_slips(book, clock, count, record, answer)
+  claim is_right_with_slips(book, clock, slips, record, answer)
 
   prove every reading in answer.readings() {
-    offers_only_possible(book, clock, count, record, reading)
+    offers_only_possible(book, clock, slips, record, reading)
   }
 }
 
@@ -83,16 +83,16 @@ pub proof fn answer_is_off_calendar(book: Logbook, clock: Zone, record: Int, ans
 pub proof fn finding_is_off_calendar(
   book: Logbook,
   clock: Zone,
-  count: Int,
+  slips: Int,
   record: Int,
   answer: Finding,
 ) {
-  require history.is_fewest(book, count) and not findings.is_all_on_calendar(answer)
+  require history.is_fewest(book, slips) and not findings.is_all_on_calendar(answer)
   require every reading in answer.readings() {
-    offers_only_possible(book, clock, count, record, reading)
+    offers_only_possible(book, clock, slips, record, reading)
   }
 
-  require answer is not :suspect(suspect) or is_extent(book, clock, count, record, suspect.if_wrong)
+  require answer is not :suspect(suspect) or is_extent(book, clock, slips, record, suspect.if_wrong)
 
   claim not identical(clock, book.clock) and any instant: Instant {
     is_off_calendar(clock, instant) and can_be_explained_at(book, record, instant)

@@ -118,18 +118,18 @@ test "a place is soon found, though the gap limit allows centuries of clock chan
 test "slips are found within the budget, however many more are allowed" {
   style = each(Style.all)
   book = log_with_slips(style, style.longest / 10, anchored: each(0, size / 2, size - 1))
-  allowance = each(size / 20, 1_000_000_000)
+  max_slips = each(size / 20, 1_000_000_000)
   found = tasks.isolated(limits: tasks.Limits { cpu: :total(budget) }, () => {
-    complete_with_slips(book, allowance)
+    complete_with_slips(book, max_slips)
   })
 
   expect found.slips == size / 20
 }
 
 // Returns the number of slips, or none for a contradiction. Fails the test if it goes over budget.
-fn slips_in(book: Logbook, allowance: Size) -> Size? {
+fn slips_in(book: Logbook, max_slips: Size) -> Size? {
   tasks.isolated(limits: tasks.Limits { cpu: :total(budget) }, () => {
-    found = complete_with_slips(book, allowance) catch :contradiction(_) { return none }
+    found = complete_with_slips(book, max_slips) catch :contradiction(_) { return none }
     found.slips
   })
 }

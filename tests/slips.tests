@@ -74,10 +74,10 @@ test "an allowance that's too small is a contradiction, and a large one changes 
   expect blamed(book, 1) == Run { first: 1, last: 1 }
   expect blamed(book, 1).place() == Run { first: 1, last: 1 }
 
-  allowance = each(2, 1000, Int.max_value())
-  expect complete_with_slips(book, allowance).slips == 2
-  expect verdicts(book, allowance) == "certain suspect certain certain certain suspect certain"
-  expect texts(book, allowance) == [
+  max_slips = each(2, 1000, Int.max_value())
+  expect complete_with_slips(book, max_slips).slips == 2
+  expect verdicts(book, max_slips) == "certain suspect certain certain certain suspect certain"
+  expect texts(book, max_slips) == [
     "2024-02-27",
     "wrong, and from 2024-02-27T12:00:00.000000-05:00 to 2024-03-02T23:59:59.999999-05:00",
     "2024-03-02",
