@@ -17,8 +17,8 @@ import ./core/logbook
 import ./core/partial
 import ./core/problem
 import ./core/promises {
-  all_have_dates, are_right, are_right_with_slips, can_be_explained_at, has_date, is_off_calendar,
-  is_same, needs_search,
+  all_stay_on_calendar, are_right, are_right_with_slips, can_be_explained_at, stays_on_calendar,
+  is_off_calendar, is_same, needs_search,
 }
 import ./core/solving
 import ./core/spans
@@ -51,7 +51,7 @@ pub type Extent = findings.Extent
 pub type Problem = problem.Problem
 pub type OffCalendar = problem.OffCalendar
 pub type Run = problem.Run
-pub type Hint = problem.Hint
+pub type Hint = problem.Place  // Where a Run keeps its place.
 
 // How the claims count time.
 pub type Instant = spans.Instant
@@ -95,7 +95,7 @@ pub fn complete_on(book: Logbook, clock: Zone) -> List<Completion> fails Problem
 
   claim if succeeds { are_right(book, clock, result) }
   claim if succeeds {
-    every answer in result { all_have_dates(answer.readings()) }
+    every answer in result { all_stay_on_calendar(answer.readings()) }
   }
 
   answers = solving.complete_as_written(book, clock)
@@ -180,9 +180,9 @@ pub fn complete_with_slips_on(book: Logbook, max_slips: Allowance, clock: Zone) 
       and history.is_fewest(book, result.slips)
       and result.answers.size == book.records.size
       and every answer in result.answers {
-        all_have_dates(answer.readings())
+        all_stay_on_calendar(answer.readings())
           and (answer is not :suspect(Suspect { if_wrong, .. })
-            or has_date(if_wrong.earliest) and has_date(if_wrong.latest))
+            or stays_on_calendar(if_wrong.earliest) and stays_on_calendar(if_wrong.latest))
       }
   }
 

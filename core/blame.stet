@@ -134,10 +134,10 @@ fn needs_every_year(book: Logbook, run: Run) -> Bool {
   claim result == is_dated(book, run)
 
   records = book.records[run.first..=run.last]
-  records.any(has_date) and not records.any(repeats_within_hour)
+  records.any(has_written_date) and not records.any(repeats_within_hour)
 }
 
-fn has_date(record: Partial) -> Bool {
+fn has_written_date(record: Partial) -> Bool {
   record.year is not none
     or record.year_of_century is not none
     or record.month is not none

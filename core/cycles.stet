@@ -51,16 +51,16 @@ pub fn Patience.runs_out(edit self) -> Bool {
 }
 
 // Whether two neighbors are seen to fit only if the clocks change between them.
-pub fn need_change(earlier: Partial, gap: Gap, later: Partial) -> Bool {
+pub fn pair_needs_change(earlier: Partial, gap: Gap, later: Partial) -> Bool {
   claim never panics
   claim every clock: Zone {
-    every first: Instant {
-      every second: Instant {
+    every at_earlier: Instant {
+      every at_later: Instant {
         if result
-            and shows(clock, earlier, first)
-            and shows(clock, later, second)
-            and gap.allows(second - first) {
-          changed_within(clock, gap.most(), second)
+            and shows(clock, earlier, at_earlier)
+            and shows(clock, later, at_later)
+            and gap.allows(at_later - at_earlier) {
+          changed_within(clock, gap.most(), at_later)
         }
       }
     }
@@ -74,31 +74,35 @@ pub fn need_change(earlier: Partial, gap: Gap, later: Partial) -> Bool {
 }
 
 // Whether each of these records comes so soon after a clock change, however the run fits.
-pub spec fn are_needed(book: Logbook, first: Int, last: Int, changes: Map<Int, Distance>) -> Bool {
+pub spec fn hold_in_every_fit(
+  book: Logbook,
+  first: Int,
+  last: Int,
+  waits: Map<Int, Distance>,
+) -> Bool {
   every times: List<Instant> {
     if book.run_fits(first, last, times) {
       every record in 0..times.size {
-        changes.get(record) is not some(longest)
-          or changed_within(book.clock, longest, times[record])
+        waits.get(record) is not some(longest) or changed_within(book.clock, longest, times[record])
       }
     }
   }
 }
 
-// Returns the records of a run that are seen to need a clock change, with how soon after it each
-// is.
-pub fn changes_needed(book: Logbook, first: Int, last: Int) -> Map<Int, Distance> {
+// Returns the records of a run that are seen to need a clock change, with the longest that each can
+// wait after it.
+pub fn waits_in_run(book: Logbook, first: Int, last: Int) -> Map<Int, Distance> {
   proved require 0 <= first <= last < book.records.size
   claim never panics
-  claim are_needed(book, first, last, result)
+  claim hold_in_every_fit(book, first, last, result)
 
-  var changes = Map<Int, Distance>()
+  var waits = Map<Int, Distance>()
   for cycle in Cycle.all {
-    invariant are_needed(book, first, last, changes)
+    invariant hold_in_every_fit(book, first, last, waits)
 
     var arc = cycle.arc_of(book.records[first]), longest: Distance = 0
     for record in first + 1..last + 1 {
-      invariant are_needed(book, first, last, changes) and longest >= 0
+      invariant hold_in_every_fit(book, first, last, waits) and longest >= 0
 
       // The record before is in the arc, unless the clocks changed in the `longest` before it.
       invariant every times: List<Instant> {
@@ -112,16 +116,14 @@ pub fn changes_needed(book: Logbook, first: Int, last: Int) -> Map<Int, Distance
       own = cycle.arc_of(book.records[record])
       longest = min(longest + gap.most(), forever)
       reached = cycle.after(arc, gap, own)
-      if reached is none {
-        changes[record] = min(longest, changes.get(record) else forever)
-      }
+      if reached is none { waits[record] = min(longest, waits.get(record) else forever) }
 
       arc = reached else own
       if arc == own { longest = 0 }
     }
   }
 
-  changes
+  waits
 }
 
 // Returns an arc with all of `own` that can come a gap after `earlier`, or none if nothing can.

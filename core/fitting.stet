@@ -51,7 +51,7 @@ pub fn Fitter.rules_out(self, run: Run) -> Bool {
   spec var times: List<Instant> =
     @windows.map(_ => calendar.first).with_item_at(run.first, soonest[0])
   var center = run.first, first = run.first, last = run.first
-  var changes = Map<Int, Distance>(), patience = Patience.for_run(soonest.size)
+  var waits = Map<Int, Distance>(), patience = Patience.for_run(soonest.size)
   while run.first < first or last < run.last {
     // Each turn moves a record on, or takes one in.
     decreases (soonest.sum(instant => calendar.last - instant), @windows.size - (last - first))
@@ -59,7 +59,7 @@ pub fn Fitter.rules_out(self, run: Run) -> Bool {
     invariant run.first <= first <= center <= last <= run.last
     invariant every k in 0..soonest.size { soonest[k] == times[run.first + k] }
     invariant @book.run_fits_within(first, last, @clock.period, times)
-    invariant cycles.are_needed(@book, run.first, run.last, changes)
+    invariant cycles.hold_in_every_fit(@book, run.first, run.last, waits)
 
     // No record is ever moved past a time at which they could all be.
     invariant every other: List<Instant> {
@@ -68,7 +68,7 @@ pub fn Fitter.rules_out(self, run: Run) -> Bool {
       }
     }
 
-    if patience.runs_out() { changes = cycles.changes_needed(@book, run.first, run.last) }
+    if patience.runs_out() { waits = cycles.waits_in_run(@book, run.first, run.last) }
 
     goes_forward = last < run.last and (first == run.first or last - center <= center - first)
     (edge, next) = if goes_forward { (last, last + 1) } else { (first, first - 1) }
@@ -81,7 +81,7 @@ pub fn Fitter.rules_out(self, run: Run) -> Bool {
 
     at_edge = soonest[edge - run.first]
     from = max(soonest[next - run.first], at_edge + least)
-    at_next = @soonest_match(next, @skip(from, changes.get(next))) else return true
+    at_next = @soonest_match(next, @skip(from, waits.get(next))) else return true
     soonest[next - run.first] = at_next
     spec times = times.with_item_at(next, at_next)
     if at_next - at_edge <= most {
@@ -89,7 +89,7 @@ pub fn Fitter.rules_out(self, run: Run) -> Bool {
       last = max(last, next)
     } else {
       soonest[edge - run.first] =
-        @soonest_match(edge, @skip(at_next - most, changes.get(edge))) else return true
+        @soonest_match(edge, @skip(at_next - most, waits.get(edge))) else return true
       spec times = times.with_item_at(edge, soonest[edge - run.first])
       center = edge
       first = edge
@@ -101,8 +101,8 @@ pub fn Fitter.rules_out(self, run: Run) -> Bool {
 }
 
 // Skips to the next clock change, if a record has to come so soon after one.
-fn Fitter.skip(self, from: Int, after_change: Distance?) -> Int {
-  if after_change is some(longest) { @clock.soon_after_change(from, longest) } else { from }
+fn Fitter.skip(self, from: Int, wait: Distance?) -> Int {
+  if wait is some(longest) { @clock.soon_after_change(from, longest) } else { from }
 }
 
 // Returns the first instant in the period that suits a record, from this time on.

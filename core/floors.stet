@@ -143,11 +143,11 @@ fn soonest_after_previous(
   loop {
     decreases window.last - window.first
     invariant not needs_change
-      or cycles.need_change(book.records[record - 1], gap, book.records[record])
-    invariant every first: Instant {
-      every second: Instant {
-        if start <= first <= end and pair_fits(book, windows, record, first, second) {
-          window.has(first)
+      or cycles.pair_needs_change(book.records[record - 1], gap, book.records[record])
+    invariant every earlier: Instant {
+      every later: Instant {
+        if start <= earlier <= end and pair_fits(book, windows, record, earlier, later) {
+          window.has(earlier)
         }
       }
     }
@@ -161,7 +161,7 @@ fn soonest_after_previous(
     window = try window.clip(later - gap.most(), calendar.last)
 
     if patience.runs_out() {
-      needs_change = cycles.need_change(book.records[record - 1], gap, book.records[record])
+      needs_change = cycles.pair_needs_change(book.records[record - 1], gap, book.records[record])
     }
   }
 }

@@ -11,17 +11,21 @@ pub data Entry { instant: Instant, is_blank: Bool }
 // Whether the logbook fits at a history's times, with no more than so many records left blank. If
 // that's the fewest that will do, those records are an explanation.
 pub spec fn fits(book: Logbook, max_slips: Int, history: [Entry]) -> Bool {
-  run_fits(book, 0, history.size, history) and blanks_before(history, history.size) <= max_slips
+  part_fits(book, Part { from: 0, until: history.size }, history)
+    and blanks_before(history, history.size) <= max_slips
 }
 
-// Only looks at the records from `from` until just before `until`, and the gaps between them.
-pub spec fn run_fits(book: Logbook, from: Int, until: Int, history: [Entry]) -> Bool {
+// The part of a logbook from record `from` until just before record `until`.
+pub spec data Part { from: Int, until: Int }
+
+// Only looks at a part's records, and the gaps between them.
+pub spec fn part_fits(book: Logbook, part: Part, history: [Entry]) -> Bool {
   history.size == book.records.size
     and (every i in 0..history.size {
-      if from <= i < until { suits(book, i, history[i]) }
+      if part.from <= i < part.until { suits(book, i, history[i]) }
     })
     and every i in 1..history.size {
-      if from < i < until {
+      if part.from < i < part.until {
         book.limits_before(i).allows(history[i].instant - history[i - 1].instant)
       }
     }
@@ -78,9 +82,6 @@ pub spec fn lose_nothing(book: Logbook, max_slips: Int, windows: [Span]) -> Bool
   }
 }
 
-// The part of a logbook from record `from` until just before record `until`.
-pub spec data Part { from: Int, until: Int }
-
 // Whether a part fits by itself with no more than so many slips, and one record at this instant.
 pub spec fn part_can_have(
   book: Logbook,
@@ -100,7 +101,7 @@ spec fn part_has(
   instant: Instant,
   history: [Entry],
 ) -> Bool {
-  run_fits(book, part.from, part.until, history)
+  part_fits(book, part, history)
     and blanks_before(history, part.until) - blanks_before(history, part.from) <= max_slips
     and 0 <= record < history.size
     and history[record].instant == instant
@@ -225,7 +226,7 @@ proof fn none_blank(history: [Entry], until: Int) {
 // A history's times would fit if every record were left blank.
 pub proof fn times_fit_when_blank(book: Logbook) {
   claim every history: List<Entry> {
-    if run_fits(book, 0, history.size, history) {
+    if part_fits(book, Part { from: 0, until: history.size }, history) {
       any times: List<Instant> {
         book.fits_when_blank(times)
           and every i in 0..history.size { times[i] == history[i].instant }

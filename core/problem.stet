@@ -1,13 +1,13 @@
 // The reasons why a logbook can't be completed.
 
 // The records from `first` to `last`, with both included. Read `hint` by calling `place()`.
-pub data Run { first: Int, last: Int, hint: Hint = Hint {} }
+pub data Run { first: Int, last: Int, hint: Place = Place {} }
 
 // The ends of a run's place, if that's been looked for.
-pub type Hint { ends: (Int, Int)? = none }
+pub type Place { ends: (Int, Int)? = none }
 
 // Runs of the same records are equal, so callers can compare one without knowing its place.
-Hint is Equal {
+Place is Equal {
   fn equals(self, _other: Self) -> Bool { true }
 }
 
@@ -22,10 +22,10 @@ internal spec fn Run.is_own_place(self) -> Bool {
 }
 
 internal fn Run.with_place(self, place: Run) -> Run {
-  Run { ..self, hint: Hint { ends: (place.first, place.last) } }
+  Run { ..self, hint: Place { ends: (place.first, place.last) } }
 }
 
-// The hint is left to Problem's text, which says what it assumes.
+// The place is left to Problem's text, which says what it assumes.
 pub Run is Shown {
   fn text(self) -> Text { "Run \{ first: {@first}, last: {@last} }" }
 }

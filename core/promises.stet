@@ -207,12 +207,14 @@ pub spec fn is_extent(book: Logbook, clock: Zone, slips: Int, record: Int, exten
 // The ends of the calendar, on a second clock.
 
 // Whether a timestamp is in the years 0 to 9999 on its own clock.
-pub spec fn has_date(stamp: Timestamp) -> Bool {
+pub spec fn stays_on_calendar(stamp: Timestamp) -> Bool {
   spans.calendar.has(stamp.moment.micros() + stamp.offset_seconds * 1_000_000)
 }
 
-pub spec fn all_have_dates(readings: [Reading]) -> Bool {
-  every reading in readings { has_date(reading.earliest) and has_date(reading.latest) }
+pub spec fn all_stay_on_calendar(readings: [Reading]) -> Bool {
+  every reading in readings {
+    stays_on_calendar(reading.earliest) and stays_on_calendar(reading.latest)
+  }
 }
 
 pub spec fn is_off_calendar(clock: Zone, instant: Instant) -> Bool {

@@ -5,7 +5,7 @@ part of slips
 
 spec fn keep_every_history(book: Logbook, allowed: [SpanSet]) -> Bool {
   allowed.size == book.records.size and every entries: List<Entry> {
-    if history.run_fits(book, 0, entries.size, entries) {
+    if history.part_fits(book, Part { from: 0, until: entries.size }, entries) {
       every i in 0..entries.size { allowed[i].has(entries[i].instant) }
     }
   }

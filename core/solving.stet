@@ -10,8 +10,8 @@ import ./logbook { Logbook }
 import ./narrowing
 import ./problem { Problem }
 import ./promises {
-  all_have_dates, are_right, are_right_with_slips, are_within_limit, can_be_explained_at,
-  can_begin_at, earliest_times, has_date, instant_of, is_extent, is_off_calendar, is_right,
+  all_stay_on_calendar, are_right, are_right_with_slips, are_within_limit, can_be_explained_at,
+  can_begin_at, earliest_times, stays_on_calendar, instant_of, is_extent, is_off_calendar, is_right,
   is_right_with_slips, is_same, offers_only_possible,
 }
 import ./slips
@@ -21,26 +21,30 @@ import ./wall_clock { WallClock }
 
 part solving_proof
 
-// Tries the logbook as it's written, and then searches for slips. Neither search sees `second`.
-pub fn carry_on(book: Logbook, max_slips: Int, second: Zone?) -> Findings fails Problem {
+// Tries the logbook as it's written, and then searches for slips. Neither search sees
+// `second_clock`.
+pub fn carry_on(book: Logbook, max_slips: Int, second_clock: Zone?) -> Findings fails Problem {
   claim never panics
 
   // It ends just as its steps do, which lets proved.stet compare two calls.
-  claim if complete_as_written(book, second) fails Problem(first) {
+  claim if complete_as_written(book, second_clock) fails Problem(first) {
     fails Problem(problem) and identical(problem, first)
   }
 
-  claim if complete_as_written(book, second) returns some(_) { succeeds }
-  claim if complete_as_written(book, second) returns none
+  claim if complete_as_written(book, second_clock) returns some(_) { succeeds }
+  claim if complete_as_written(book, second_clock) returns none
       and explain(book, max_slips) fails Problem(first) {
     fails Problem(problem) and identical(problem, first)
   }
 
-  claim if complete_as_written(book, second) returns none
+  claim if complete_as_written(book, second_clock) returns none
       and explain(book, max_slips) returns found {
-    if findings_on(book, found.clock.for_answers(second), found.slips, found.times) fails Problem(
-      first
-    ) {
+    if findings_on(
+      book,
+      found.clock.for_answers(second_clock),
+      found.slips,
+      found.times,
+    ) fails Problem(first) {
       fails Problem(problem) and identical(problem, first)
     } else {
       succeeds
@@ -49,22 +53,22 @@ pub fn carry_on(book: Logbook, max_slips: Int, second: Zone?) -> Findings fails 
 
   claim if succeeds { history.is_fewest(book, result.slips) }
   claim if succeeds and result.slips == 0 {
-    complete_as_written(book, second) returns some(answers)
+    complete_as_written(book, second_clock) returns some(answers)
       and answers.size == result.answers.size
       and every record, answer in result.answers { is_same(answer, answers[record]) }
   }
 
   claim if succeeds and result.slips > 0 {
-    are_right_with_slips(book, second else book.clock, result.slips, result.answers)
+    are_right_with_slips(book, second_clock else book.clock, result.slips, result.answers)
   }
 
   proof history.fits_as_written(book)
-  if complete_as_written(book, second) is some(answers) {
+  if complete_as_written(book, second_clock) is some(answers) {
     return Findings { slips: 0, answers: answers.map(answer => findings.without_doubt(answer)) }
   }
 
   slips.Explained { slips, clock, times } = explain(book, max_slips)
-  Findings { slips, answers: findings_on(book, clock.for_answers(second), slips, times) }
+  Findings { slips, answers: findings_on(book, clock.for_answers(second_clock), slips, times) }
 }
 
 // Finds the fewest slips in a logbook that doesn't fit, or else says where its contradiction is.
@@ -119,7 +123,7 @@ fn findings_on(
 }
 
 // Returns none if there's a contradiction, since it can take far longer to say where that is.
-pub fn complete_as_written(book: Logbook, second: Zone?) -> List<Completion>? fails Problem {
+pub fn complete_as_written(book: Logbook, second_clock: Zone?) -> List<Completion>? fails Problem {
   claim never panics
   claim never fails :contradiction(_)
   claim if fails :no_such_record(record) { book.is_stray_anchor(record) }
@@ -130,7 +134,7 @@ pub fn complete_as_written(book: Logbook, second: Zone?) -> List<Completion>? fa
   }
 
   claim if fails :too_many_alternatives(record) {
-    book.max_alternatives is not none and (second is not none or book.is_over_limit(record))
+    book.max_alternatives is not none and (second_clock is not none or book.is_over_limit(record))
   }
 
   claim if succeeds {
@@ -138,7 +142,9 @@ pub fn complete_as_written(book: Logbook, second: Zone?) -> List<Completion>? fa
   }
 
   claim if succeeds and result is none { book.is_well_formed() and bounds.is_impossible(book) }
-  claim if succeeds and result is some(answers) { are_right(book, second else book.clock, answers) }
+  claim if succeeds and result is some(answers) {
+    are_right(book, second_clock else book.clock, answers)
+  }
 
   if book.records.is_empty() and book.anchors.is_empty() and book.gaps_before.is_empty() {
     return []
@@ -154,7 +160,7 @@ pub fn complete_as_written(book: Logbook, second: Zone?) -> List<Completion>? fa
   }
 
   narrowing.Narrowed { clock, sets } = try narrowing.narrow(book)
-  completions_on(book, clock.for_answers(second), sets)
+  completions_on(book, clock.for_answers(second_clock), sets)
 }
 
 // Gives each record's possible instants as they're written on `clock`.

@@ -74,7 +74,7 @@ proof fn finding_is_right(
 }
 
 pub proof fn answer_is_off_calendar(book: Logbook, clock: Zone, record: Int, answer: Completion) {
-  require is_right(book, clock, record, answer) and not all_have_dates(answer.readings())
+  require is_right(book, clock, record, answer) and not all_stay_on_calendar(answer.readings())
   claim not identical(clock, book.clock) and any instant: Instant {
     book.can_be_at(record, instant) and is_off_calendar(clock, instant)
   }
@@ -107,7 +107,7 @@ pub proof fn finding_is_off_calendar(
 
 spec fn is_written_from(book: Logbook, clock: Zone, record: Int, stamp: Timestamp) -> Bool {
   can_be_explained_at(book, record, instant_of(stamp))
-    and has_date(stamp) != is_off_calendar(clock, instant_of(stamp))
+    and stays_on_calendar(stamp) != is_off_calendar(clock, instant_of(stamp))
 }
 
 proof fn own_clock_is_on_calendar(book: Logbook, record: Int) {

@@ -33,10 +33,10 @@ test "the local date and time are those on the wall" {
 
 test "the two passes of a repeated hour read differently, but are on one date" {
   precision = each(Precision.all)
-  first = stamp("2024-11-03T05:30:00", -4 * 3600, precision)
-  second = stamp("2024-11-03T06:30:00", -5 * 3600, precision)
-  expect first.local() == second.local()
-  expect first.reads_like(second) == (precision == :day)
+  earlier = stamp("2024-11-03T05:30:00", -4 * 3600, precision)
+  later = stamp("2024-11-03T06:30:00", -5 * 3600, precision)
+  expect earlier.local() == later.local()
+  expect earlier.reads_like(later) == (precision == :day)
 }
 
 test "times read alike just when they're printed the same" (seed: u32) {
@@ -44,18 +44,18 @@ test "times read alike just when they're printed the same" (seed: u32) {
   var rng = random.new(seed)
   moment = wall_clock.moment(rng.between(-1 << 55, 1 << 55))
   offset_seconds = rng.between(-50_000, 50_000)
-  first = Timestamp { moment, offset_seconds, precision }
+  one = Timestamp { moment, offset_seconds, precision }
 
-  // The second time's clock may have been put back, and shows nearly the same.
+  // The other time's clock may have been put back, and shows nearly the same.
   for put_back in [0, 1, 3600] {
     apart = 1us * rng.between(-precision.unit, precision.unit) + put_back * 1s
-    second = Timestamp {
+    other = Timestamp {
       moment: moment + apart,
       offset_seconds: offset_seconds - put_back,
       precision,
     }
 
-    expect first.reads_like(second) == ("{first}" == "{second}")
+    expect one.reads_like(other) == ("{one}" == "{other}")
   }
 }
 

@@ -92,8 +92,8 @@ pub fn WallClock.new(clock: Zone, period: Span) -> WallClock {
 pub spec fn WallClock.is_as_new(self) -> Bool { identical(self, WallClock.new(@zone, @period)) }
 
 // Returns the clock to give answers on: the second one over the same period, if there is one.
-pub fn WallClock.for_answers(take self, second: Zone?) -> WallClock {
-  if second is some(clock) { WallClock.new(clock, @period) } else { self }
+pub fn WallClock.for_answers(take self, second_clock: Zone?) -> WallClock {
+  if second_clock is some(clock) { WallClock.new(clock, @period) } else { self }
 }
 
 pub fn WallClock.era_at(self, instant: Instant) -> Era {

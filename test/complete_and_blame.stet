@@ -24,9 +24,9 @@ fn true_times(least: Duration, most: Duration) -> List<Moment> {
 }
 
 // Nearly every time has to be certain, and the true one always has to be among the readings.
-fn check(name: Str, book: Logbook, truth: [Moment], second: Zone? = none) {
+fn check(name: Str, book: Logbook, truth: [Moment], second_clock: Zone? = none) {
   answers = timed(name, () => {
-    if second is some(clock) { complete_on(book, clock) } else { complete(book) }
+    if second_clock is some(clock) { complete_on(book, clock) } else { complete(book) }
   })
 
   var ambiguous = 0
@@ -39,7 +39,7 @@ fn check(name: Str, book: Logbook, truth: [Moment], second: Zone? = none) {
     }
 
     stamp = readings[0].earliest
-    if second is some(clock) and stamp.local() != clock.to_local(stamp.moment) {
+    if second_clock is some(clock) and stamp.local() != clock.to_local(stamp.moment) {
       fail WrongAnswer { logbook: name, about: "record {record}" }
     }
   }

@@ -12,8 +12,8 @@ const log = SteadyLog { lines: size }
 fn is_slip(record: Int) -> Bool { record % 2000 == 1000 }
 
 // The suspects have to be each slip and the line before it, and all the others certain and true.
-fn check(name: Str, book: Logbook, second: Zone? = none) {
-  found = timed(name, () => match second {
+fn check(name: Str, book: Logbook, second_clock: Zone? = none) {
+  found = timed(name, () => match second_clock {
     some(clock) => complete_with_slips_on(book, 1000, clock)
     none => complete_with_slips(book, 1000)
   })

@@ -18,11 +18,11 @@ const log = SteadyLog { lines: size }
 
 type Outcome = found(Findings) | blamed(Run)
 
-fn ask(name: Str, book: Logbook, max_slips: Size, limit: Duration, second: Zone?) -> Outcome {
-  on = if second is none { "" } else { ", on a second clock" }
+fn ask(name: Str, book: Logbook, max_slips: Size, limit: Duration, second_clock: Zone?) -> Outcome {
+  on = if second_clock is none { "" } else { ", on a second clock" }
   timed("{name}{on}, allowing {max_slips}", () => {
     tasks.isolated(limits: tasks.Limits { cpu: :total(limit) }, () => {
-      found = match second {
+      found = match second_clock {
         some(clock) => complete_with_slips_on(book, max_slips, clock)
         none => complete_with_slips(book, max_slips)
       } catch Problem.contradiction(run) {
@@ -36,8 +36,8 @@ fn ask(name: Str, book: Logbook, max_slips: Size, limit: Duration, second: Zone?
 
 fn check_blame(name: Str, book: Logbook, max_slips: Size, run: Run, place: Run) {
   limit = if max_slips > 1 { 10s } else { 5s }
-  for second in [none, some(utc())] {
-    :blamed(found) = ask(name, book, max_slips, limit, second)
+  for second_clock in [none, some(utc())] {
+    :blamed(found) = ask(name, book, max_slips, limit, second_clock)
       else fail WrongAnswer { logbook: name, about: "the contradiction" }
 
     if found != run or found.place() != place {

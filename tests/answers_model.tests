@@ -10,7 +10,7 @@ import zone { Zone }
 import ./support/times { at, load }
 import ./support/world { World, agrees, some_parts }
 
-table Place          | zone_name: Str        | start: Str                 | cell: Duration | cells: Int {
+table Scene          | zone_name: Str        | start: Str                 | cell: Duration | cells: Int {
   fall_back          | "America/New_York"    | "2024-11-03T04:30:00Z"     | 1m             | 170
   half_hour_back     | "Australia/Lord_Howe" | "2024-04-06T14:00:00Z"     | 1m             | 130
   back_over_midnight | "America/St_Johns"    | "2006-10-29T02:00:00Z"     | 1m             | 120
@@ -22,7 +22,7 @@ table Place          | zone_name: Str        | start: Str                 | cell
   blink              | "UTC"                 | "1999-12-31T23:59:59.990Z" | 1ms            | 30
 }
 
-fn Place.world(self) -> World {
+fn Scene.world(self) -> World {
   World { clock: load(@zone_name), start: at(@start), cell: @cell, cells: @cells }
 }
 
@@ -135,7 +135,7 @@ fn World.expect_readings(
 }
 
 test "the answers are the model's" (seed: u32) {
-  world = each(Place.all).world()
+  world = each(Scene.all).world()
   var rng = random.new(seed)
   book = world.random_logbook(edit rng)
   last = book.records.size - 1
@@ -154,7 +154,7 @@ test "the answers are the model's" (seed: u32) {
 }
 
 test "the records that are blamed conflict, and both ends are needed" (seed: u32) {
-  world = each(Place.all).world()
+  world = each(Scene.all).world()
   var rng = random.new(seed)
   for _ in 0..3 {
     book = world.random_logbook(edit rng)
@@ -177,7 +177,7 @@ fn World.count_stretches(self, cells: [Int]) -> Int {
 // The claim on this refusal is loose, since it counts each instant that later records rule out as
 // a stretch of its own.
 test "a record is only refused for stretches of time that it has" (seed: u32) {
-  world = each(Place.all).world()
+  world = each(Scene.all).world()
   var rng = random.new(seed)
   var book = world.random_logbook(edit rng)
   limit = rng.between(1, 3)
@@ -191,7 +191,7 @@ test "a record is only refused for stretches of time that it has" (seed: u32) {
 }
 
 test "the random logbooks have certain times, alternatives and contradictions" {
-  world = each(Place.all).world()
+  world = each(Scene.all).world()
   var rng = random.new(1), certain = 0, ambiguous = 0, contradictions = 0
   for _ in 0..200 {
     answers = complete(world.random_logbook(edit rng)) catch :contradiction(_) {
@@ -276,7 +276,7 @@ fn refusal(book: Logbook, max_slips: Int) -> Text? {
 
 test "the slips, the suspects and their times are the model's" (seed: u32) {
   set_time_limit(120s)
-  world = each(Place.all).world()
+  world = each(Scene.all).world()
   var rng = random.new(seed)
   book = world.random_logbook(edit rng, mistakes: 0.6)
   explanations = world.explanations(book)
@@ -295,7 +295,7 @@ test "the slips, the suspects and their times are the model's" (seed: u32) {
 }
 
 test "the random logbooks have several slips, and several explanations" {
-  world = each(Place.all).world()
+  world = each(Scene.all).world()
   var rng = random.new(1), several_slips = 0, several_explanations = 0
   for _ in 0..500 {
     found = complete_with_slips(world.random_logbook(edit rng, mistakes: 0.6), 6)
@@ -325,18 +325,18 @@ fn World.on_random_clock(self, edit rng: random.Rng) -> World {
 
 test "on a second clock, the answers are the model's as that clock writes them" (seed: u32) {
   set_time_limit(120s)
-  world = each(Place.all).world()
+  world = each(Scene.all).world()
   var rng = random.new(seed)
   book = world.random_logbook(edit rng, mistakes: 0.4)
-  second = world.on_random_clock(edit rng)
+  other_world = world.on_random_clock(edit rng)
   explanations = world.explanations(book)
   slips = (explanations.first() else panic("the true times keep the limits")).blanks.size
 
-  found = complete_with_slips_on(book, slips + rng.below(3), second.clock)
-  second.expect_findings(book, found, explanations)
+  found = complete_with_slips_on(book, slips + rng.below(3), other_world.clock)
+  other_world.expect_findings(book, found, explanations)
   if slips == 0 {
     expect found.answers.map(answer => "{answer.name} {answer}")
-      == complete_on(book, second.clock).map(answer => "{answer.name} {answer}")
+      == complete_on(book, other_world.clock).map(answer => "{answer.name} {answer}")
   }
 }
 
@@ -347,13 +347,13 @@ fn refusal_on(book: Logbook, max_slips: Int, clock: Zone) -> Text? {
 }
 
 test "a second clock changes no contradiction, and the logbook's own changes nothing" (seed: u32) {
-  world = each(Place.all).world()
+  world = each(Scene.all).world()
   var rng = random.new(seed)
   var book = world.random_logbook(edit rng, mistakes: 0.4)
-  second = world.on_random_clock(edit rng)
+  other_world = world.on_random_clock(edit rng)
   max_slips = rng.below(3)
-  expect refusal_on(book, max_slips, second.clock) == refusal(book, max_slips)
-  _ = complete_on(book, second.clock) catch problem { expect refusal(book, 0) == "{problem}" }
+  expect refusal_on(book, max_slips, other_world.clock) == refusal(book, max_slips)
+  _ = complete_on(book, other_world.clock) catch problem { expect refusal(book, 0) == "{problem}" }
 
   if rng.chance(0.3) { book.max_alternatives = rng.between(1, 3) }
   expect refusal_on(book, max_slips, world.clock) == refusal(book, max_slips)
@@ -366,7 +366,7 @@ test "a second clock changes no contradiction, and the logbook's own changes not
 }
 
 test "the random second clocks make certain times ambiguous" {
-  world = each(Place.fall_back, Place.spring_forward).world()
+  world = each(Scene.fall_back, Scene.spring_forward).world()
   var rng = random.new(1), split = 0
   for _ in 0..300 {
     book = world.random_logbook(edit rng, mistakes: 0.0)

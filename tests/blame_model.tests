@@ -8,26 +8,26 @@ import ./support/world { World, agrees, some_parts, sometimes }
 
 // A record with no anchor could be at any time, so it takes a wider world to judge the blame. Each
 // of these has everything that its logbooks could meet: every kind of year, or both clock changes.
-table Span | zone_name: Str | start: Str | cell: Duration | cells: Int | longest_gap: Int
-    | slip: Int {
+table Scene | zone_name: Str | start: Str | cell: Duration | cells: Int | longest_gap: Int
+    | anchor_error: Int {
   leap_years    | "UTC"              | "2004-02-24T00:00:00Z" | 24h | 14_610 | 300 | 6 * 365
   clock_changes | "America/New_York" | "2023-11-08T18:00:00Z" | 1h  | 17_280 | 14  | 48
 }
 
 // The middle of it is just before a leap day, or before the clocks go back.
-data WideWorld { span: Span, world: World, parts: List<Partial> }
+data WideWorld { scene: Scene, world: World, parts: List<Partial> }
 
-fn WideWorld.new(span: Span) -> WideWorld {
-  clock = load(span.zone_name)
-  start = at(span.start)
-  world = World { clock, start, cell: span.cell, cells: span.cells }
-  WideWorld { span, world, parts: List.filled_by(span.cells, cell => world.parts_of(cell)) }
+fn WideWorld.new(scene: Scene) -> WideWorld {
+  clock = load(scene.zone_name)
+  start = at(scene.start)
+  world = World { clock, start, cell: scene.cell, cells: scene.cells }
+  WideWorld { scene, world, parts: List.filled_by(scene.cells, cell => world.parts_of(cell)) }
 }
 
 // Leaves out the parts that could put a record beyond the world.
 fn WideWorld.write(self, edit rng: random.Rng, cell: Int) -> Partial {
   all = Partial { ..@parts[cell], year_of_century: none }
-  match @span {
+  match @scene {
     :leap_years if rng.chance(0.7) => {
       Partial { month: all.month, day: all.day, weekday: sometimes(edit rng, all.weekday) }
     }
@@ -38,24 +38,24 @@ fn WideWorld.write(self, edit rng: random.Rng, cell: Int) -> Partial {
 
 // Has just one or two anchors. Now and then one is wrong, or a record is.
 fn WideWorld.random_logbook(self, edit rng: random.Rng) -> Logbook {
-  gap = Gap { max: @span.cell * @span.longest_gap }
+  gap = Gap { max: @scene.cell * @scene.longest_gap }
   var book = Logbook { records: [], clock: @world.clock, gap }
-  var truth = List<Int>(), now = @span.cells / 2
+  var truth = List<Int>(), now = @scene.cells / 2
   for record in 0..rng.between(2, 8) {
-    step = rng.below(if rng.chance(0.8) { 4 } else { @span.longest_gap })
+    step = rng.below(if rng.chance(0.8) { 4 } else { @scene.longest_gap })
     now += step
     truth.push(now)
     book.records.push(@write(edit rng, now + if rng.chance(0.1) { rng.between(-9, 9) } else { 0 }))
     if record > 0 and rng.chance(0.5) {
       least = max(0, step - rng.below(2))
-      book.gaps_before[record] = Gap { min: @span.cell * least, max: @span.cell * (least + 2) }
+      book.gaps_before[record] = Gap { min: @scene.cell * least, max: @scene.cell * (least + 2) }
     }
   }
 
   for _ in 0..rng.between(1, 2) {
     record = rng.below(truth.size)
-    slip = if rng.chance(0.4) { rng.between(-@span.slip, @span.slip) } else { 0 }
-    book.anchors.push(@world.anchor(record, truth[record] + slip, truth[record] + slip))
+    error = if rng.chance(0.4) { rng.between(-@scene.anchor_error, @scene.anchor_error) } else { 0 }
+    book.anchors.push(@world.anchor(record, truth[record] + error, truth[record] + error))
   }
 
   book
@@ -63,7 +63,7 @@ fn WideWorld.random_logbook(self, edit rng: random.Rng) -> Logbook {
 
 // Whether a run of records fits anywhere in the world. It follows every way through them at once.
 fn WideWorld.is_possible(self, book: Logbook, first: Int, last: Int) -> Bool {
-  @is_possible_in(List.filled_by(@span.cells, cell => cell), book, first, last)
+  @is_possible_in(List.filled_by(@scene.cells, cell => cell), book, first, last)
 }
 
 fn WideWorld.is_possible_in(self, period: [Int], book: Logbook, first: Int, last: Int) -> Bool {
@@ -89,7 +89,7 @@ fn WideWorld.allowed_period(self, book: Logbook) -> List<Int>? {
   var firsts = List<Int>(), lasts = List<Int>()
   for record in 0..book.records.size {
     cells = List
-      .filled_by(@span.cells, cell => cell)
+      .filled_by(@scene.cells, cell => cell)
       .filter(cell => agrees(rough, record, @world.start_of(cell), @parts[cell]))
     firsts.push(try cells.first())
     lasts.push(try cells.last())
@@ -111,7 +111,7 @@ fn WideWorld.allowed_period(self, book: Logbook) -> List<Int>? {
 
 fn WideWorld.cells_in(self, gap: Gap) -> (Int, Int) {
   longest = gap.max else panic("every gap has a max")
-  (gap.min.micros() / @span.cell.micros(), longest.micros() / @span.cell.micros())
+  (gap.min.micros() / @scene.cell.micros(), longest.micros() / @scene.cell.micros())
 }
 
 fn WideWorld.cells_after(self, cells: [Int], gap: Gap) -> List<Int> {
@@ -119,7 +119,7 @@ fn WideWorld.cells_after(self, cells: [Int], gap: Gap) -> List<Int> {
   var later = List<Int>()
   for cell in cells {
     unseen = (later.last() else -1) + 1
-    for next in max(cell + least, unseen)..min(cell + most + 1, @span.cells) { later.push(next) }
+    for next in max(cell + least, unseen)..min(cell + most + 1, @scene.cells) { later.push(next) }
   }
 
   later
@@ -127,7 +127,7 @@ fn WideWorld.cells_after(self, cells: [Int], gap: Gap) -> List<Int> {
 
 test "with few anchors, the records that are blamed conflict, and both ends are needed" {
   set_time_limit(120s)
-  wide = WideWorld.new(each(Span.all))
+  wide = WideWorld.new(each(Scene.all))
   var rng = random.new(1), anchored = 0, unanchored = 0
   for _ in 0..400 {
     book = wide.random_logbook(edit rng)
@@ -147,7 +147,7 @@ test "with few anchors, the records that are blamed conflict, and both ends are 
 
 test "a place fits nowhere in the period, and both its ends are needed" {
   set_time_limit(120s)
-  wide = WideWorld.new(each(Span.all))
+  wide = WideWorld.new(each(Scene.all))
   var rng = random.new(2), narrowed = 0, without_period = 0
   for _ in 0..300 {
     book = wide.random_logbook(edit rng)

@@ -54,10 +54,10 @@ fn Style.write(self, local: LocalTime) -> Partial {
   }
 }
 
-table Place | zone_name: Str        | clocks_go_back: Str {
-  new_york  | "America/New_York"    | "2023-11-05T06:00:00Z"
-  berlin    | "Europe/Berlin"       | "2023-10-29T01:00:00Z"
-  lord_howe | "Australia/Lord_Howe" | "2023-04-01T15:00:00Z"
+table Region | zone_name: Str        | clocks_go_back: Str {
+  new_york   | "America/New_York"    | "2023-11-05T06:00:00Z"
+  berlin     | "Europe/Berlin"       | "2023-10-29T01:00:00Z"
+  lord_howe  | "Australia/Lord_Howe" | "2023-04-01T15:00:00Z"
 }
 
 type Mistake = wrong_anchor | slip_of_the_pen | gap_too_short
@@ -68,10 +68,10 @@ fn around(record: Int, moment: Moment) -> Anchor {
 
 // Its records come at a steady pace, and the clocks go back somewhere among them.
 fn mistaken_logbook(edit rng: random.Rng, style: Style, mistake: Mistake) -> Logbook {
-  place = Place.all[rng.below(Place.all.size)]
-  clock = load(place.zone_name)
+  region = Region.all[rng.below(Region.all.size)]
+  clock = load(region.zone_name)
   pace = 1m * rng.between(1, 20)
-  start = at(place.clocks_go_back) - pace * rng.between(1, size - 2)
+  start = at(region.clocks_go_back) - pace * rng.between(1, size - 2)
   times = List.filled_by(size, i => start + pace * i)
   records = times.map(moment => style.write(clock.to_local(moment)))
   var book = Logbook { records, clock, gap: Gap { max: style.longest } }
@@ -136,7 +136,7 @@ fn slips_in(book: Logbook, max_slips: Size) -> Size? {
 
 // One line every five minutes, with its year in four digits or two. It has no anchors yet.
 fn log_with_years(edit rng: random.Rng, has_century: Bool) -> (Logbook, Moment) {
-  clock = load(Place.all[rng.below(Place.all.size)].zone_name)
+  clock = load(Region.all[rng.below(Region.all.size)].zone_name)
   start = at("2022-01-01T00:00:00Z") + 1h * rng.below(8760)
   records = List.filled_by(size, i => {
     local = clock.to_local(start + i * 5m)
