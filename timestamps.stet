@@ -17,8 +17,8 @@ import ./core/logbook
 import ./core/partial
 import ./core/problem
 import ./core/promises {
-  all_stay_on_calendar, are_right, are_right_with_slips, can_be_explained_at, stays_on_calendar,
-  is_off_calendar, is_same, needs_search,
+  all_stay_on_calendar, are_right, are_right_with_slips, can_be_explained_at, is_off_calendar,
+  is_same, needs_search, stays_on_calendar,
 }
 import ./core/solving
 import ./core/spans

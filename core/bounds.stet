@@ -23,11 +23,6 @@ spec fn Limits.allows(self, instant: Instant) -> Bool {
     and (@latest is not some(latest) or instant <= latest)
 }
 
-spec fn Limits.is_between(self, first: Int, last: Int) -> Bool {
-  (@earliest is not some(earliest) or first <= earliest <= last)
-    and (@latest is not some(latest) or first <= latest <= last)
-}
-
 spec fn Limits.is_taken_in(self, period: Span, margin: Int) -> Bool {
   (@earliest is not some(earliest) or surrounds(period, earliest, margin))
     and (@latest is not some(latest) or surrounds(period, latest, margin))
@@ -164,15 +159,6 @@ fn own_limits(book: Logbook) -> List<Limits> fails Problem {
 
   var limits = book.records.map(record => year_limits(record))
   for at, anchor in book.anchors {
-    invariant every i, limit in limits {
-      every instant: Instant {
-        limit.allows(instant)
-          == (year_limits(book.records[i]).allows(instant) and every earlier in book.anchors[..at] {
-            earlier.record != i or earlier.allows(instant)
-          })
-      }
-    }
-
     invariant every earlier in book.anchors[..at] {
       limits.get(earlier.record) is some(limit) and limit.is_within(earlier)
     }
@@ -243,10 +229,7 @@ fn period_of(book: Logbook, limits: [Limits], margin: Margin) -> Span fails Prob
   end = latest_end(book, limits) else fail :open_end
 
   var first = min(start, end), last = max(start, end)
-  for at, limit in limits {
-    invariant first <= min(start, end) and max(start, end) <= last
-    invariant every done in limits[..at] { done.is_between(first, last) }
-
+  for limit in limits {
     for side in [limit.earliest, limit.latest] {
       if side is some(instant) {
         first = min(first, instant)

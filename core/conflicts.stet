@@ -57,7 +57,6 @@ fn try_neighbors(fitter: Fitter) -> Neighbors {
   var lasts = List<Int>()
   while lasts.size < count {
     decreases count - lasts.size
-    invariant lasts.size <= count and all_fit_until(fitter, lasts)
 
     // The stretch is empty if its first record doesn't fit by itself.
     first = lasts.size
@@ -144,8 +143,10 @@ fn shortest_conflict(fitter: Fitter, start: Int, end: Int) -> Run {
   while conflicting - fitting > 1 {
     invariant 0 <= fitting < conflicting <= (end - start).abs() + 1
     invariant conflicting - fitting == 1 or fitting < count < conflicting
+
+    // The answer has more records than `fitting`, and no more than `conflicting`.
     invariant can_fit(fitter, run_toward(start, end, fitting))
-    invariant not can_fit(fitter, run_toward(start, end, conflicting))
+      and not can_fit(fitter, run_toward(start, end, conflicting))
 
     if fitter.rules_out(run_toward(start, end, count)) {
       conflicting = count

@@ -11,8 +11,8 @@ import ./narrowing
 import ./problem { Problem }
 import ./promises {
   all_stay_on_calendar, are_right, are_right_with_slips, are_within_limit, can_be_explained_at,
-  can_begin_at, earliest_times, stays_on_calendar, instant_of, is_extent, is_off_calendar, is_right,
-  is_right_with_slips, is_same, offers_only_possible,
+  can_begin_at, earliest_times, instant_of, is_extent, is_off_calendar, is_right,
+  is_right_with_slips, is_same, offers_only_possible, stays_on_calendar,
 }
 import ./slips
 import ./spans { Instant }
@@ -180,13 +180,6 @@ fn completions_on(book: Logbook, clock: WallClock, sets: [spans.SpanSet]) -> Lis
 
   var answers = List<Completion>()
   for record, set in sets {
-    // Each answer is settled by its own record's set.
-    invariant answers.size == record
-    invariant every i, answer in answers { is_right(book, clock.zone, i, answer) }
-    invariant every answer in answers {
-      answer is :certain(_) or are_within_limit(book, answer.readings())
-    }
-
     answer = completion.completion_of(clock, book.records[record], set)
 
     // Without this step, the proof is only found by a long search.
